@@ -1,0 +1,70 @@
+// A window is the part of the customers that one search asks for. It starts as a span of creation
+// times, and is halved until it's a single instant. After that it's divided by other fields.
+
+// The whole numbers from `first` to `last`, both included.
+pub data Span { first: Int, last: Int } where first <= last
+
+pub fn Span.has(self, position: Int) -> Bool { @first <= position <= @last }
+
+// A field that can divide an instant. A position in it is either the number itself, or an index
+// into its list of values.
+pub data Field { name: Text, values: Values }
+pub type Values = numbers(Span) | listed(Choices)
+pub type Choices = List<Text> where it.size > 0
+
+pub fn Field.positions(self) -> Span {
+  match @values {
+    :numbers(span) => span
+    :listed(choices) => Span { first: 0, last: choices.size - 1 }
+  }
+}
+
+// A customer has a position on each axis: first its creation time in Unix seconds, and then each
+// Field in turn. A window fixes one position on each of the leading axes, has a span on the next,
+// and leaves the rest open.
+pub data Window { fixed: List<Int> = [], span: Span }
+
+// What the window allows on each axis that it limits.
+pub fn Window.spans(self) -> List<Span> {
+  @fixed.map(position => Span { first: position, last: position }) + [@span]
+}
+
+pub fn Window.is_instant(self) -> Bool { @fixed.is_empty() and @span.first == @span.last }
+
+pub spec fn Window.contains(self, positions: [Int]) -> Bool {
+  positions.size > @fixed.size
+    and positions[..@fixed.size] == @fixed
+    and @span.first <= positions[@fixed.size] <= @span.last
+}
+
+// Returns smaller windows to search in place of this one, or nothing if it can't be split. Turning
+// to the next field gives one piece, which leaves out any customer whose value isn't among the
+// field's. The counts show that.
+pub fn Window.pieces(self, fields: [Field]) -> List<Window> {
+  // Only a single instant with no field left to try can't be split.
+  claim result.is_empty() == (@span.first == @span.last and @fixed.size >= fields.size)
+
+  // Halving puts each of the window's customers in exactly one piece, and adds no others.
+  claim if @span.first < @span.last {
+    result.size == 2 and every positions: List<Int> {
+      @contains(positions) == (result[0].contains(positions) or result[1].contains(positions))
+        and not (result[0].contains(positions) and result[1].contains(positions))
+    }
+  }
+
+  if @span.first < @span.last {
+    middle = midpoint(@span)
+    return [
+      Window { fixed: @fixed, span: Span { first: @span.first, last: middle } },
+      Window { fixed: @fixed, span: Span { first: middle + 1, last: @span.last } },
+    ]
+  }
+
+  next = fields.get(@fixed.size) else return []
+  [Window { fixed: @fixed + [@span.first], span: next.positions() }]
+}
+
+// A span may be wider than an Int can hold.
+fn midpoint(span: Span) -> Int {
+  Int(i128(span.first) + (i128(span.last) - i128(span.first)) / 2)
+}
