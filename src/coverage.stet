@@ -1,0 +1,105 @@
+// What was found in each window, and whether that's all of it.
+import ./windows { Window }
+
+// Each customer's JSON, by its id.
+pub type Records = Map<Text, Text>
+
+// Where a window's records came from.
+pub type Source = pages(Records) | pieces(List<Coverage>) | failure(Text)
+
+// `count` is the server's, and is none if it gave none. `was_steady` is false if the records were
+// seen to shift while they were read, in which case a matching count may be a coincidence.
+pub type Coverage {
+  pub readonly window: Window,
+  pub readonly count: Size?,
+  pub readonly source: Source,
+  pub readonly was_steady: Bool,
+  pub readonly distinct: Size,
+}
+  claim @distinct == @source.records().size
+
+pub fn Coverage.new(
+  take window: Window,
+  count: Size?,
+  take source: Source,
+  was_steady: Bool = true,
+) -> Coverage {
+  distinct = source.records().size
+  Coverage { window, count, source, was_steady, distinct }
+}
+
+// Whether any page in the window, or in its pieces, had this customer.
+pub spec fn Source.has(self, id: Text) -> Bool {
+  match self {
+    :pages(records) => records.has(id)
+    :pieces(pieces) => any piece in pieces { piece.source.has(id) }
+    :failure(_) => false
+  }
+}
+
+// Every record in the window or its pieces, by id. One that was read twice is there once.
+pub fn Source.records(self) -> Map<Str, Str> {
+  var all = Map<Str, Str>()
+  @add_records(edit all)
+  all
+}
+
+fn Source.add_records(self, edit all: Map<Str, Str>) {
+  from self
+
+  // No record that was read is dropped, and none is made up.
+  claim every id: Text { all.has(id) == ((old all).has(id) or @has(id)) }
+
+  match self {
+    :pages(records) => for id, record in records { all[id] = record }
+    :pieces(pieces) => for piece in pieces { piece.source.add_records(edit all) }
+    :failure(_) => {}
+  }
+}
+
+pub table Status    | explanation: Str {
+  complete          | "its records match the server's count"
+  capped            | "it reaches the cap, and no field is left to split it by"
+  shifted           | "its records kept changing while they were read"
+  miscounted        | "its pages don't match the server's count"
+  does_not_add_up   | "its pieces don't add up to the server's count"
+  incomplete_pieces | "some of its pieces are incomplete"
+  failed            | "its search failed"
+}
+
+// The rule for calling a window complete, in the spec's words.
+pub spec fn Coverage.is_accounted_for(self, cap: Int) -> Bool {
+  @count is some(count) and @distinct == count and @was_steady and match @source {
+    :pages(_) => count < cap
+    :pieces(pieces) => every piece in pieces { piece.is_accounted_for(cap) }
+    :failure(_) => false
+  }
+}
+
+pub fn Coverage.status(self, cap: Int) -> Status {
+  claim (result is :complete) == @is_accounted_for(cap)
+
+  count = @count else return :failed
+  match @source {
+    :failure(_) => :failed
+    :pages(_) if count >= cap => :capped
+    :pages(_) if not @was_steady => :shifted
+    :pages(_) if @distinct != count => :miscounted
+    :pages(_) => :complete
+    :pieces(pieces) => {
+      for piece in pieces {
+        if piece.status(cap) is not :complete { return :incomplete_pieces }
+      }
+
+      if not @was_steady {
+        :shifted
+      } else if @distinct != count {
+        :does_not_add_up
+      } else {
+        :complete
+      }
+    }
+  }
+}
+
+pub fn Coverage.is_complete(self, cap: Int) -> Bool { @status(cap) is :complete }
