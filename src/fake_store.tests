@@ -1,0 +1,63 @@
+// A service for tests, whose customers change between searches.
+import ./search { Customer, Page, Search }
+import ./windows { Span, Window }
+
+// `positions` are the creation time and then the other fields.
+pub data Row { id: Text, positions: List<Int> }
+
+pub type Change =
+  | delete(id: Text)
+  | insert(index: Size, Row)
+  | move_to_front(id: Text)
+  | update(Row)
+  | fail_search
+
+// Each of `changes` is made just before the search with its number, counting from 0.
+pub data FakeStore {
+  cap: Size,
+  rows: List<Row>,
+  changes: List<(Int, Change)> = [],
+  searches: Int = 0,
+}
+
+pub FakeStore is Search {
+  fn page(edit self, window: Window, offset: Size, limit: Size) -> Search.page {
+    expect offset + limit <= @cap
+    due = @changes.filter(((search, _)) => search == @searches).map(((_, change)) => change)
+    @searches += 1
+    for change in due { @apply(change) }
+    if due.has(:fail_search) { return :failed("no answer") }
+
+    matches = @rows.filter(row => is_match(row, window))
+    shown = matches[min(offset, matches.size)..].first_items(limit)
+    customers = shown.map(row => Customer { id: row.id, json: "record {row.id}" })
+    :found(Page { count: matches.size, customers })
+  }
+}
+
+fn FakeStore.apply(edit self, change: Change) {
+  match change {
+    :delete(id) => @rows.retain(row => row.id != id)
+    :insert(index, row) => @rows.insert(min(index, @rows.size), row)
+    :move_to_front(id) => @rows.sort_by(row => row.id != id)
+    :update(updated) => for edit row in @rows {
+      if row.id == updated.id { row = updated }
+    }
+    :fail_search => {}
+  }
+}
+
+fn is_match(row: Row, window: Window) -> Bool {
+  for axis, position in window.fixed {
+    if row.positions[axis] != position { return false }
+  }
+
+  window.span.first <= row.positions[window.fixed.size] <= window.span.last
+}
+
+// Customers "0", "1" and so on, created at these times.
+pub fn created_at(times: [Int]) -> List<Row> {
+  List.filled_by(times.size, at => Row { id: "{at}", positions: [times[at]] })
+}
+
+pub fn all_time() -> Window { Window { span: Span { first: 0, last: 15 } } }

@@ -1,0 +1,31 @@
+// Reads one window a page at a time, and notices if its records shift meanwhile.
+import ./coverage { Coverage, Records }
+import ./search { Limits, Page }
+import ./windows { Window }
+
+// Reads the rest of a window, up to the cap, given its first page.
+//
+// The count alone can hide a loss: if one customer is deleted and another added, it stays the same
+// while a third slips between two pages. So each page begins on the last record of the one before,
+// and if that record isn't there, the window has shifted. Reading goes on even so, since these may
+// be the best records that we get.
+pub fn read(window: Window, take first: Page, limits: Limits) -> Coverage {
+  var records = Records(), page = first, offset: Size = 0, was_steady = true
+  loop {
+    for customer in page.customers { records[customer.id] = customer.json }
+
+    end = offset + page.customers.size
+    if end >= min(page.count, limits.cap) or page.customers.size < 2 { break }
+
+    offset = end - 1
+    next = search.page_at(window, offset, limits)
+    if not follows_on(page, next) { was_steady = false }
+    page = next
+  }
+
+  Coverage.new(window, page.count, :pages(records), was_steady)
+}
+
+fn follows_on(page: Page, next: Page) -> Bool {
+  next.count == page.count and next.customers.first()?.id == page.customers.last()?.id
+}

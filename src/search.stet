@@ -1,0 +1,38 @@
+// The service's search, as the rest of the program sees it.
+import ./windows { Window }
+
+pub data Customer { id: Text, json: Text }
+
+// `count` is the number of matches in the whole window, even beyond the cap.
+pub data Page { count: Size, customers: List<Customer> }
+
+pub port Search {
+  page(window: Window, offset: Size, limit: Size) within forever -> found(Page) | failed(Text)
+}
+
+// Pages overlap by one record, so it takes two to make progress.
+pub type TwoOrMore = Size where it >= 2
+
+// The service only returns the first `cap` matches of a search.
+pub data Limits { cap: TwoOrMore, page_size: TwoOrMore }
+
+pub data SearchFailed { reason: Text }
+
+// Asks for as many records from `offset` on as the limits allow.
+pub fn page_at(window: Window, offset: Size, limits: Limits) -> Page {
+  require offset < limits.cap
+
+  ask(window, offset, min(limits.page_size, limits.cap - offset))
+}
+
+pub fn count(window: Window) -> Size { ask(window, 0, 1).count }
+
+fn ask(window: Window, offset: Size, limit: Size) -> Page {
+  match Search.page(window, offset, limit) {
+    :found(page) => page
+    :failed(reason) => fail SearchFailed { reason }
+    :timed_out | :canceled | :malformed => fail SearchFailed {
+      reason: "the search was interrupted",
+    }
+  }
+}
