@@ -28,6 +28,19 @@ pub fn Coverage.new(
   Coverage { window, count, source, was_steady, distinct }
 }
 
+// The same records, against a newer count. If that has changed, they're out of date.
+pub fn Coverage.recounted(take self, count: Size) -> Coverage {
+  was_steady = @was_steady and @count == count
+  Coverage { ..self, count, was_steady }
+}
+
+pub fn Coverage.into_pieces(take self) -> List<Coverage> {
+  match take @source {
+    :pieces(pieces) => pieces
+    :pages(_) | :failure(_) => []
+  }
+}
+
 // Whether any page in the window, or in its pieces, had this customer.
 pub spec fn Source.has(self, id: Text) -> Bool {
   match self {
@@ -59,7 +72,7 @@ fn Source.add_records(self, edit all: Map<Str, Str>) {
 
 pub table Status    | explanation: Str {
   complete          | "its records match the server's count"
-  capped            | "it reaches the cap, and no field is left to split it by"
+  capped            | "it reaches the cap, and can't be split any further"
   shifted           | "its records kept changing while they were read"
   miscounted        | "its pages don't match the server's count"
   does_not_add_up   | "its pieces don't add up to the server's count"

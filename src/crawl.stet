@@ -1,13 +1,33 @@
 // Decides which windows to search, until they cover every customer.
+import tasks
 import ./coverage { Coverage }
 import ./paging
 import ./search { Limits }
 import ./windows { Field, Window }
 
-pub data Plan { fields: List<Field>, limits: Limits }
+pub type Passes = Int where it >= 1
+
+// The first pass reads everything, and each later one goes back over what didn't match.
+pub data Plan { fields: List<Field>, limits: Limits, passes: Passes }
+
+// Gives a burst of changes, or a lagging search index, time to settle.
+const pause_between_passes = 2s
+
+pub fn cover(window: Window, plan: Plan) -> Coverage {
+  var found = explore(window, plan)
+  for _ in 1..plan.passes {
+    if found.is_complete(plan.limits.cap) or tasks.sleep(pause_between_passes) is not :woke {
+      break
+    }
+
+    found = recheck(found, plan)
+  }
+
+  found
+}
 
 // Reads everything in a window. A search that fails costs only the window that it was for.
-pub fn explore(window: Window, plan: Plan) -> Coverage {
+fn explore(window: Window, plan: Plan) -> Coverage {
   read_or_split(window, plan) catch search.SearchFailed(e) {
     Coverage.new(window, none, :failure(e.reason))
   }
@@ -17,14 +37,50 @@ fn read_or_split(window: Window, plan: Plan) -> Coverage {
   pieces = window.pieces(plan.fields)
   first = search.page_at(window, 0, plan.limits)
   count = first.count
-  if count >= plan.limits.cap and not pieces.is_empty() {
-    return split(window, count, pieces, plan)
+
+  // A server that reported a crowd everywhere, and showed nobody, would have us split without end.
+  can_split = not pieces.is_empty() and not first.customers.is_empty()
+  if can_split and count >= plan.limits.cap { return split(window, count, pieces, plan) }
+
+  found = paging.read(window, first, plan.limits)
+
+  // Smaller windows are quicker to read, and one that fits on a page can't shift at all.
+  if can_split and count > plan.limits.page_size and not found.is_complete(plan.limits.cap) {
+    return better(found, split(window, count, pieces, plan), plan.limits.cap)
   }
 
-  paging.read(window, first, plan.limits)
+  found
 }
 
 fn split(window: Window, count: Size, pieces: [Window], plan: Plan) -> Coverage {
   found = pieces.map(piece => explore(piece, plan))
-  Coverage.new(window, count, :pieces(found))
+  if not window.is_instant() { return Coverage.new(window, count, :pieces(found)) }
+
+  // Unlike a creation time, a field can change, and move a customer into a piece that was already
+  // read. That leaves the pieces one short, unless a deletion hides it. So the instant's count has
+  // to be the same afterward as it was before.
+  recount = some(search.count(window)) catch search.SearchFailed(_) { none }
+  Coverage.new(window, recount, :pieces(found), was_steady: recount == count)
+}
+
+// Asks for the window's count again, and rereads the parts that are incomplete or have changed.
+fn recheck(take earlier: Coverage, plan: Plan) -> Coverage {
+  cap = plan.limits.cap
+  window = copy earlier.window
+  count = search.count(window) catch search.SearchFailed(_) { return earlier }
+  if earlier.count == count and earlier.is_complete(cap) { return earlier }
+
+  // An instant is reread as a whole, since customers may have moved between its pieces.
+  if earlier.source is :pieces(_) and not window.is_instant() {
+    var pieces = List<Coverage>()
+    for piece in take earlier.into_pieces() { pieces.push(recheck(piece, plan)) }
+    return Coverage.new(window, count, :pieces(pieces))
+  }
+
+  better(earlier.recounted(count), explore(window, plan), cap)
+}
+
+// Chooses between an incomplete reading and a later one. If neither is complete, the fuller wins.
+fn better(take earlier: Coverage, take later: Coverage, cap: Int) -> Coverage {
+  if later.is_complete(cap) or later.distinct >= earlier.distinct { later } else { earlier }
 }

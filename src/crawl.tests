@@ -10,11 +10,12 @@ const plan = Plan {
     Field { name: "score", values: :numbers(Span { first: 0, last: 3 }) },
   ],
   limits: Limits { cap, page_size: 3 },
+  passes: 3,
 }
 
 fn crawl_store(take rows: List<Row>, take changes: List<(Int, Change)> = []) -> Coverage {
   var store = FakeStore { cap, rows, changes }
-  with Search = edit store { explore(all_time(), plan) }
+  with Search = edit store { cover(all_time(), plan) }
 }
 
 // Customers "0", "1" and so on, all created at one instant, with these plans and scores.
@@ -50,6 +51,55 @@ test "a failed search loses only its own window" {
   expect not found.is_complete(cap) and ids(found) == ["3", "4"]
 }
 
+test "a later pass reads a window whose search failed" {
+  found = crawl_store(created_at([0, 1, 2, 13, 14]), [(1, :fail_search)])
+  expect found.is_complete(cap) and found.distinct == 5
+}
+
+test "a window that shifts is split, without waiting for another pass" {
+  var store = FakeStore {
+    cap,
+    rows: created_at([0, 1, 14, 15]),
+    changes: [(1, :move_to_front("3"))],
+  }
+
+  found = with Search = edit store { explore(all_time(), plan) }
+  expect found.is_complete(cap) and found.distinct == 4
+}
+
+test "after deletions, only the windows that changed are read again" {
+  // Search 1 reads the early half. Then each half loses a customer.
+  var store = FakeStore {
+    cap,
+    rows: created_at([0, 1, 2, 13, 14, 15]),
+    changes: [(2, :delete("0")), (2, :delete("5"))],
+  }
+
+  found = with Search = edit store { cover(all_time(), plan) }
+  expect found.is_complete(cap) and ids(found) == ["1", "2", "3", "4"]
+  expect store.searches == 3 + 4  // The second pass counts three windows, and reads one.
+}
+
+test "a deletion doesn't hide a customer who moved into a piece that was already read" {
+  rows = imported([(0, 0), (0, 0), (0, 0), (1, 0), (1, 0), (1, 0)])
+  moment = each(0..16)
+  moved = Row { id: "5", positions: [7, 0, 0] }
+  found = crawl_store(rows, [(moment, :delete("0")), (moment, :update(moved))])
+  expect found.is_complete(cap) and ids(found).has("5")
+}
+
+test "a rereading that fails doesn't lose what was read" {
+  instant = Window { span: Span { first: 7, last: 7 } }
+  var store = FakeStore { cap, rows: created_at(List.filled(9, 7)), changes: [(3, :fail_search)] }
+  found = with Search = edit store { cover(instant, Plan { ..plan, fields: [], passes: 2 }) }
+  expect store.searches == 4 and found.status(cap) == :capped and found.distinct == cap
+}
+
+test "a count with no records behind it isn't chased" {
+  Search.page.answer_next(:found(search.Page { count: 5000, customers: [] }))
+  expect explore(all_time(), plan).status(cap) == :capped
+}
+
 // Few values are drawn, so that instants get crowded.
 type Time = Int where 6 <= it <= 8
 type PlanIndex = Int where 0 <= it <= 1
@@ -67,4 +117,47 @@ test "a quiet service is exported in full, unless a cap's worth of records are a
   found = crawl_store(rows)
   expect found.is_complete(cap) == drawn.all(one => drawn.count(other => other == one) < cap)
   if found.is_complete(cap) { expect ids(found) == rows.map(row => row.id).sorted() }
+}
+
+// `who` picks one of the first customers.
+type Who = Int where 0 <= it <= 11
+type SearchNumber = Int where 0 <= it <= 30
+
+type Event =
+  | leave(Who)
+  | join(Who, Drawn)
+  | reorder(Who)
+  | edit_fields(Who, PlanIndex, Score)
+  | outage
+
+// Customers come and go while the others stay as they are, or else they leave, move and are edited.
+// Counts can't reveal every mix of all of those at once (see README.md).
+test "whoever was there all along is in a complete export" (
+  drawn: List<Drawn>,
+  events: List<(SearchNumber, Event)>,
+  has_newcomers: Bool,
+) {
+  rows = rows_of(drawn)
+  var changes = List<(Int, Change)>(), departed = Set<Text>()
+  for number, (moment, event) in events {
+    change: Change = match event {
+      :leave(who) => {
+        departed.add("{who}")
+        :delete("{who}")
+      }
+      :join(index, newcomer) if has_newcomers => :insert(index, newcomer.row("new {number}"))
+      :reorder(who) if not has_newcomers => :move_to_front("{who}")
+      :edit_fields(who, new_plan, score) if not has_newcomers and who < drawn.size =>
+        :update(Drawn { created: drawn[who].created, plan: new_plan, score }.row("{who}"))
+      else => :fail_search
+    }
+
+    changes.push((moment, change))
+  }
+
+  found = crawl_store(rows, changes)
+  if found.is_complete(cap) {
+    exported = ids(found)
+    expect rows.all(row => departed.has(row.id) or exported.has(row.id))
+  }
 }
