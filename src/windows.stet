@@ -19,6 +19,14 @@ pub fn Field.positions(self) -> Span {
   }
 }
 
+// The values at these positions, as in "score:0..49" or "plan:free,team".
+pub fn Field.filter(self, span: Span) -> Text {
+  match @values {
+    :numbers(_) => "{@name}:{span.first}..{span.last}"
+    :listed(choices) => "{@name}:{choices[span.first..span.last + 1].join(",")}"
+  }
+}
+
 // A customer has a position on each axis: first its creation time in Unix seconds, and then each
 // Field in turn. A window fixes one position on each of the leading axes, has a span on the next,
 // and leaves the rest open.

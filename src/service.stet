@@ -1,0 +1,73 @@
+// The service's search API over HTTP, as README.md describes it.
+import json
+import web
+import ./search { Customer, Page, Search, SearchFailed }
+import ./windows { Field, Span, Window }
+
+// Records may be large, and the page size is the user's choice. This is the most that json reads.
+const max_page_bytes = json.max_size
+
+// `axes` has the creation time, and then the fields that can divide an instant.
+pub type Service { api: web.Client, axes: List<Field> }
+
+pub fn Service.new(take api: web.Client, fields: [Field]) -> Service {
+  any_time = Span { first: Int.min_value(), last: Int.max_value() }
+  var axes: List<Field> = [Field { name: "created", values: :numbers(any_time) }]
+  axes.extend(fields)
+  Service { api, axes }
+}
+
+pub Service is Search {
+  fn page(edit self, window: Window, offset: Size, limit: Size) -> Search.page {
+    :found(@fetch(window.spans(), offset, limit) catch e { return :failed(e.reason) })
+  }
+}
+
+// `spans` limit the search on the leading axes.
+fn Service.fetch(edit self, spans: [Span], offset: Size, limit: Size) -> Page {
+  var url: Url = "?offset={offset}&limit={limit}"
+  for axis, span in spans {
+    url = url.add_query_param("filter", @axes[axis].filter(span))
+  }
+
+  response = @get(url)
+  read_page(response.body, @axes, spans) catch e {
+    fail SearchFailed { reason: "the service's answer can't be used: {e}" }
+  }
+}
+
+fn Service.get(edit self, url: Url) -> web.Response {
+  sent = @api.send(url, web.Request { max_body: max_page_bytes, decompress: true })
+  if sent is :response(response) and response.status == 200 { return response }
+  fail SearchFailed { reason: sent.describe() }
+}
+
+fn read_page(body: [u8], axes: [Field], spans: [Span]) -> Page {
+  answer = json.parse(body)
+  count = answer.at("total_count").int(min: 0, max: Size.largest())
+  customers = answer.at("items").list(f: item => {
+    // If the service ignored a filter, splitting would go on and on without thinning the crowd.
+    for axis, span in spans {
+      value = item.at(axes[axis].name)
+      if not is_within(value, axes[axis], span) { fail value.error("isn't what was searched for") }
+    }
+
+    Customer { id: read_id(item.at("id")), json: item.json() }
+  })
+
+  Page { count, customers }
+}
+
+fn is_within(value: json.Node, field: Field, span: Span) -> Bool {
+  match field.values {
+    :numbers(_) => value.as_int() is some(number) and span.has(number)
+    :listed(choices) => {
+      word: Text = if value.as_text() is some(text) { text } else { value.json() }
+      choices.find(word) is some(index) and span.has(index)
+    }
+  }
+}
+
+fn read_id(id: json.Node) -> Text {
+  if id.value() is :number(digits) { digits } else { id.text(min: 1) }
+}
