@@ -1,20 +1,18 @@
 // The service's search API over HTTP, as README.md describes it.
 import json
 import web
+import ./caller { Caller }
 import ./search { Customer, Page, Search, SearchFailed }
 import ./windows { Field, Span, Window }
 
-// Records may be large, and the page size is the user's choice. This is the most that json reads.
-const max_page_bytes = json.max_size
-
 // `axes` has the creation time, and then the fields that can divide an instant.
-pub type Service { api: web.Client, axes: List<Field> }
+pub type Service { caller: Caller, axes: List<Field> }
 
 pub fn Service.new(take api: web.Client, fields: [Field]) -> Service {
   any_time = Span { first: Int.min_value(), last: Int.max_value() }
   var axes: List<Field> = [Field { name: "created", values: :numbers(any_time) }]
   axes.extend(fields)
-  Service { api, axes }
+  Service { caller: Caller.new(api), axes }
 }
 
 pub Service is Search {
@@ -30,16 +28,10 @@ fn Service.fetch(edit self, spans: [Span], offset: Size, limit: Size) -> Page {
     url = url.add_query_param("filter", @axes[axis].filter(span))
   }
 
-  response = @get(url)
-  read_page(response.body, @axes, spans) catch e {
+  body = @caller.get(url)
+  read_page(body, @axes, spans) catch e {
     fail SearchFailed { reason: "the service's answer can't be used: {e}" }
   }
-}
-
-fn Service.get(edit self, url: Url) -> web.Response {
-  sent = @api.send(url, web.Request { max_body: max_page_bytes, decompress: true })
-  if sent is :response(response) and response.status == 200 { return response }
-  fail SearchFailed { reason: sent.describe() }
 }
 
 fn read_page(body: [u8], axes: [Field], spans: [Span]) -> Page {

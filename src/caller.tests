@@ -1,0 +1,58 @@
+data Outcome { bodies: List<Text?>, tries: Int, waited: Duration }
+
+// Makes some calls to a service that gives these replies.
+fn call(take replies: List<web.SendResult>, calls: Int = 1) -> Outcome {
+  var http = web.FakeHttp { replies }, bodies = List<Text?>()
+  var caller = Caller.new(web.Client { site: web.site("https://shop.example/customers") })
+  start = Clock.now()
+  with Http = edit http {
+    for _ in 0..calls {
+      bodies.push(caller.get("?offset=0").into_text() catch _ { none })
+    }
+  }
+
+  Outcome {
+    bodies,
+    tries: http.sent.size,
+    waited: Duration.from_seconds((Clock.now() - start).seconds()),
+  }
+}
+
+fn ok() -> web.SendResult { web.reply(200, "ok") }
+
+fn come_back_in(status: u16, seconds: Str) -> web.SendResult {
+  web.reply(status, headers: [("retry-after", seconds)])
+}
+
+test "a rate limit is waited out for as long as it says, however often it comes" {
+  expect call(List.filled(20, come_back_in(429, "90")) + [ok()])
+    == Outcome { bodies: ["ok"], tries: 21, waited: 30m }
+}
+
+test "with no wait to go by, the waits double up to a minute" {
+  limited = each(web.reply(429), come_back_in(429, "0"), come_back_in(429, "soon"))
+  expect call(List.filled(8, limited) + [ok()]).waited == 63s + 2m
+}
+
+test "server errors and lost replies are retried" {
+  expect call([web.reply(500), :timed_out, come_back_in(503, "30"), ok()])
+    == Outcome { bodies: ["ok"], tries: 4, waited: 33s }
+}
+
+test "a refusal isn't retried" {
+  expect call([web.reply(each(302, 400, 401, 404))])
+    == Outcome { bodies: [none], tries: 1, waited: 0s }
+}
+
+test "a wait that comes with the last try holds back the next call" {
+  expect call(List.filled(6, come_back_in(503, "60")) + [ok()], calls: 2)
+    == Outcome { bodies: [none, "ok"], tries: 7, waited: 6m }
+}
+
+test "after three calls in a row go unanswered, no more are sent" {
+  unanswered = List.filled(6, web.reply(500))
+  expect call(unanswered + unanswered + unanswered, calls: 5).tries == 18
+
+  recovering = unanswered + unanswered + [ok()] + unanswered + [ok()]
+  expect call(recovering, calls: 5).bodies == [none, none, "ok", none, "ok"]
+}
