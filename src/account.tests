@@ -1,0 +1,37 @@
+import ./windows { Span }
+
+const fields: List<Field> = [Field { name: "plan", values: :listed(["free", "team"]) }]
+
+fn window(take fixed: List<Int>, first: Int, last: Int) -> Window {
+  Window { fixed, span: Span { first, last } }
+}
+
+fn paged(take where_read: Window, count: Size, ids: [Str]) -> Coverage {
+  Coverage.new(where_read, count, :pages(Map.of(ids, id => ("{id}", "record {id}"))))
+}
+
+test "a complete account" {
+  account = Account.new(paged(window([], 0, 59), 1, ["a"]), fields, 2, 0)
+  expect account.summary() == "Complete: exported 1 record.\n"
+  expect json.encode(account)
+    == `{"complete":true,"records":1,"records_outside_dates":0,"cap":2,"windows":[`
+      + `{"number":1,"since":"1970-01-01T00:00:00Z","until":"1970-01-01T00:01:00Z","filters":[],`
+      + `"server_count":1,"distinct_records":1,"was_split":false,"status":"complete"}]}`
+}
+
+test "an incomplete account lists every window, and the summary names those at fault" {
+  free = paged(window([7], 0, 0), 3, ["a", "b"])
+  team = Coverage.new(window([7], 1, 1), none, :failure("no answer"))
+  both = Coverage.new(window([7], 0, 1), 4, :pieces([free, team]))
+  account = Account.new(Coverage.new(window([], 7, 7), 4, :pieces([both])), fields, 2, 5)
+
+  expect account.windows.map(entry => entry.piece_of) == [none, 1, 2, 2]
+  instant = "1970-01-01T00:00:07Z to 1970-01-01T00:00:08Z"
+  expect account.summary() == """
+    INCOMPLETE: exported 2 records.
+    Window 3 ({instant}, plan:free): it reaches the cap, and can't be split any further (2 of 3)
+    Window 4 ({instant}, plan:team): its search failed: no answer
+    The service also has 5 other records, outside the dates that were searched.
+
+    """
+}
