@@ -69,7 +69,7 @@ pub SplitBy is FromText {
 
   fn read(text: Str) -> SplitBy? {
     (name, values) = text.cut(':')
-    if name.is_empty() { return none }
+    if name.is_empty() or text.has(';') { return none }  // A semicolon separates two filters.
     SplitBy { field: Field { name, values: try read_values(try values) } }
   }
 }

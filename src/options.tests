@@ -6,8 +6,18 @@ test "a field is a range of numbers or a list of values" {
 }
 
 test "a field that's malformed, or could match a record twice, is refused" {
-  text =
-    each("plan", "plan:", ":a", "plan:a,,b", "plan:a,a", "n:5..4", "n:1..", "n:a..b", "n:1..2,3")
+  text = each(
+    "plan",
+    "plan:",
+    ":a",
+    "plan:a,,b",
+    "plan:a,a",
+    "plan:a;b",
+    "n:5..4",
+    "n:1..",
+    "n:a..b",
+    "n:1..2,3",
+  )
   expect SplitBy.read(text) is none
 }
 

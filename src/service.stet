@@ -23,10 +23,9 @@ pub Service is Search {
 
 // `spans` limit the search on the leading axes.
 fn Service.fetch(edit self, spans: [Span], offset: Size, limit: Size) -> Page {
+  filters = List.filled_by(spans.size, axis => @axes[axis].filter(spans[axis]))
   var url: Url = "?offset={offset}&limit={limit}"
-  for axis, span in spans {
-    url = url.add_query_param("filter", @axes[axis].filter(span))
-  }
+  if not filters.is_empty() { url = url.add_query_param("filter", filters.join(";")) }
 
   body = @caller.get(url)
   read_page(body, @axes, spans) catch e {

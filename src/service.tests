@@ -28,8 +28,8 @@ test "a window becomes filters" {
 
   base = "https://shop.example/customers?offset"
   instant = "filter=created%3A7..7"
-  expect http.sent[0].url == "{base}=99&limit=100&{instant}&filter=plan%3Afree%2Ca%20%26%20b"
-  expect http.sent[1].url == "{base}=0&limit=1&{instant}&filter=plan%3Afree&filter=score%3A-5..0"
+  expect http.sent[0].url == "{base}=99&limit=100&{instant}%3Bplan%3Afree%2Ca%20%26%20b"
+  expect http.sent[1].url == "{base}=0&limit=1&{instant}%3Bplan%3Afree%3Bscore%3A-5..0"
 }
 
 test "a record keeps all of its data, on one line" {
