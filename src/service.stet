@@ -21,6 +21,13 @@ pub Service is Search {
   }
 }
 
+// Counts the customers that are outside a window of dates, or have no creation time.
+pub fn Service.count_outside(edit self, window: Window) -> Size {
+  inside = @fetch(window.spans(), 0, 1).count
+  all = @fetch([], 0, 1).count
+  if all > inside { all - inside } else { 0 }  // Some may be deleted between the two counts.
+}
+
 // `spans` limit the search on the leading axes.
 fn Service.fetch(edit self, spans: [Span], offset: Size, limit: Size) -> Page {
   filters = List.filled_by(spans.size, axis => @axes[axis].filter(spans[axis]))
