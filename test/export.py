@@ -1,0 +1,138 @@
+#!/usr/bin/env python3
+"""Runs the built program, $PROGRAM, against a busy service on the loopback address.
+
+An argument sets the number of customers, for timing a larger export by hand.
+"""
+import bisect
+import json
+import os
+import random
+import subprocess
+import sys
+import threading
+import time
+from http.server import BaseHTTPRequestHandler, ThreadingHTTPServer
+from urllib.parse import parse_qs, urlparse
+
+CAP = 1000
+SIZE = int(sys.argv[1]) if len(sys.argv) > 1 else 50_000
+IMPORTED = 4000
+IMPORT_TIME = 1_600_000_000
+BUSY_SEARCHES = 400
+
+rng = random.Random(1)
+
+
+def customer(number, created):
+    return {
+        "id": number,
+        "created": created,
+        "plan": rng.choice(["free", "team", "pro"]),
+        "name": f"Zoë \"{number}\"\n",
+        "notes": "x" * 200,
+    }
+
+
+# The customers are in order of creation. Those that were imported share one instant.
+rows = [customer(n, IMPORT_TIME) for n in range(IMPORTED)]
+rows += [customer(n, rng.randrange(1_400_000_000, 1_700_000_000)) for n in range(IMPORTED, SIZE)]
+rows.sort(key=lambda row: row["created"])
+times = [row["created"] for row in rows]
+everyone = {row["id"]: row for row in rows}
+searches = 0
+blocked_until = 0
+early_searches = 0
+
+
+def search(filters):
+    found = rows
+    for name, values in (text.split(":") for text in filters):
+        if ".." not in values:
+            found = [row for row in found if row[name] in values.split(",")]
+            continue
+        low, high = map(int, values.split(".."))
+        if name == "created":
+            found = rows[bisect.bisect_left(times, low):bisect.bisect_right(times, high)]
+        else:
+            found = [row for row in found if low <= row[name] <= high]
+    return found
+
+
+class Service(BaseHTTPRequestHandler):
+    protocol_version = "HTTP/1.1"
+    disable_nagle_algorithm = True
+
+    def do_GET(self):
+        global searches, blocked_until, early_searches
+        searches += 1
+        early_searches += time.monotonic() < blocked_until
+        query = parse_qs(urlparse(self.path).query)
+        offset, limit = int(query["offset"][0]), int(query["limit"][0])
+        if self.headers["authorization"] != "Bearer placeholder":
+            return self.respond(401)
+        if offset + limit > CAP:
+            return self.respond(422)
+        if searches == 50:
+            blocked_until = time.monotonic() + 1
+            return self.respond(429, headers={"retry-after": "1"})
+        if searches == 90:
+            return self.respond(502)
+
+        found = search(query["filter"][0].split(";") if "filter" in query else [])
+        self.respond(200, {"total_count": len(found), "items": found[offset:offset + limit]})
+
+        # For a while, customers are deleted just after they've been read, which shifts the pages.
+        if searches < BUSY_SEARCHES and searches % 7 == 0 and found:
+            at = rows.index(found[0])
+            del rows[at], times[at]
+
+    def respond(self, status, body=None, headers={}):
+        data = json.dumps(body).encode()
+        self.send_response(status)
+        for name, value in {"content-length": len(data), **headers}.items():
+            self.send_header(name, value)
+        self.end_headers()
+        self.wfile.write(data)
+
+    def log_message(self, *_):
+        pass
+
+
+server = ThreadingHTTPServer(("127.0.0.1", 0), Service)
+threading.Thread(target=server.serve_forever, daemon=True).start()
+
+
+def export(folder, *options):
+    settings = {
+        "CUSTOMERS_URL": f"http://127.0.0.1:{server.server_port}/customers",
+        "CUSTOMERS_TOKEN": "placeholder",
+    }
+    command = [os.environ["PROGRAM"], folder, *options]
+    code = subprocess.run(command, env=os.environ | settings, timeout=600).returncode
+    with open(f"{folder}/customers.jsonl", encoding="utf-8") as lines:
+        records = [json.loads(line) for line in lines]
+    with open(f"{folder}/account.json", encoding="utf-8") as text:
+        account = json.load(text)
+
+    assert len({record["id"] for record in records}) == len(records) == account["records"]
+    assert all(record == everyone[record["id"]] for record in records)
+    assert account["complete"] == (code == 0)
+    for window in account["windows"]:
+        assert window["server_count"] < CAP or window["was_split"] or window["status"] == "capped"
+    return code, {record["id"] for record in records}, account
+
+
+code, ids, account = export("all", "--split-by", "plan:free,team,pro", "--split-by", f"id:0..{SIZE}")
+assert code == 0 and len(rows) < SIZE and ids == {row["id"] for row in rows}
+assert all(window["server_count"] == window["distinct_records"] for window in account["windows"])
+assert early_searches == 0
+assert os.stat("all/customers.jsonl").st_mode & 0o077 == 0
+print(f"{len(ids)} records in {searches} searches")
+
+# With no field to divide the import by, only its first thousand can be had.
+code, ids, account = export("day", "--since", "2020-09-13", "--until", "2020-09-14", "--passes", "1")
+capped = [window for window in account["windows"] if window["status"] == "capped"]
+assert code == 1
+assert [(window["since"], window["distinct_records"]) for window in capped] == [
+    ("2020-09-13T12:26:40Z", CAP)
+]
