@@ -9,7 +9,7 @@ pub data Account {
   complete: Bool,
   records: Size,
   records_outside_dates: Size,
-  cap: Size,
+  cap: Int,
   windows: List<Entry>,
 }
 
@@ -32,7 +32,7 @@ pub Account is Json
 pub fn Account.new(
   whole: Coverage,
   fields: [Field],
-  cap: Size,
+  cap: Int,
   records_outside_dates: Size,
 ) -> Account {
   claim result.complete == whole.is_accounted_for(cap)
@@ -69,7 +69,7 @@ fn add_entries(
   found: Coverage,
   piece_of: Size?,
   fields: [Field],
-  cap: Size,
+  cap: Int,
 ) {
   claim if every entry in old entries { entry.is_honest(cap) } {
     every entry in entries { entry.is_honest(cap) }

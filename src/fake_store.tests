@@ -14,14 +14,14 @@ pub type Change =
 
 // Each of `changes` is made just before the search with its number, counting from 0.
 pub data FakeStore {
-  cap: Size,
+  cap: Int,
   rows: List<Row>,
   changes: List<(Int, Change)> = [],
   searches: Int = 0,
 }
 
 pub FakeStore is Search {
-  fn page(edit self, window: Window, offset: Size, limit: Size) -> Search.page {
+  fn page(edit self, window: Window, offset: Size, limit: Int) -> Search.page {
     expect offset + limit <= @cap
     due = @changes.filter(((search, _)) => search == @searches).map(((_, change)) => change)
     @searches += 1

@@ -47,7 +47,7 @@ fn export(folder: Path, window: Window, plan: Plan, take api: web.Client) -> Acc
 }
 
 fn report(exit_code: u8, message: Str) -> u8 {
-  io.report(exit_code, "{program_name}: {system.unquoted_line(message)}")
+  io.report(exit_code, "customer-export: {system.unquoted_line(message)}")
 }
 
 fn main() -> u8 {
@@ -57,7 +57,7 @@ fn main() -> u8 {
   )
 
   api = web.from_env(url: "CUSTOMERS_URL", bearer: "CUSTOMERS_TOKEN") catch e {
-    return io.report(exit_bad_setting, "{program_name}: {e}")
+    return io.report(exit_bad_setting, "customer-export: {e}")
   }
 
   account = export(chosen.folder.path(), window, chosen.plan(), web.Client {

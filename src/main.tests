@@ -164,7 +164,7 @@ test "nothing is saved if the service refuses the token or is down" {
   with_shop(() => {
     set_peer("shop", each(:status(401), :down, :stall))
     run = run_command("out {small}")
-    expect run.exit_code == 3 and run.stderr.contains("can't search the service")
+    expect run.exit_code == 3 and run.stderr.contains("customer-export: can't search the service")
     expect is_nothing_saved() and not run.stderr.contains("placeholder")
   })
 }

@@ -7,11 +7,11 @@ pub data Customer { id: Text, json: Text }
 pub data Page { count: Size, customers: List<Customer> }
 
 pub port Search {
-  page(window: Window, offset: Size, limit: Size) within forever -> found(Page) | failed(Text)
+  page(window: Window, offset: Size, limit: Int) within forever -> found(Page) | failed(Text)
 }
 
 // Pages overlap by one record, so it takes two to make progress.
-pub type TwoOrMore = Size where it >= 2
+pub type TwoOrMore = Int where it >= 2
 
 // The service only returns the first `cap` matches of a search.
 pub data Limits { cap: TwoOrMore, page_size: TwoOrMore }
@@ -27,7 +27,7 @@ pub fn page_at(window: Window, offset: Size, limits: Limits) -> Page {
 
 pub fn count(window: Window) -> Size { ask(window, 0, 1).count }
 
-fn ask(window: Window, offset: Size, limit: Size) -> Page {
+fn ask(window: Window, offset: Size, limit: Int) -> Page {
   match Search.page(window, offset, limit) {
     :found(page) => page
     :failed(reason) => fail SearchFailed { reason }

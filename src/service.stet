@@ -16,7 +16,7 @@ pub fn Service.new(take api: web.Client, fields: [Field]) -> Service {
 }
 
 pub Service is Search {
-  fn page(edit self, window: Window, offset: Size, limit: Size) -> Search.page {
+  fn page(edit self, window: Window, offset: Size, limit: Int) -> Search.page {
     :found(@fetch(window.spans(), offset, limit) catch e { return :failed(e.reason) })
   }
 }
@@ -29,7 +29,7 @@ pub fn Service.count_outside(edit self, window: Window) -> Size {
 }
 
 // `spans` limit the search on the leading axes.
-fn Service.fetch(edit self, spans: [Span], offset: Size, limit: Size) -> Page {
+fn Service.fetch(edit self, spans: [Span], offset: Size, limit: Int) -> Page {
   filters = List.filled_by(spans.size, axis => @axes[axis].filter(spans[axis]))
   var url: Url = "?offset={offset}&limit={limit}"
   if not filters.is_empty() { url = url.add_query_param("filter", filters.join(";")) }
