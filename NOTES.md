@@ -13,3 +13,15 @@
 5. A customer who was there all along isn't missing from a complete export because others came and went.
 6. The service isn't asked again before the wait that it demanded is over.
 7. The export and its account appear together or not at all, and never replace an earlier export.
+
+## Other rules
+- A window with exactly as many records as the cap has reached it. If it can't be split, it's incomplete, and the records that could be read are still exported.
+- A window of several pages that shifts or misses its count is split too.
+- There are up to five passes, two seconds apart. A later one asks for counts again, and rereads only what's changed or incomplete. If neither reading of a window is complete, the fuller is kept. A service that never holds still for a pass gives an incomplete export.
+- An instant that was divided by fields is reread as a whole, and its count has to be the same before and after.
+- A customer at such an instant whose field is missing, or isn't among the given values, isn't exported, and the instant is reported as not adding up.
+- The ids 7 and "7" are the same customer.
+- Dates are in UTC. `--since` is included, and is the year 1 by default. `--until` isn't included.
+- A 429 is waited out however often it comes: for its Retry-After (up to a day at a time), or else from 1 s doubling to 1 min. Each wait is logged.
+- A search has a minute to answer. After no answer, a 408 or a 5xx, it's tried six times in all. If it still fails, or is refused, only its window is lost. After three searches in a row go unanswered, the rest aren't sent, and what was read is saved as incomplete.
+- A run that's killed leaves a hidden folder, .partial-tree-of-FOLDER, which the next run into FOLDER removes.
