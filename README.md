@@ -32,7 +32,7 @@ The program sends this, with the token as a bearer token and the filter percent-
 
     {"total_count": 2650, "items": [{"id": 17, "created": 1600000000, "plan": "free"}]}
 
-Ranges include both ends, `created` is in whole Unix seconds, and an `id` is a string or a number. `total_count` is the true number of matches, even beyond the cap. A rate limit is a 429, with or without Retry-After. For another API, change src/service.stet.
+Ranges include both ends, `created` is in whole Unix seconds and never changes, and an `id` is a string or a number. `total_count` is the true number of matches, even beyond the cap. A rate limit is a 429, with or without Retry-After. For another API, change src/service.stet.
 
 ## What's proved, and what's tested
 
@@ -46,4 +46,4 @@ Only tested: the requests and the reading of answers (so that a window's count a
 
 Checked at run time: each record that the service returns is inside the window that was asked for.
 
-An export isn't a snapshot, and may have a customer who was deleted or edited after being read. Counts have one blind spot too. If a customer moves into a part that was already read (in the sort order, or by a `--split-by` field) while, in the same window, another is deleted and a third is added with a past date, every count still matches and the first is missed.
+An export isn't a snapshot, and may have a customer who was deleted or edited after being read. Counts have one blind spot too. If a customer moves into a part that was already read (in the sort order, or by a `--split-by` field) while, in the same window, another is deleted and a third is added, every count still matches and the first is missed.
