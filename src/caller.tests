@@ -49,6 +49,24 @@ test "a wait that comes with the last try holds back the next call" {
     == Outcome { bodies: [none, "ok"], tries: 7, waited: 6m }
 }
 
+test "a wait holds back the next call, whatever status it comes with" {
+  status: u16 = each(200, 204, 302, 401, 403, 404, 408, 429, 500, 503)
+  expect call([come_back_in(status, "30"), ok(), ok()], calls: 2).waited == 30s
+}
+
+test "a wait of more than a day is kept in full" {
+  expect call([come_back_in(429, "172800"), ok()]).waited == 48h
+}
+
+test "a wait isn't sat out if there's no call after it" {
+  expect call([come_back_in(403, "30")]).waited == 0s
+}
+
+test "a body that was cut short isn't used" {
+  cut = web.Response { status: 200, body: copy "ok".bytes, truncated: true }
+  expect call([:response(cut)]).bodies == [none]
+}
+
 test "after three calls in a row go unanswered, no more are sent" {
   unanswered = List.filled(6, web.reply(500))
   expect call(unanswered + unanswered + unanswered, calls: 5).tries == 18

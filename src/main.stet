@@ -11,9 +11,13 @@ import web
 import ./account { Account }
 import ./crawl { Plan }
 import ./options { Options }
+import ./pacing { PacedClient }
 import ./search { Search, SearchFailed }
 import ./service { Service }
 import ./windows { Window }
+
+// Every request goes through the function that keeps to the service's waits.
+claim never uses Http except [PacedClient.send]
 
 const program_name = "customer-export"
 

@@ -1,5 +1,6 @@
 // These tests run the real main against a fake service, on a simulated network, disk and clock.
 import tasks
+import time
 import server/scenarios {
   CommandResult, FakeResponse, PeerRequest, Peers, peer_address, read_file, run_command, set_peer,
 }
@@ -8,10 +9,12 @@ with scenarios
 
 data Row is json.Json { id: Int, created: Int, plan: Text }
 
-// With `is_rate_limited`, every fifth search is told to wait.
+// With `is_rate_limited`, every fifth search is told to wait. So is the search with the number
+// `refused_search`, by a 403 that gives the end of the wait as a date.
 shared type Shop {
   rows: List<Row> = [],
   is_rate_limited: Bool = false,
+  refused_search: Int? = none,
   blocked_until: Moment = Moment.epoch(),
   searches: Int = 0,
 }
@@ -29,6 +32,12 @@ Shop is Peers {
     if @is_rate_limited and @searches % 5 == 0 {
       @blocked_until = request.at + 45s
       return FakeResponse { status: 429, headers: [("retry-after", "45")] }
+    }
+
+    if @refused_search == @searches {
+      @blocked_until = (request.at + 30s).round_down(1s)
+      until = time.format_http(@blocked_until)
+      return FakeResponse { status: 403, headers: [("retry-after", until)] }
     }
 
     offset = request.query.get("offset")?.to_int() else panic("no offset")
@@ -99,6 +108,15 @@ test "every customer is exported once, through rate limits" {
     expect run.exit_code == 0 and run.stdout == "Complete: exported 9 records.\n"
     expect run.stderr.contains("rate limited: waiting 45s")
     expect exported() == customers() and saved_account().complete
+  })
+}
+
+test "a refusal's wait holds back the searches for other windows" {
+  with_shop(() => {
+    Peers.refused_search = each(3..20)
+    run = run_command("out {dates} {small} {both_fields}")
+    expect run.stderr.contains("the service asks for a wait of")
+    expect run.exit_code == 0 and exported() == customers()
   })
 }
 

@@ -20,6 +20,9 @@ IMPORTED = 4000
 IMPORT_TIME = 1_600_000_000
 BUSY_SEARCHES = 400
 
+# The searches that are told to wait: the status, the seconds, and whether the body breaks off.
+WAITS = {21: (403, 1, False), 50: (429, 1, False), 70: (429, 2, True)}
+
 rng = random.Random(1)
 
 
@@ -72,9 +75,10 @@ class Service(BaseHTTPRequestHandler):
             return self.respond(401)
         if offset + limit > CAP:
             return self.respond(422)
-        if searches == 50:
-            blocked_until = time.monotonic() + 1
-            return self.respond(429, headers={"retry-after": "1"})
+        if searches in WAITS:
+            status, seconds, breaks_off = WAITS[searches]
+            blocked_until = time.monotonic() + seconds
+            return self.respond(status, headers={"retry-after": seconds}, breaks_off=breaks_off)
         if searches == 90:
             return self.respond(502)
 
@@ -86,13 +90,14 @@ class Service(BaseHTTPRequestHandler):
             at = rows.index(found[0])
             del rows[at], times[at]
 
-    def respond(self, status, body=None, headers={}):
+    def respond(self, status, body=None, headers={}, breaks_off=False):
         data = json.dumps(body).encode()
         self.send_response(status)
         for name, value in {"content-length": len(data), **headers}.items():
             self.send_header(name, value)
         self.end_headers()
-        self.wfile.write(data)
+        self.wfile.write(data[:1] if breaks_off else data)
+        self.close_connection = breaks_off
 
     def log_message(self, *_):
         pass
