@@ -16,7 +16,7 @@ pub type Coverage {
   pub readonly was_steady: Bool,
   pub readonly distinct: Size,
 }
-  claim @distinct == @source.records().size
+  claim @distinct == @source.gathered().size
 
 pub fn Coverage.new(
   take window: Window,
@@ -50,8 +50,30 @@ pub spec fn Source.has(self, id: Text) -> Bool {
   }
 }
 
+// Whether any page in the window, or in its pieces, had this record for this customer.
+pub spec fn Source.has_record(self, id: Text, record: Text) -> Bool {
+  match self {
+    :pages(records) => records.get(id) == record
+    :pieces(pieces) => any piece in pieces { piece.source.has_record(id, record) }
+    :failure(_) => false
+  }
+}
+
 // Every record in the window or its pieces, by id. One that was read twice is there once.
 pub fn Source.records(self) -> Map<Str, Str> {
+  // No customer who was read is dropped, and none is made up.
+  claim every id: Text { result.has(id) == @has(id) }
+
+  // Each has a record that was read for that customer.
+  claim every id, record in result { @has_record(id, record) }
+
+  claim identical(result, @gathered())
+
+  @gathered()
+}
+
+// Coverage's claim calls this, so it can't have claims of its own that look inside a Coverage.
+fn Source.gathered(self) -> Map<Str, Str> {
   var all = Map<Str, Str>()
   @add_records(edit all)
   all
@@ -60,8 +82,8 @@ pub fn Source.records(self) -> Map<Str, Str> {
 fn Source.add_records(self, edit all: Map<Str, Str>) {
   from self
 
-  // No record that was read is dropped, and none is made up.
   claim every id: Text { all.has(id) == ((old all).has(id) or @has(id)) }
+  claim every id, record in all { (old all).get(id) == record or @has_record(id, record) }
 
   match self {
     :pages(records) => for id, record in records { all[id] = record }

@@ -10,6 +10,7 @@ import system
 import web
 import ./account { Account }
 import ./crawl { Plan }
+import ./jsonl
 import ./options { Options }
 import ./pacing { PacedClient }
 import ./search { Search, SearchFailed }
@@ -38,10 +39,7 @@ fn export(folder: Path, window: Window, plan: Plan, take api: web.Client) -> Acc
       found = with Search = edit service { crawl.cover(window, plan) }
       account = Account.new(found, plan.fields, plan.limits.cap, outside)
 
-      tree.add_file(
-        "customers.jsonl",
-        fill: add => for _, record in found.source.records() { add("{record}\n") },
-      )
+      tree.add_file("customers.jsonl", fill: add => jsonl.write(found.source, add))
       tree.add_file("account.json", fill: add => add("{json.pretty(json.encode(account))}\n"))
       saved = account
     },

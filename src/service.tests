@@ -43,6 +43,19 @@ test "a record keeps all of its data, on one line" {
     == :found(Page { count: 1, customers: [customer] })
 }
 
+test "any record comes out on one line, however the service lays it out" (notes: json.Sample) {
+  item = `{"id":"a","created":7,"notes":` + json.encode(notes.tree()) + "}"
+  expect answer_to(window([], 0, 9), json.pretty(page_of(item)))
+    == :found(Page { count: 1, customers: [Customer { id: "a", json: item }] })
+  expect not item.has('\n')
+}
+
+test "an id is the same whether it's a number or a string" {
+  id = each(`7`, `"7"`, `"\u0037"`)
+  expect answer_to(window([], 0, 9), page_of(`{"created": 7, "id": ` + id + "}")) is :found(page)
+    and page.customers[0].id == "7"
+}
+
 test "a listed value needn't be a string" {
   expect answer_to(window([7], 2, 2), page_of(`{"id": "a", "created": 7, "plan": true}`))
     is :found(_)

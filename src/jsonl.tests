@@ -1,0 +1,16 @@
+import ./coverage { Coverage }
+import ./windows { Span, Window }
+
+fn paged(take records: List<(Text, Text)>) -> Coverage {
+  window = Window { span: Span { first: 0, last: 9 } }
+  Coverage.new(window, records.size, :pages(Map.of_pairs(records)))
+}
+
+test "a customer who was read in two windows has one line, with the later record" {
+  early = paged([("a", "a before its edit"), ("b", "b")])
+  late = paged([("c", "c"), ("a", "a after its edit")])
+
+  var file = List<u8>()
+  write(:pieces([early, late]), bytes => file.extend(bytes))
+  expect file.utf8() == "a after its edit\nb\nc\n"
+}
