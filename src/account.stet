@@ -47,6 +47,10 @@ pub fn Account.new(
 
   claim every entry in result.windows { entry.is_honest(cap) }
 
+  // Every window is listed, once and in order, and nothing else is.
+  claim lists(result.windows, 0, whole.outline(), fields, cap)
+  claim result.windows[0].piece_of is none and names_parents(result.windows, 0, whole.outline())
+
   var entries = List<Entry>()
   add_entries(edit entries, whole, none, fields, cap)
   Account {
@@ -62,6 +66,54 @@ pub fn Account.new(
 spec fn Entry.is_honest(self, cap: Int) -> Bool {
   @status is not :complete
     or (@server_count == @distinct_records and (@was_split or @distinct_records < cap))
+}
+
+// From `start` on, the entries are those of these windows.
+spec fn lists(
+  entries: [Entry],
+  start: Int,
+  windows: [Coverage],
+  fields: [Field],
+  cap: Int,
+) -> Bool {
+  start >= 0 and entries.size == start + windows.size and every at, found in windows {
+    entries[start + at].number == start + at + 1
+      and entries[start + at].describes(found, fields, cap)
+  }
+}
+
+// After the first of those, each names an earlier one that it's a piece of.
+spec fn names_parents(entries: [Entry], start: Int, windows: [Coverage]) -> Bool {
+  start >= 0 and entries.size == start + windows.size and every at in 1..windows.size {
+    entries[start + at].piece_of is some(parent)
+      and start < parent <= start + at
+      and windows[parent - start - 1].has_piece(windows[at].window)
+  }
+}
+
+// The entry has this window's own dates, filters, counts and verdict.
+spec fn Entry.describes(self, found: Coverage, fields: [Field], cap: Int) -> Bool {
+  @has_dates_of(found.window)
+    and @has_filters_of(found.window, fields)
+    and @server_count == found.count
+    and @distinct_records == found.distinct
+    and @was_split == (found.source is :pieces(_))
+    and (@status is :complete) == found.is_accounted_for(cap)
+}
+
+spec fn Entry.has_dates_of(self, window: Window) -> Bool {
+  is_second(@since, window.span_on(0).first) and is_second(@until, window.span_on(0).last + 1)
+}
+
+// A Timestamp can only hold the years 0 to 9999, which are all that --since and --until accept.
+spec fn is_second(time: Timestamp, seconds: Int) -> Bool {
+  if -62_167_219_200 <= seconds <= 253_402_300_799 { time.to_parts() == (seconds, 0) } else { true }
+}
+
+spec fn Entry.has_filters_of(self, window: Window, fields: [Field]) -> Bool {
+  @filters.size == window.fixed.size <= fields.size and every at in 0..@filters.size {
+    if fields[at].filter(window.span_on(at + 1)) returns filter { @filters[at] == filter }
+  }
 }
 
 fn add_entries(
@@ -80,6 +132,11 @@ fn add_entries(
     every entry in entries { entry.status is :complete }
   }
 
+  claim (old entries).is_prefix_of(entries)
+  claim lists(entries, old entries.size, found.outline(), fields, cap)
+  claim names_parents(entries, old entries.size, found.outline())
+  claim entries[old entries.size].piece_of == piece_of
+
   number = entries.size + 1
   created = found.window.spans()[0]
   entries.push(Entry {
@@ -96,7 +153,16 @@ fn add_entries(
   })
 
   if found.source is :pieces(pieces) {
-    for piece in pieces { add_entries(edit entries, piece, number, fields, cap) }
+    for at, piece in pieces {
+      spec listed = [found] + pieces[..at].flat_map(done => done.outline())
+
+      invariant (old entries).is_prefix_of(entries)
+      invariant lists(entries, old entries.size, listed, fields, cap)
+      invariant names_parents(entries, old entries.size, listed)
+      invariant entries[old entries.size].piece_of == piece_of
+
+      add_entries(edit entries, piece, number, fields, cap)
+    }
   }
 }
 

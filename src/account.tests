@@ -35,3 +35,14 @@ test "an incomplete account lists every window, and the summary names those at f
 
     """
 }
+
+test "an entry has a filter for each field, and the earliest and latest dates are exact" {
+  two_fields = fields + [Field { name: "score", values: :numbers(Span { first: -5, last: 5 }) }]
+  entry = Account.new(paged(window([-1, 1], -5, 0), 0, []), two_fields, 2, 0).windows[0]
+  expect entry.filters == ["plan:team", "score:-5..0"]
+  expect "{entry.since} {entry.until}" == "1969-12-31T23:59:59Z 1970-01-01T00:00:00Z"
+
+  always = paged(window([], -62_167_219_200, 253_402_300_798), 0, [])
+  widest = Account.new(always, fields, 2, 0).windows[0]
+  expect "{widest.since} {widest.until}" == "0000-01-01T00:00:00Z 9999-12-31T23:59:59Z"
+}

@@ -41,6 +41,20 @@ pub fn Coverage.into_pieces(take self) -> List<Coverage> {
   }
 }
 
+// This window, and then each of its pieces with their own pieces.
+pub spec fn Coverage.outline(self) -> [Coverage] {
+  claim result.size > 0 and identical(result[0], self)
+
+  match @source {
+    :pieces(pieces) => [self] + pieces.flat_map(piece => piece.outline())
+    :pages(_) | :failure(_) => [self]
+  }
+}
+
+pub spec fn Coverage.has_piece(self, window: Window) -> Bool {
+  @source is :pieces(pieces) and any piece in pieces { piece.window == window }
+}
+
 // Whether any page in the window, or in its pieces, had this customer.
 pub spec fn Source.has(self, id: Text) -> Bool {
   match self {

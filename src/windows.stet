@@ -37,6 +37,10 @@ pub fn Window.spans(self) -> List<Span> {
   @fixed.map(position => Span { first: position, last: position }) + [@span]
 }
 
+pub spec fn Window.span_on(self, axis: Int) -> Span {
+  if @fixed.get(axis) is some(position) { Span { first: position, last: position } } else { @span }
+}
+
 pub fn Window.is_instant(self) -> Bool { @fixed.is_empty() and @span.first == @span.last }
 
 pub spec fn Window.contains(self, positions: [Int]) -> Bool {
