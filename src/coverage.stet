@@ -1,5 +1,5 @@
 // What was found in each window, and whether that's all of it.
-import ./windows { Window }
+import ./windows { Field, Window }
 
 // Each customer's JSON, by its id.
 pub type Records = Map<Text, Text>
@@ -152,3 +152,35 @@ pub fn Coverage.status(self, cap: Int) -> Status {
 }
 
 pub fn Coverage.is_complete(self, cap: Int) -> Bool { @status(cap) is :complete }
+
+// Wherever a window was split, its pieces share out its customers.
+pub spec fn Coverage.is_well_divided(self, fields: [Field]) -> Bool {
+  match @source {
+    :pieces(pieces) => @window.is_divided_into(pieces.map(piece => piece.window), fields)
+      and every piece in pieces { piece.is_well_divided(fields) }
+    :pages(_) | :failure(_) => true
+  }
+}
+
+// How many of the windows that weren't split have this customer.
+pub spec fn Coverage.unsplit_windows_with(self, positions: [Int]) -> Int {
+  match @source {
+    :pieces(pieces) => pieces.sum(piece => piece.unsplit_windows_with(positions))
+    :pages(_) | :failure(_) => if @window.contains(positions) { 1 } else { 0 }
+  }
+}
+
+// However deep the splitting goes, no customer falls between two windows, or is in both.
+pub proof fn nobody_falls_between(found: Coverage, fields: [Field], positions: List<Int>) {
+  require found.is_well_divided(fields), windows.has_given_values(positions, fields)
+  claim found.unsplit_windows_with(positions)
+    == if found.window.contains(positions) { 1 } else { 0 }
+
+  if found.source is :pieces(pieces) {
+    prove every piece in pieces {
+      piece.unsplit_windows_with(positions) == if piece.window.contains(positions) { 1 } else { 0 }
+    } by {
+      nobody_falls_between(piece, fields, positions)
+    }
+  }
+}

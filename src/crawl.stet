@@ -14,6 +14,9 @@ pub data Plan { fields: List<Field>, limits: Limits, passes: Passes }
 const pause_between_passes = 2s
 
 pub fn cover(window: Window, plan: Plan) -> Coverage {
+  // After any number of passes, the pieces that are kept are those of their windows.
+  claim result.window == window and result.is_well_divided(plan.fields)
+
   var found = explore(window, plan)
   for _ in 1..plan.passes {
     if found.is_complete(plan.limits.cap) or tasks.sleep(pause_between_passes) is not :woke {
@@ -28,12 +31,18 @@ pub fn cover(window: Window, plan: Plan) -> Coverage {
 
 // Reads everything in a window. A search that fails costs only the window that it was for.
 fn explore(window: Window, plan: Plan) -> Coverage {
+  claim result.window == window and result.is_well_divided(plan.fields)
+
   read_or_split(window, plan) catch search.SearchFailed(e) {
     Coverage.new(window, none, :failure(e.reason))
   }
 }
 
 fn read_or_split(window: Window, plan: Plan) -> Coverage {
+  claim if succeeds {
+    result.window == window and result.is_well_divided(plan.fields)
+  }
+
   pieces = window.pieces(plan.fields)
   first = search.page_at(window, 0, plan.limits)
   count = first.count
@@ -53,6 +62,9 @@ fn read_or_split(window: Window, plan: Plan) -> Coverage {
 }
 
 fn split(window: Window, count: Size, pieces: [Window], plan: Plan) -> Coverage {
+  proved require window.is_divided_into(pieces, plan.fields)
+  claim result.window == window and result.is_well_divided(plan.fields)
+
   found = pieces.map(piece => explore(piece, plan))
   if not window.is_instant() { return Coverage.new(window, count, :pieces(found)) }
 
@@ -65,6 +77,9 @@ fn split(window: Window, count: Size, pieces: [Window], plan: Plan) -> Coverage 
 
 // Asks for the window's count again, and rereads the parts that are incomplete or have changed.
 fn recheck(take earlier: Coverage, plan: Plan) -> Coverage {
+  proved require earlier.is_well_divided(plan.fields)
+  claim result.window == earlier.window and result.is_well_divided(plan.fields)
+
   cap = plan.limits.cap
   window = copy earlier.window
   count = search.count(window) catch search.SearchFailed(_) { return earlier }

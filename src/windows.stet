@@ -49,6 +49,31 @@ pub spec fn Window.contains(self, positions: [Int]) -> Bool {
     and @span.first <= positions[@fixed.size] <= @span.last
 }
 
+// Whether a customer has one of the given values in every field.
+pub spec fn has_given_values(positions: [Int], fields: [Field]) -> Bool {
+  positions.size == fields.size + 1 and every at, field in fields {
+    match field.values {
+      :numbers(span) => span.first <= positions[at + 1] <= span.last
+      :listed(choices) => 0 <= positions[at + 1] < choices.size
+    }
+  }
+}
+
+// No piece has a customer from outside the window, or one that another piece has. Each of the
+// window's customers is in a piece, unless it has a value that wasn't given.
+pub spec fn Window.is_divided_into(self, pieces: [Window], fields: [Field]) -> Bool {
+  every positions: List<Int> {
+    holders = pieces.count(piece => piece.contains(positions))
+    if not @contains(positions) {
+      holders == 0
+    } else if has_given_values(positions, fields) or @span.first < @span.last {
+      holders == 1
+    } else {
+      holders <= 1
+    }
+  }
+}
+
 // Returns smaller windows to search in place of this one, or nothing if it can't be split. Turning
 // to the next field gives one piece, which leaves out any customer whose value isn't among the
 // field's. The counts show that.
@@ -63,6 +88,9 @@ pub fn Window.pieces(self, fields: [Field]) -> List<Window> {
         and not (result[0].contains(positions) and result[1].contains(positions))
     }
   }
+
+  // That holds for turning to the next field too, for the customers whose values were given.
+  claim result.is_empty() or @is_divided_into(result, fields)
 
   if @span.first < @span.last {
     middle = midpoint(@span)
