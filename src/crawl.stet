@@ -2,7 +2,7 @@
 import tasks
 import ./coverage { Coverage }
 import ./paging
-import ./search { Limits }
+import ./search { Limits, Search }
 import ./windows { Field, Window }
 
 pub type Passes = Int where it >= 1
@@ -16,6 +16,20 @@ const pause_between_passes = 2s
 pub fn cover(window: Window, plan: Plan) -> Coverage {
   // After any number of passes, the pieces that are kept are those of their windows.
   claim result.window == window and result.is_well_divided(plan.fields)
+
+  // A window is only ever judged against a count that the service gave for that window.
+  claim before Coverage.new(judged, count, _, _) {
+    if count is some(number) { search.gave_count(judged, number) }
+  }
+
+  claim before Coverage.recounted(earlier, count) { search.gave_count(earlier.window, count) }
+
+  // The records that a window starts with are its own first page.
+  claim before paging.read(paged, first, _) {
+    any Search.page(asked, offset, _) returned :found(page) {
+      asked == paged and offset == 0 and page == first
+    }
+  }
 
   var found = explore(window, plan)
   for _ in 1..plan.passes {

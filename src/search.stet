@@ -6,6 +6,10 @@ pub data Customer { id: Text, json: Text }
 // `count` is the number of matches in the whole window, even beyond the cap.
 pub data Page { count: Size, customers: List<Customer> }
 
+pub spec fn Page.has(self, id: Text, json: Text) -> Bool {
+  any customer in @customers { customer.id == id and customer.json == json }
+}
+
 pub port Search {
   page(window: Window, offset: Size, limit: Int) within forever -> found(Page) | failed(Text)
 }
@@ -26,6 +30,10 @@ pub fn page_at(window: Window, offset: Size, limits: Limits) -> Page {
 }
 
 pub fn count(window: Window) -> Size { ask(window, 0, 1).count }
+
+pub spec fn gave_count(window: Window, number: Int) -> Bool {
+  any Search.page(asked, _, _) returned :found(page) { asked == window and page.count == number }
+}
 
 fn ask(window: Window, offset: Size, limit: Int) -> Page {
   match Search.page(window, offset, limit) {
