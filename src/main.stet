@@ -20,6 +20,13 @@ import ./windows { Window }
 // Every request goes through the function that keeps to the service's waits.
 claim never uses Http except [PacedClient.send]
 
+// Files are only written as one new folder, which never takes the place of another.
+claim never uses files except [file_trees.save_tree_with, file_trees.TreeWriter.add_file]
+
+claim before file_trees.save_tree_with(_, options, _) {
+  options.durable and not options.replace_target
+}
+
 const program_name = "customer-export"
 
 const exit_complete: u8 = 0
@@ -30,6 +37,21 @@ const exit_nothing_saved: u8 = 3
 // The folder appears with both of its files or not at all. The searching is done while it's being
 // made, so that a folder that exists or can't be written is found before hours of work.
 fn export(folder: Path, window: Window, plan: Plan, take api: web.Client) -> Account {
+  // The lines and the account both come from one crawl, of the window that was asked for.
+  claim crawl.cover.calls.size <= 1
+  claim before crawl.cover(covered, used) { covered == window and used == plan }
+  claim before jsonl.write(source, _) {
+    any crawl.cover returned found { identical(source, found.source) }
+  }
+
+  claim if succeeds {
+    any crawl.cover returned found {
+      result == Account.new(found, plan.fields, plan.limits.cap, result.records_outside_dates)
+    }
+  }
+
+  claim if succeeds { jsonl.write returned _ }
+
   var service = Service.new(api, plan.fields), saved: Account? = none
   file_trees.save_tree_with(
     folder,
@@ -53,6 +75,13 @@ fn report(exit_code: u8, message: Str) -> u8 {
 }
 
 fn main() -> u8 {
+  // Once an export is saved, the exit code is 0 if it's complete, and 1 if it isn't.
+  claim every export returned saved {
+    result == if saved.complete { 0 } else { 1 }
+  }
+
+  claim if export failed _ { result == 3 }
+
   chosen = cli.read<Options>(program_name) catch e { return cli.report(e) }
   window = chosen.window(Clock.now()) else return cli.report(
     cli.invalid(program_name, "--since has to be before --until, or before now")

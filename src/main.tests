@@ -3,6 +3,7 @@ import tasks
 import time
 import server/scenarios {
   CommandResult, FakeResponse, PeerRequest, Peers, peer_address, read_file, run_command, set_peer,
+  write_file,
 }
 
 with scenarios
@@ -164,6 +165,22 @@ test "an earlier export is left alone, and that's found before any search" {
     Peers.searches = 0
     expect run_command("out {small}").exit_code == 3
     expect Peers.searches == 0 and exported() == customers()
+  })
+}
+
+test "a folder that someone makes during the run isn't replaced" {
+  with_shop(() => {
+    Peers.is_rate_limited = true
+    (run, _) = tasks.all(
+      () => run_command("out {dates} {small} {both_fields}"),
+      () => {
+        _ = tasks.sleep(10s)
+        write_file("out/notes.txt", "mine")
+      },
+    )
+
+    expect run.exit_code == 3 and Peers.searches > 5
+    expect read_file("out/notes.txt") == "mine" and is_nothing_saved()
   })
 }
 
