@@ -1,6 +1,7 @@
 # Notes
 
 ## Open questions about the spec
+- **Are counts enough for rule 5?** They can't keep it in the three cases under "What counts can't reveal" in README.md. One needs no move or edit: a visitor who's counted in place of a customer whose `--split-by` value wasn't given. Reading everything twice would make these rarer, at twice the searches. Ruling them out takes more from the service, such as a snapshot or a cursor. For now the spec's test of "complete" stands.
 - **Which service is it?** The spec names none, so README.md describes the search API that the program expects. Only src/service.stet knows it.
 - **Which other fields can divide an instant?** The user names them, with their values. The program doesn't guess.
 - **What does "every record" mean while customers keep signing up?** By default, those created before the run began. Any others are counted in the account, and don't make the export incomplete.
@@ -19,7 +20,7 @@
 - A window of several pages that shifts or misses its count is split too.
 - There are up to five passes, two seconds apart. A later one asks for counts again, and rereads only what's changed or incomplete. If neither reading of a window is complete, the fuller is kept. A service that never holds still for a pass gives an incomplete export.
 - An instant that was divided by fields is reread as a whole, and its count has to be the same before and after.
-- A customer at such an instant whose field is missing, or isn't among the given values, isn't exported, and the instant is reported as not adding up.
+- A customer at such an instant whose field is missing, or isn't among the given values, isn't exported, and the instant is reported as not adding up, unless others came and went meanwhile (see the first question).
 - The ids 7 and "7" are the same customer.
 - Dates are in UTC. `--since` is included, and is the year 1 by default. `--until` isn't included.
 - A Retry-After holds back the next search, whatever its status and however long it is. If it's a date, it's read by this machine's clock. Each is logged. A run with no search left doesn't wait, and a new run knows nothing of an earlier one's wait.

@@ -46,4 +46,14 @@ Only tested: the requests and the reading of answers (so that a window's count a
 
 Checked at run time: each record that the service returns is inside the window that was asked for.
 
-An export isn't a snapshot, and may have a customer who was deleted or edited after being read. Counts have one blind spot too. If a customer moves into a part that was already read (in the sort order, or by a `--split-by` field) while, in the same window, another is deleted and a third is added, every count still matches and the first is missed.
+## What counts can't reveal
+
+An export isn't a snapshot, and may have a customer who was deleted or edited after being read.
+
+A complete export can also miss a customer who was there all along. For that, someone has to be added to the customer's window of dates, and someone deleted from it, between that window's first search and its last. One visitor who comes and goes can be both. And in that time, one of these has to be true too:
+
+- The customer gets ahead of another in the sort order, whichever of the two moved.
+- The window is an instant that was divided by `--split-by`, and one of those fields of the customer is edited.
+- It's such an instant, and the customer lacks one of those fields, or has a value that you didn't give.
+
+So it's safest if the service sorts by something that never changes, and you split by such a field with all of its values, as in `id:0..99999999`. src/blind_spots.tests shows each case, and searches 100,000 small, busy services for any other.

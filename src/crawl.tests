@@ -131,7 +131,7 @@ type Event =
   | outage
 
 // Customers come and go while the others stay as they are, or else they leave, move and are edited.
-// Counts can't reveal every mix of all of those at once (see README.md).
+// Counts can't reveal every mix of all of those at once, which blind_spots.tests tries.
 test "whoever was there all along is in a complete export" (
   drawn: List<Drawn>,
   events: List<(SearchNumber, Event)>,

@@ -9,8 +9,12 @@ pub type Change =
   | delete(id: Text)
   | insert(index: Size, Row)
   | move_to_front(id: Text)
+  | move(id: Text, index: Size)
   | update(Row)
   | fail_search
+
+// A search, and all of the service's customers at that moment.
+pub data Snapshot { asked: Window, rows: List<Row> }
 
 // Each of `changes` is made just before the search with its number, counting from 0.
 pub data FakeStore {
@@ -18,6 +22,7 @@ pub data FakeStore {
   rows: List<Row>,
   changes: List<(Int, Change)> = [],
   searches: Int = 0,
+  history: List<Snapshot> = [],
 }
 
 pub FakeStore is Search {
@@ -26,6 +31,7 @@ pub FakeStore is Search {
     due = @changes.filter(((search, _)) => search == @searches).map(((_, change)) => change)
     @searches += 1
     for change in due { @apply(change) }
+    @history.push(Snapshot { asked: window, rows: @rows })
     if due.has(:fail_search) { return :failed("no answer") }
 
     matches = @rows.filter(row => is_match(row, window))
@@ -40,6 +46,10 @@ fn FakeStore.apply(edit self, change: Change) {
     :delete(id) => @rows.retain(row => row.id != id)
     :insert(index, row) => @rows.insert(min(index, @rows.size), row)
     :move_to_front(id) => @rows.sort_by(row => row.id != id)
+    :move(id, index) => if @rows.find_where(row => row.id == id) is some(at) {
+      moved = @rows.remove(at)
+      @rows.insert(min(index, @rows.size), moved)
+    }
     :update(updated) => for edit row in @rows {
       if row.id == updated.id { row = updated }
     }
@@ -47,7 +57,7 @@ fn FakeStore.apply(edit self, change: Change) {
   }
 }
 
-fn is_match(row: Row, window: Window) -> Bool {
+pub fn is_match(row: Row, window: Window) -> Bool {
   for axis, position in window.fixed {
     if row.positions[axis] != position { return false }
   }
