@@ -24,6 +24,8 @@ pub fn Coverage.new(
   take source: Source,
   was_steady: Bool = true,
 ) -> Coverage {
+  claim if source is :pages(records) { result.distinct == records.size }
+
   distinct = source.records().size
   Coverage { window, count, source, was_steady, distinct }
 }
@@ -98,6 +100,7 @@ fn Source.add_records(self, edit all: Map<Str, Str>) {
 
   claim every id: Text { all.has(id) == ((old all).has(id) or @has(id)) }
   claim every id, record in all { (old all).get(id) == record or @has_record(id, record) }
+  claim if self is :pages(records) and (old all).is_empty() { all.size == records.size }
 
   match self {
     :pages(records) => for id, record in records { all[id] = record }

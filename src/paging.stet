@@ -1,6 +1,7 @@
 // Reads one window a page at a time, and notices if its records shift meanwhile.
 import ./coverage { Coverage, Records }
 import ./search { Customer, Limits, Page, Search }
+import ./stayer { Stayer }
 import ./windows { Window }
 
 // Reads the rest of a window, up to the cap, given its first page.
@@ -24,6 +25,14 @@ pub fn read(window: Window, take first: Page, limits: Limits) -> Coverage {
     }
   }
 
+  // However others come and go, a customer who keeps their place in the order is in a reading
+  // that's complete.
+  claim every stayer: Stayer {
+    if succeeds and stayer.is_there_throughout(first) and result.is_accounted_for(limits.cap) {
+      result.source.has(stayer.id)
+    }
+  }
+
   var records = Records(), page = first, offset: Size = 0, was_steady = true
   loop {
     invariant every id, json in records { was_sent(old first, id, json) }
@@ -34,9 +43,31 @@ pub fn read(window: Window, take first: Page, limits: Limits) -> Coverage {
       }
     }
 
-    for customer in page.customers { records[customer.id] = customer.json }
+    invariant if offset == 0 { records.is_empty() }
+    invariant if was_steady and offset > 0 {
+      records.size <= offset + 1 and page.customers.size > 0 and records.has(page.customers[0].id)
+    }
+
+    invariant every stayer: Stayer {
+      if stayer.is_there_throughout(old first) {
+        stayer.fits(page, offset)
+          and (offset == 0
+            or not was_steady
+            or records.has(stayer.id)
+            or stayer.ahead.has(page.customers[0].id))
+      }
+    }
+
+    keep(edit records, page.customers)
 
     end = offset + page.customers.size
+    prove if was_steady { records.size <= end }
+    prove every stayer: Stayer {
+      if was_steady and end >= page.count and stayer.is_there_throughout(old first) {
+        records.has(stayer.id)
+      }
+    }
+
     if end >= min(page.count, limits.cap) or page.customers.size < 2 { break }
 
     offset = end - 1
@@ -45,7 +76,29 @@ pub fn read(window: Window, take first: Page, limits: Limits) -> Coverage {
     page = next
   }
 
-  Coverage.new(window, page.count, :pages(records), was_steady)
+  spec kept = records
+  found = Coverage.new(window, page.count, :pages(records), was_steady)
+  prove if found.is_accounted_for(limits.cap) { was_steady and kept.size == page.count }
+  prove every id: Text { found.source.has(id) == kept.has(id) }
+  found
+}
+
+fn keep(edit records: Records, customers: [Customer]) {
+  claim records.size <= old records.size + customers.size
+  claim if customers.size > 0 and (old records).has(customers[0].id) {
+    records.size < old records.size + customers.size
+  }
+
+  claim every id: Text {
+    records.has(id) == ((old records).has(id) or any customer in customers { customer.id == id })
+  }
+
+  claim every id, json in records {
+    (old records).get(id) == json
+      or any customer in customers { customer.id == id and customer.json == json }
+  }
+
+  for customer in customers { records[customer.id] = customer.json }
 }
 
 spec fn was_sent(first: Page, id: Text, json: Text) -> Bool {
