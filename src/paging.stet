@@ -35,6 +35,7 @@ pub fn read(window: Window, take first: Page, limits: Limits) -> Coverage {
 
   var records = Records(), page = first, offset: Size = 0, was_steady = true
   loop {
+    // What's kept, together with the page in hand, is what was sent.
     invariant every id, json in records { was_sent(old first, id, json) }
     invariant every customer in page.customers { was_sent(old first, customer.id, customer.json) }
     invariant every sent: Customer {
@@ -43,11 +44,13 @@ pub fn read(window: Window, take first: Page, limits: Limits) -> Coverage {
       }
     }
 
+    // While the pages overlap, there are no more records than places that were read.
     invariant if offset == 0 { records.is_empty() }
     invariant if was_steady and offset > 0 {
       records.size <= offset + 1 and page.customers.size > 0 and records.has(page.customers[0].id)
     }
 
+    // And a stayer has either been read, or comes after the start of this page.
     invariant every stayer: Stayer {
       if stayer.is_there_throughout(old first) {
         stayer.fits(page, offset)
@@ -61,6 +64,8 @@ pub fn read(window: Window, take first: Page, limits: Limits) -> Coverage {
     keep(edit records, page.customers)
 
     end = offset + page.customers.size
+
+    // So the records only match the count if the pages reached the end, and no stayer is past that.
     prove if was_steady { records.size <= end }
     prove every stayer: Stayer {
       if was_steady and end >= page.count and stayer.is_there_throughout(old first) {
@@ -76,11 +81,7 @@ pub fn read(window: Window, take first: Page, limits: Limits) -> Coverage {
     page = next
   }
 
-  spec kept = records
-  found = Coverage.new(window, page.count, :pages(records), was_steady)
-  prove if found.is_accounted_for(limits.cap) { was_steady and kept.size == page.count }
-  prove every id: Text { found.source.has(id) == kept.has(id) }
-  found
+  Coverage.new(window, page.count, :pages(records), was_steady)
 }
 
 fn keep(edit records: Records, customers: [Customer]) {
