@@ -24,6 +24,8 @@ pub fn Coverage.new(
   take source: Source,
   was_steady: Bool = true,
 ) -> Coverage {
+  claim result.window == window and result.count == count and result.was_steady == was_steady
+  claim identical(result.source, source)
   claim if source is :pages(records) { result.distinct == records.size }
 
   distinct = source.records().size
@@ -32,6 +34,9 @@ pub fn Coverage.new(
 
 // The same records, against a newer count. If that has changed, they're out of date.
 pub fn Coverage.recounted(take self, count: Size) -> Coverage {
+  claim result.count == count
+  claim if @count != count { not result.was_steady }
+
   was_steady = @was_steady and @count == count
   Coverage { ..self, count, was_steady }
 }

@@ -52,6 +52,9 @@ fn export(folder: Path, window: Window, plan: Plan, take api: web.Client) -> Acc
 
   claim if succeeds { jsonl.write returned _ }
 
+  // A second client wouldn't know of the waits that the first was given.
+  claim PacedClient.new.calls.size <= 1
+
   var service = Service.new(api, plan.fields), saved: Account? = none
   file_trees.save_tree_with(
     folder,
