@@ -32,19 +32,23 @@ The program sends this, with the token as a bearer token and the filter percent-
 
     {"total_count": 2650, "items": [{"id": 17, "created": 1600000000, "plan": "free"}]}
 
-Ranges include both ends, `created` is in whole Unix seconds and never changes, and an `id` is a string or a number. `total_count` is the true number of matches, even beyond the cap. A rate limit is a 429, with or without Retry-After. For another API, change src/service.stet.
+Ranges include both ends, `created` is in whole Unix seconds and never changes, and an `id` is a string or a number. `total_count` is the true number of matches, even beyond the cap. A rate limit is a 429, with or without Retry-After, and a Retry-After on any other answer is obeyed too. For another API, change src/service.stet.
 
 ## What's proved, and what's tested
 
-Proved:
+Proved, each with where its proof stops:
 
-- The account says `complete` exactly when every window, split or not, has as many distinct records as its count, wasn't marked as shifted, and was split if it reached the cap. No window is listed as complete if it misses its count, or reached the cap and wasn't split.
-- Gathering the windows' records by id drops none and adds none. The account's `records` is the number gathered, and if it's complete, that's the count for the whole search.
-- Halving a window puts each of its customers in exactly one half. There are pieces to split into for any window but a single point with no field left.
+- **The export.** Every customer in the pages of the account's windows gets exactly one line, with a record that was read for that id. There are as many lines as the account's `records`, and if it's complete, that's the count for the whole search. Finding a record's id in the JSON, and putting a line's bytes in the file, are only tested.
+- **The verdict.** The account says `complete` exactly when every window, split or not, has as many distinct records as its count, wasn't marked as shifted, and was split if it reached the cap. A saved export exits with 0 if so, and with 1 if not. Each count is one that a search for that window returned, and paging a window keeps every id that its searches returned and no other. Turning a search into a request, and the answer into a count and records, are only tested.
+- **The account.** It lists every window that the crawl kept, in order, with its own dates, filters, count and distinct records, the window that it's a piece of, and whether it's complete. The wording of a filter, the reason that's given for an incomplete window, and writing account.json are only tested.
+- **Splitting.** At any depth and after any pass, a window's pieces don't overlap or reach outside it. Each customer in the dates is in exactly one unsplit window, provided that its `--split-by` values are among those given. Any window can be split but a single point with no field left. Choosing to split, and getting the dates and fields from the command line, are only tested.
+- **Paging.** If a window's pages are judged complete, they have every customer who was in it throughout and changed places with nobody in the sort order, however others came and went. That supposes that the service's pages and counts are true. Noticing moves and edits, and carrying this through split windows and later passes, are only tested.
+- **Waits.** Every request goes through one function, which first pauses for the wait in the last answer, whatever that answer's status. Reading Retry-After, and that the pause lasts that long, are only tested. An answer whose headers can't be read demands no wait.
+- **Files.** The program only touches files through the library's save of a whole folder, which it never allows to replace another. That both files then appear or neither is only tested.
 
-Only tested: the requests and the reading of answers (so that a window's count and records are what the server sent), paging and noticing shifts, choosing to split, the later passes, rate limits and retries, writing one line for each id, the exit code, and that both files appear or neither. The tests include generated customers that change between searches, and simulated network and disk faults.
+Also only tested: that a quiet service is exported in full, retries, the waits after a 429 that names none, and the printed summary. The tests include generated customers that change between searches, and simulated network and disk faults.
 
-Checked at run time: each record that the service returns is inside the window that was asked for.
+Checked at run time: each record that the service returns is inside the window that was asked for, and no record has a line break.
 
 ## What counts can't reveal
 
