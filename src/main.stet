@@ -24,7 +24,7 @@ claim never uses Http except [PacedClient.send]
 claim never uses files except [file_trees.save_tree_with, file_trees.TreeWriter.add_file]
 
 claim before file_trees.save_tree_with(_, options, _) {
-  options.durable and not options.replace_target
+  options.durable and not options.replace_target and not options.allow_empty_target
 }
 
 const program_name = "customer-export"
