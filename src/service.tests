@@ -56,6 +56,16 @@ test "an id is the same whether it's a number or a string" {
     and page.customers[0].id == "7"
 }
 
+test "ids that are strings of digits can be searched by a range" {
+  var http = web.FakeHttp { replies: [web.reply(200, page_of(`{"id": "17", "created": 7}`))] }
+  var service = Service.new(web.Client { site: web.site("https://shop.example/customers") }, [
+    Field { name: "id", values: :numbers(Span { first: 0, last: 99 }) },
+  ])
+
+  answer = with Http = edit http { service.page(window([7], 0, 99), 0, 10) }
+  expect answer is :found(page) and page.customers[0].id == "17"
+}
+
 test "a listed value needn't be a string" {
   expect answer_to(window([7], 2, 2), page_of(`{"id": "a", "created": 7, "plan": true}`))
     is :found(_)
