@@ -66,6 +66,28 @@ test "ids that are strings of digits can be searched by a range" {
   expect answer is :found(page) and page.customers[0].id == "17"
 }
 
+// The ways that services write a whole number.
+fn spellings(number: Int) -> List<Text> { ["{number}", "\"{number}\"", "{number}.0", "{number}e0"] }
+
+test "a number is in a range by its value, however it's written" (number: Int, span: Span) {
+  searched = each(span, Span { first: number, last: number })
+  for written in spellings(number) {
+    as_time = answer_to(Window { span: searched }, page_of(`{"id": 1, "created": ` + written + "}"))
+    as_field = answer_to(
+      Window { fixed: [7, 0], span: searched },
+      page_of(`{"id": 1, "created": 7, "plan": "free", "score": ` + written + "}"),
+    )
+
+    expect (as_time is :found(_)) == (searched.first <= number <= searched.last)
+    expect (as_field is :found(_)) == (searched.first <= number <= searched.last)
+  }
+}
+
+test "what isn't a whole number is in no range" {
+  written = each("0.5", `"0.5"`, `""`, `"one"`, "null", "true", "[1]", "1e30")
+  expect answer_to(window([], 0, 9), page_of(`{"id": 1, "created": ` + written + "}")) is :failed(_)
+}
+
 test "a listed value needn't be a string" {
   expect answer_to(window([7], 2, 2), page_of(`{"id": "a", "created": 7, "plan": true}`))
     is :found(_)
