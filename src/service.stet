@@ -58,12 +58,18 @@ fn read_page(body: [u8], axes: [Field], spans: [Span]) -> Page {
 
 fn is_within(value: json.Node, field: Field, span: Span) -> Bool {
   match field.values {
-    :numbers(_) => value.as_int() is some(number) and span.has(number)
+    :numbers(_) => whole_number(value) is some(number) and span.has(number)
     :listed(choices) => {
       word: Text = if value.as_text() is some(text) { text } else { value.json() }
       choices.find(word) is some(index) and span.has(index)
     }
   }
+}
+
+// A service may write 17 as "17" or as 17.0.
+fn whole_number(value: json.Node) -> Int? {
+  if value.as_text() is some(digits) { return digits.to_int() }
+  value.decimal(Int.min_value(), Int.max_value(), places: 0) catch _ { none }
 }
 
 fn read_id(id: json.Node) -> Text {
