@@ -43,6 +43,12 @@ test "a record keeps all of its data, on one line" {
     == :found(Page { count: 1, customers: [customer] })
 }
 
+test "a record that repeats a name is kept as it came" {
+  item = `{"id":"a","created":7,"custom":{"phone":"1","phone":"2"}}`
+  expect answer_to(window([], 0, 9), page_of(item))
+    == :found(Page { count: 1, customers: [Customer { id: "a", json: item }] })
+}
+
 test "any record comes out on one line, however the service lays it out" (notes: json.Sample) {
   item = `{"id":"a","created":7,"notes":` + json.encode(notes.tree()) + "}"
   expect answer_to(window([], 0, 9), json.pretty(page_of(item)))
