@@ -22,6 +22,7 @@
 - An instant that was divided by fields is reread as a whole, and its count has to be the same before and after.
 - A customer at such an instant whose field is missing, or isn't among the given values, isn't exported, and the instant is reported as not adding up, unless others came and went meanwhile (see the first question).
 - The ids 7 and "7" are the same customer. In a range, 7, "7" and 7.0 are the same number.
+- A record that repeats a name is exported with both values. If that's its id or a field that's searched, the last one counts.
 - Dates are in UTC. `--since` is included, and is the year 1 by default. `--until` isn't included.
 - A Retry-After holds back the next search, whatever its status and however long it is. If it's a date, it's read by this machine's clock. Each is logged. A run with no search left doesn't wait, and a new run knows nothing of an earlier one's wait.
 - A 429 is waited out however often it comes. With no Retry-After, the waits go from 1 s doubling to 1 min, and are logged too.

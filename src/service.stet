@@ -40,8 +40,11 @@ fn Service.fetch(edit self, spans: [Span], offset: Size, limit: Int) -> Page {
   }
 }
 
+// Records are passed on as they came, so they may repeat a name or nest to any depth.
+const any_valid_json = json.Options { allow_duplicates: true, keep_deeper_raw: true }
+
 fn read_page(body: [u8], axes: [Field], spans: [Span]) -> Page {
-  answer = json.parse(body)
+  answer = json.parse_with(body, any_valid_json)
   count = answer.at("total_count").int(min: 0, max: Size.largest())
   customers = answer.at("items").list(f: item => {
     // If the service ignored a filter, splitting would go on and on without thinning the crowd.

@@ -43,8 +43,9 @@ test "a record keeps all of its data, on one line" {
     == :found(Page { count: 1, customers: [customer] })
 }
 
-test "a record that repeats a name is kept as it came" {
-  item = `{"id":"a","created":7,"custom":{"phone":"1","phone":"2"}}`
+test "a record that repeats a name, or is deeply nested, is kept as it came" {
+  custom: Text = each(`{"phone":"1","phone":"2"}`, "[".repeat(300) + "]".repeat(300))
+  item = `{"id":"a","created":7,"custom":` + custom + "}"
   expect answer_to(window([], 0, 9), page_of(item))
     == :found(Page { count: 1, customers: [Customer { id: "a", json: item }] })
 }
