@@ -67,6 +67,18 @@ test "a window that shifts is split, without waiting for another pass" {
   expect found.is_complete(cap) and found.distinct == 4
 }
 
+test "a window that shifts is split, though the service gives smaller pages than were asked for" {
+  var store = FakeStore {
+    cap,
+    rows: created_at([0, 1, 15]),
+    changes: [(1, :move_to_front("2"))],
+    largest_page: 2,
+  }
+
+  found = with Search = edit store { explore(all_time(), plan) }
+  expect found.is_complete(cap) and found.distinct == 3
+}
+
 test "after deletions, only the windows that changed are read again" {
   // Search 1 reads the early half. Then each half loses a customer.
   var store = FakeStore {

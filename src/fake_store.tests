@@ -21,6 +21,7 @@ pub data FakeStore {
   cap: Int,
   rows: List<Row>,
   changes: List<(Int, Change)> = [],
+  largest_page: Size = Size.largest(),
   searches: Int = 0,
   history: List<Snapshot> = [],
 }
@@ -35,7 +36,7 @@ pub FakeStore is Search {
     if due.has(:fail_search) { return :failed("no answer") }
 
     matches = @rows.filter(row => is_match(row, window))
-    shown = matches[min(offset, matches.size)..].first_items(limit)
+    shown = matches[min(offset, matches.size)..].first_items(min(limit, @largest_page))
     customers = shown.map(row => Customer { id: row.id, json: "record {row.id}" })
     :found(Page { count: matches.size, customers })
   }
