@@ -1,3 +1,4 @@
+import ./account { Account }
 import ./fake_store { Change, FakeStore, Row, all_time, created_at }
 import ./search { Search }
 import ./windows { Span }
@@ -141,6 +142,26 @@ type Event =
   | reorder(Who)
   | edit_fields(Who, PlanIndex, Score)
   | outage
+
+type PageSize = Int where 2 <= it <= cap
+
+test "asking for larger pages than the service gives changes nothing" (
+  drawn: List<Drawn>,
+  reorders: List<(SearchNumber, Who)>,
+  largest_page: PageSize,
+) {
+  changes = reorders.map(((moment, who)) => (Int(moment), Change.move_to_front("{who}")))
+  accounts = [Int(largest_page), cap].map(page_size => {
+    var store = FakeStore { cap, rows: rows_of(drawn), changes, largest_page }
+    found = with Search = edit store {
+      cover(all_time(), Plan { ..plan, limits: Limits { cap, page_size } })
+    }
+
+    Account.new(found, plan.fields, cap, 0)
+  })
+
+  expect accounts[0] == accounts[1]
+}
 
 // Customers come and go while the others stay as they are, or else they leave, move and are edited.
 // Counts can't reveal every mix of all of those at once, which blind_spots.tests tries.
