@@ -17,7 +17,7 @@
 
 ## Other rules
 - A window with exactly as many records as the cap has reached it. If it can't be split, it's incomplete, and the records that could be read are still exported.
-- A window of several pages that shifts or misses its count is split too.
+- A window that shifts or misses its count is split too, unless it all came on one page.
 - There are up to five passes, two seconds apart. A later one asks for counts again, and rereads only what's changed or incomplete. If neither reading of a window is complete, the fuller is kept. A service that never holds still for a pass gives an incomplete export.
 - An instant that was divided by fields is reread as a whole, and its count has to be the same before and after.
 - A customer at such an instant whose field is missing, or isn't among the given values, isn't exported, and the instant is reported as not adding up, unless others came and went meanwhile (see the first question).

@@ -65,10 +65,12 @@ fn read_or_split(window: Window, plan: Plan) -> Coverage {
   can_split = not pieces.is_empty() and not first.customers.is_empty()
   if can_split and count >= plan.limits.cap { return split(window, count, pieces, plan) }
 
+  // The service's pages may be smaller than we asked for.
+  fits_on_a_page = count <= first.customers.size
   found = paging.read(window, first, plan.limits)
 
   // Smaller windows are quicker to read, and one that fits on a page can't shift at all.
-  if can_split and count > plan.limits.page_size and not found.is_complete(plan.limits.cap) {
+  if can_split and not fits_on_a_page and not found.is_complete(plan.limits.cap) {
     return better(found, split(window, count, pieces, plan), plan.limits.cap)
   }
 
