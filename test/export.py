@@ -21,7 +21,7 @@ IMPORT_TIME = 1_600_000_000
 BUSY_SEARCHES = 400
 
 # The searches that are told to wait: the status, the seconds, and whether the body breaks off.
-WAITS = {21: (403, 1, False), 50: (429, 1, False), 70: (429, 2, True)}
+WAITS = {21: (403, 1, False), 50: (429, 1, False), 70: (429, 2, True), 80: (200, 2, True)}
 
 rng = random.Random(1)
 
