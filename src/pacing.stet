@@ -1,4 +1,5 @@
 // The one way to reach the service. It holds each request back for as long as the last answer said.
+import gzip
 import json
 import tasks
 import web
@@ -20,35 +21,55 @@ pub fn PacedClient.new(take api: web.Client) -> PacedClient {
 // Waiting here, and not when the answer comes, means that a run doesn't wait just to end.
 pub fn PacedClient.send(edit self, url: Url, own_wait: Duration) -> web.SendResult {
   // The request isn't sent until the wait that the last answer demanded has been slept in full.
-  claim before web.Client.send(_, _, _) {
+  claim before Http.send(_, _, _) {
     any pause(wait) returned _ { wait >= old @demanded_wait }
   }
 
   claim Http.send.calls.size <= 1
 
-  // The next request owes the wait in this answer, whatever its status.
-  claim if succeeds {
-    last web.Client.send returned answer
-      and identical(answer, result)
-      and @demanded_wait == wait_demanded_by(answer)
+  // The next request owes the wait in this answer's headers, whatever its status or its body.
+  claim if succeeds { web.Client.open called }
+  claim every web.Client.open returned call { @demanded_wait == wait_demanded_by(call.response) }
+  claim every web.Client.open failed sent {
+    succeeds
+      and identical(sent, result)
+      and if sent is :response(response) { @demanded_wait == wait_demanded_by(response) }
   }
 
   // A wait that's interrupted is still owed.
   claim if fails {
-    web.Client.send never called and @demanded_wait == old @demanded_wait
+    web.Client.open never called and @demanded_wait == old @demanded_wait
   }
 
   pause(max(own_wait, @demanded_wait))
 
-  // Without `truncate_body`, an error whose body broke off would lose its Retry-After.
-  sent = @api.send(url, web.Request { max_body, truncate_body: true, decompress: true })
-  @demanded_wait = wait_demanded_by(sent)
-  sent
+  // The library drops an answer's headers, and so its wait, if the body is damaged. `open` keeps
+  // those of a 2xx, and `truncate_body` those of an error, as long as we undo the gzip ourselves.
+  request = web.Request { headers: [("accept-encoding", "gzip")], max_body, truncate_body: true }
+  var call = @api.open(url, request, time_limit: @api.timeout else forever) catch sent {
+    @demanded_wait = if sent is :response(response) { wait_demanded_by(response) } else { 0s }
+    return sent
+  }
+
+  @demanded_wait = wait_demanded_by(call.response)
+  read_body(edit call)
+}
+
+fn read_body(edit call: web.Call) -> web.SendResult {
+  var body = List<u8>(), piece = List<u8>()
+  while call.next(edit piece) catch broken { return broken } { body.extend(piece) }
+
+  if call.response.header("content-encoding")?.lower_ascii() is some("gzip" | "x-gzip") {
+    body = gzip.decompress(body, max_output: max_body) catch _ {
+      return :truncated(call.response.status, :bad_gzip)
+    }
+  }
+
+  :response(web.Response { ..call.response, body })
 }
 
 // web.retry_wait would cut a long wait down to a day.
-fn wait_demanded_by(sent: web.SendResult) -> Duration {
-  :response(response) = sent else return 0s
+fn wait_demanded_by(response: web.Response) -> Duration {
   response.retry_after(response.received_at, limit: forever) else 0s
 }
 

@@ -1,5 +1,5 @@
 #!/usr/bin/env python3
-"""Checks that the built program, $PROGRAM, keeps to a wait whatever comes after the headers.
+"""Checks that the built program, $PROGRAM, keeps to a wait that comes with a damaged body.
 
 The fakes in src/ can't damage a body, so this uses real connections on the loopback address.
 """
