@@ -1,3 +1,5 @@
+import time
+
 data Outcome { bodies: List<Text?>, tries: Int, waited: Duration }
 
 // Makes some calls to a service that gives these replies.
@@ -52,6 +54,25 @@ test "a wait that comes with the last try holds back the next call" {
 test "a wait holds back the next call, whatever status it comes with" {
   status: u16 = each(200, 204, 302, 401, 403, 404, 408, 429, 500, 503)
   expect call([come_back_in(status, "30"), ok(), ok()], calls: 2).waited == 30s
+}
+
+test "a wait until a date is kept though this machine's clock is a minute fast" {
+  service_now = Clock.now() - 1m
+  limited = web.Response {
+    status: 429,
+    headers: web.Headers.of([
+      ("date", time.format_http(service_now)),
+      ("retry-after", time.format_http(service_now + 30s)),
+    ]),
+    received_at: Clock.now(),
+  }
+
+  expect call([:response(limited), ok()]).waited == 30s
+}
+
+test "of two waits in one answer, the longer is kept" {
+  limited = web.reply(429, headers: [("retry-after", "1"), ("retry-after", "30")])
+  expect call([limited, ok()]).waited == 30s
 }
 
 test "a wait of more than a day is kept in full" {
