@@ -1,3 +1,30 @@
+import time
+
+type Seconds = Int where 0 <= it <= 200_000
+type ClockError = Int where -100_000 <= it <= 100_000
+data Demand { seconds: Seconds, is_a_date: Bool }
+
+test "every wait is over by the service's clock, and only a slow clock here adds to it" (
+  demands: List<Demand>,
+  seconds_fast: ClockError,
+) {
+  service_now = Moment.from_seconds(1_800_000_000)
+  var headers: List<(Text, Text)> = [("date", time.format_http(service_now))]
+  for demand in demands {
+    date = time.format_http(service_now + Duration.from_seconds(demand.seconds))
+    headers.push(("retry-after", if demand.is_a_date { date } else { "{demand.seconds}" }))
+  }
+
+  wait = wait_demanded_by(web.Response {
+    status: 429,
+    headers: web.Headers.of(headers.map(header => (header.0[..], header.1[..]))),
+    received_at: service_now + Duration.from_seconds(seconds_fast),
+  })
+
+  longest = demands.map(demand => demand.seconds).max() else 0
+  expect longest <= wait.seconds() <= longest + max(-seconds_fast, 0)
+}
+
 test "a wait that's interrupted is still owed" {
   var http = web.FakeHttp {
     replies: [web.reply(403, headers: [("retry-after", "30")]), web.reply(200)],
