@@ -2,6 +2,7 @@
 import gzip
 import json
 import tasks
+import time
 import web
 import ./search { SearchFailed }
 
@@ -68,9 +69,20 @@ fn read_body(edit call: web.Call) -> web.SendResult {
   :response(web.Response { ..call.response, body })
 }
 
-// web.retry_wait would cut a long wait down to a day.
+// A gateway and the service behind it may each add a Retry-After.
 fn wait_demanded_by(response: web.Response) -> Duration {
-  response.retry_after(response.received_at, limit: forever) else 0s
+  // If our clock and the service's disagree, the earlier gives the longer wait until a date.
+  ours = response.received_at
+  theirs = time.parse_http(response.header("date") else "", ours) else ours
+  now = min(ours, theirs)
+
+  response.headers.all("retry-after").filter_map(value => read_wait(value, now)).max() else 0s
+}
+
+// web.retry_wait would cut a long wait down to a day.
+fn read_wait(retry_after: Str, now: Moment) -> Duration? {
+  headers = web.Headers.of([("retry-after", retry_after)])
+  web.Response { status: 429, headers }.retry_after(now, limit: forever)
 }
 
 // Only returns once the whole wait is over.
