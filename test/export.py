@@ -107,13 +107,13 @@ server = ThreadingHTTPServer(("127.0.0.1", 0), Service)
 threading.Thread(target=server.serve_forever, daemon=True).start()
 
 
-def export(folder, *options):
+def export(folder, *options, stdout=None):
     settings = {
         "CUSTOMERS_URL": f"http://127.0.0.1:{server.server_port}/customers",
         "CUSTOMERS_TOKEN": "placeholder",
     }
     command = [os.environ["PROGRAM"], folder, *options]
-    code = subprocess.run(command, env=os.environ | settings, timeout=600).returncode
+    code = subprocess.run(command, env=os.environ | settings, stdout=stdout, timeout=600).returncode
     with open(f"{folder}/customers.jsonl", encoding="utf-8") as lines:
         records = [json.loads(line) for line in lines]
     with open(f"{folder}/account.json", encoding="utf-8") as text:
@@ -141,3 +141,11 @@ assert code == 1
 assert [(window["since"], window["distinct_records"]) for window in capped] == [
     ("2020-09-13T12:26:40Z", CAP)
 ]
+
+# The exit code is still the verdict if the summary can't be printed.
+reader, closed_pipe = os.pipe()
+os.close(reader)
+with open("/dev/full", "w") as full_disk:
+    assert export("full", "--until", "2015-01-01", stdout=full_disk)[0] == 0
+assert export("closed", "--since", "2020-09-13", "--until", "2020-09-14", "--passes", "1",
+              stdout=closed_pipe)[0] == 1
