@@ -27,4 +27,5 @@
 - A Retry-After holds back the next search, whatever its status and however long it is. If an answer has several, the longest counts. A date is read by this machine's clock or by the answer's Date header, whichever gives the longer wait. Each wait is logged. A run with no search left doesn't wait, and a new run knows nothing of an earlier one's wait.
 - A 429 is waited out however often it comes. With no Retry-After, the waits go from 1 s doubling to 1 min, and are logged too.
 - A search has a minute to answer. After no answer, a 408 or a 5xx, it's tried six times in all. If it still fails, or is refused, only its window is lost. After three searches in a row go unanswered, the rest aren't sent, and what was read is saved as incomplete.
+- If the summary can't be printed, that's logged, and the exit code is still 0 or 1.
 - A run that's killed leaves a hidden folder, .partial-tree-of-FOLDER, which the next run into FOLDER removes.

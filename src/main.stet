@@ -106,6 +106,10 @@ fn main() -> u8 {
     }
   }
 
-  for line in account.summary().lines() { Console.print(line) }
+  // The export is saved by now, so a summary that's lost doesn't change the exit code.
+  io.write_stdout(account.summary()) catch e {
+    Log.line("customer-export: can't print the summary: {e}")
+  }
+
   if account.complete { exit_complete } else { exit_incomplete }
 }
