@@ -108,6 +108,17 @@ test "a rereading that fails doesn't lose what was read" {
   expect store.searches == 4 and found.status(cap) == :capped and found.distinct == cap
 }
 
+test "a reading isn't complete once its count has changed, even if it can't be read again" {
+  var store = FakeStore {
+    cap,
+    rows: created_at([0, 1]),
+    changes: [(1, :delete("0")), (2, :fail_search)],
+  }
+
+  found = with Search = edit store { recheck(explore(all_time(), plan), plan) }
+  expect found.status(cap) == :shifted and found.count == 1 and ids(found) == ["0", "1"]
+}
+
 test "a count with no records behind it isn't chased" {
   Search.page.answer_next(:found(search.Page { count: 5000, customers: [] }))
   expect explore(all_time(), plan).status(cap) == :capped

@@ -150,6 +150,17 @@ test "--since is included and --until isn't, and those outside are counted" {
   })
 }
 
+test "with no dates, everyone is exported from the year 1 to the second before the run" {
+  with_shop(() => {
+    now = Clock.now().seconds()
+    times = [-62_135_596_800, -1, 0, now - 1, now + 60]
+    Peers.rows = List.filled_by(times.size, id => Row { id, created: times[id], plan: "free" })
+    expect run_command("out {small}").exit_code == 0
+    expect exported().map(row => row.id) == [0, 1, 2, 3]
+    expect saved_account().records_outside_dates == 1
+  })
+}
+
 test "an empty service has an empty export" {
   with_shop(() => {
     Peers.rows = []
