@@ -17,7 +17,7 @@ Each run makes a new folder, which only you can read:
 
 | Exit code | Meaning |
 |-|-|
-| 0 | The export is complete |
+| 0 | The export is complete for its dates, which by default end as the run starts |
 | 1 | It's saved but incomplete, and the windows at fault are printed |
 | 2 | An option or a setting is wrong |
 | 3 | The service couldn't be searched at all, or the folder exists or couldn't be saved |
@@ -32,7 +32,7 @@ The program sends this, with the token as a bearer token and the filter percent-
 
     {"total_count": 2650, "items": [{"id": 17, "created": 1600000000, "plan": "free"}]}
 
-Ranges include both ends, `created` is in whole Unix seconds and never changes, and an `id` is a string or a number. `total_count` is the true number of matches, even beyond the cap. A rate limit is a 429, with or without Retry-After, and a Retry-After on any other answer is obeyed too. For another API, change src/service.stet.
+Ranges include both ends, `created` is in whole Unix seconds and never changes, and an `id` is a string or a number. `total_count` is the true number of matches, even beyond the cap. One search has no filter, to count the customers outside the dates. A rate limit is a 429, with or without Retry-After, and a Retry-After on any other answer is obeyed too. For another API, change src/service.stet.
 
 ## What's proved, and what's tested
 
@@ -41,18 +41,20 @@ Proved, each with where its proof stops:
 - **The export.** Every customer in the pages of the account's windows gets exactly one line, with a record that was read for that id. There are as many lines as the account's `records`, and if it's complete, that's the count for the whole search. Finding a record's id in the JSON, and putting a line's bytes in the file, are only tested.
 - **The verdict.** The account says `complete` exactly when every window, split or not, has as many distinct records as its count, wasn't marked as shifted, and was split if it reached the cap. A saved export exits with 0 if so, and with 1 if not. Each count is one that a search for that window returned, and paging a window keeps every id that its searches returned and no other. Turning a search into a request, and the answer into a count and records, are only tested.
 - **The account.** It lists every window that the crawl kept, in order, with its own dates, filters, count and distinct records, the window that it's a piece of, and whether it's complete. The wording of a filter, the reason that's given for an incomplete window, and writing account.json are only tested.
-- **Splitting.** At any depth and after any pass, a window's pieces don't overlap or reach outside it. Each customer in the dates is in exactly one unsplit window, provided that its `--split-by` values are among those given. Any window can be split but a single point with no field left. Choosing to split, and getting the dates and fields from the command line, are only tested.
+- **Splitting.** At any depth and after any pass, a window's pieces don't overlap or reach outside it. Each customer in the dates is in exactly one unsplit window, provided that its `--split-by` values are among those given. Any window can be split but a single point with no field left. Choosing to split, the default dates, and getting the dates, fields and cap from the command line, are only tested.
 - **Paging.** If a window's pages are judged complete, they have every customer who was in it throughout and changed places with nobody in the sort order, however others came and went. That supposes that the service's pages and counts are true. Noticing moves and edits, and carrying this through split windows and later passes, are only tested.
-- **Waits.** Every request goes through one function, which first pauses for the wait in the last answer, whatever that answer's status. Reading Retry-After, and that the pause lasts that long, are only tested. An answer whose headers can't be read demands no wait.
+- **Waits.** Every request goes through one function, which first pauses for the wait in the last answer's headers, whatever its status. Getting those headers when the body is damaged, reading Retry-After, and that the pause lasts that long, are only tested. NOTES.md lists the answers whose wait is missed.
 - **Files.** The program only touches files through the library's save of a whole folder, which it never allows to replace another. That both files then appear or neither is only tested.
 
-Also only tested: that a quiet service is exported in full, retries, the waits after a 429 that names none, and the printed summary. The tests include generated customers that change between searches, and simulated network and disk faults.
+Also only tested: that a quiet service is exported in full, retries, the waits after a 429 that names none, the count of those outside the dates, and the printed summary. The tests include generated customers that change between searches, and simulated network and disk faults.
 
 Checked at run time: each record that the service returns is inside the window that was asked for, and no record has a line break.
 
 ## What counts can't reveal
 
 An export isn't a snapshot, and may have a customer who was deleted or edited after being read.
+
+A customer with no creation time is in no window, so is never exported. Such customers don't make an export incomplete, and are counted in the account's `records_outside_dates`.
 
 A complete export can also miss a customer who was there all along. For that, someone has to be added to the customer's window of dates, and someone deleted from it, between that window's first search and its last. One visitor who comes and goes can be both. And in that time, one of these has to be true too:
 
