@@ -1,33 +1,29 @@
 # Notes
 
-## Open questions about the spec
-- **Are counts enough for rule 5?** They can't keep it in the three cases under "What counts can't reveal" in README.md. One needs no move or edit: a visitor who's counted in place of a customer whose `--split-by` value wasn't given. Reading everything twice would make these rarer, at twice the searches. Ruling them out takes more from the service, such as a snapshot or a cursor. For now the spec's test of "complete" stands.
-- **Which service is it?** The spec names none, so README.md describes the search API that the program expects. Only src/service.stet knows it.
-- **Which other fields can divide an instant?** The user names them, with their values. The program doesn't guess.
-- **What does "every record" mean while customers keep signing up?** By default, those created before the run began. Any others are counted in the account and the summary, and don't make the export incomplete. That includes a customer with no creation time, whom no run can export, and the newest ones if this machine's clock is slow. The alternative is to exit with 1 when a run with no dates leaves anyone out, which a signup at the wrong moment would also cause.
-- **How much should one bad answer cost?** Now it costs its whole window, with the pages already read. So one record with no id, or with text that isn't UTF-8, leaves the export empty if it's on the first page of the whole search. That's reported, but no option gets past it except dates that avoid it. The alternative is to keep the pages and skip the record, and list it in the account.
-- **Should an export be complete while customers keep being deleted?** The counts have to agree within one pass, so a steady trickle of deletions makes every run incomplete, even if nobody was missed. The alternative is to judge only the unsplit windows, which weakens rule 3.
-- **How long an outage or a wait should a run sit through?** It gives up after about 90 s of errors and can't resume, but obeys a Retry-After of any length. The alternative is an option for each.
-
 ## Rules that must always hold
 1. No record appears twice in the export.
 2. A window that reaches the cap is split further, or reported as incomplete.
-3. The export is called complete only when every window's distinct records match the server's count for it. That includes the windows that were split.
+3. The export is called complete only when every window's distinct records match the server's count for it. That includes the windows that were split, even while customers are being deleted.
 4. Splitting a window loses nothing: each creation time is in exactly one piece.
-5. A customer who was there all along isn't missing from a complete export because others came and went.
-6. The service isn't asked again before the wait that it demanded is over.
+5. A customer who was there all along isn't missing from a complete export because others came and went. Counts are the judge of that, so it has three limits, each of which takes both an addition to the customer's window and a deletion from it while it's read:
+   - The customer gets ahead of another in the sort order.
+   - The window is an instant that was divided by `--split-by`, and one of those fields of the customer is edited.
+   - It's such an instant, and the customer lacks one of those fields, or has a value that wasn't given.
+6. The service isn't asked again before the wait that it demanded is over. That has two limits: a wait is missed if the answer's headers are over 256 KB or can't be read, or if it's a redirect whose body breaks off.
 7. The export and its account appear together or not at all, and never replace an earlier export.
 
 ## Other rules
+- The service is the one in README.md. The user names the fields that divide an instant, with their values, and the program doesn't guess.
+- By default, a run covers those created before it began, by the clock of the machine that runs it. If that's slow, the newest customers count as outside the dates.
 - A window with exactly as many records as the cap has reached it. If it can't be split, it's incomplete, and the records that could be read are still exported.
 - A window that shifts or misses its count is split too, unless it all came on one page.
 - There are up to five passes, two seconds apart. A later one asks for counts again, and rereads only what's changed or incomplete. If neither reading of a window is complete, the fuller is kept. A service that never holds still for a pass gives an incomplete export.
 - An instant that was divided by fields is reread as a whole, and its count has to be the same before and after.
-- A customer at such an instant whose field is missing, or isn't among the given values, isn't exported, and the instant is reported as not adding up, unless others came and went meanwhile (see the first question).
+- A customer at such an instant whose field is missing, or isn't among the given values, isn't exported, and the instant is reported as not adding up, unless others came and went meanwhile (see rule 5).
 - The ids 7 and "7" are the same customer. In a range, 7, "7" and 7.0 are the same number.
 - A record that repeats a name is exported with both values. If that's its id or a field that's searched, the last one counts.
 - Dates are in UTC. `--since` is included, and is the year 1 by default. `--until` isn't included.
-- A Retry-After holds back the next search, whatever its status and however long it is. If an answer has several, the longest counts. A date is read by this machine's clock or by the answer's Date header, whichever gives the longer wait. Each wait is logged. A run with no search left doesn't wait, and a new run knows nothing of an earlier one's wait. A wait is missed if the answer's headers are over 256 KB or can't be read, or if it's a redirect whose body breaks off.
+- A Retry-After holds back the next search, whatever its status and however long it is. If an answer has several, the longest counts. A date is read by this machine's clock or by the answer's Date header, whichever gives the longer wait. Each wait is logged. A run with no search left doesn't wait, and a new run knows nothing of an earlier one's wait.
 - A 429 is waited out however often it comes. With no Retry-After, the waits go from 1 s doubling to 1 min, and are logged too.
 - A search has a minute to answer. After no answer, a damaged one, a 408 or a 5xx, it's tried six times in all. An answer that isn't a page, as when one with no length is cut short, counts as a refusal.
 - If a search still fails, or is refused, its window is lost for that pass, with any pages already read. After three searches in a row go unanswered, the rest aren't sent, and the other windows that were read are saved as incomplete.
