@@ -8,19 +8,22 @@ import server/scenarios {
 
 with scenarios
 
-data Row is json.Json { id: Int, created: Int, plan: Text }
+data Row is json.Json { id: Int, created: Int, plan: Text? = none }
 
 // With `is_rate_limited`, every fifth search is told to wait. So is the search with the number
-// `refused_search`, by a 403 that gives the end of the wait as a date.
+// `refused_search`, by a 403 that gives the end of the wait as a date. After the page that ends
+// with the customer `token_expires_after`, the next `searches_while_expired` get a 401.
 shared type Shop {
   rows: List<Row> = [],
+  cap: Int = 4,
   is_rate_limited: Bool = false,
   refused_search: Int? = none,
+  token_expires_after: Int? = none,
+  searches_while_expired: Size = Size.largest(),
+  has_token_expired: Bool = false,
   blocked_until: Moment = Moment.epoch(),
   searches: Int = 0,
 }
-
-const cap = 4
 
 Shop is Peers {
   fn respond(edit self, request: PeerRequest) -> FakeResponse {
@@ -41,11 +44,18 @@ Shop is Peers {
       return FakeResponse { status: 403, headers: [("retry-after", until)] }
     }
 
+    if @has_token_expired and @searches_while_expired > 0 {
+      @searches_while_expired -= 1
+      return FakeResponse { status: 401 }
+    }
+
     offset = request.query.get("offset")?.to_int() else panic("no offset")
     limit = request.query.get("limit")?.to_int() else panic("no limit")
-    expect offset + limit <= cap
-    matches = @rows.filter(row => filters(request).all(filter => row.matches(filter)))
+    expect offset + limit <= @cap
+    asked = filters(request)
+    matches = @rows.filter(row => asked.all(filter => row.matches(filter)))
     items = matches[min(offset, matches.size)..].first_items(limit)
+    if items.last() is some(last) and @token_expires_after == last.id { @has_token_expired = true }
     FakeResponse { body: "\{\"total_count\":{matches.size},\"items\":{json.encode(items)}}" }
   }
 }
@@ -59,7 +69,7 @@ fn filters(request: PeerRequest) -> List<Text> {
 
 fn Row.matches(self, filter: Str) -> Bool {
   (name, some(values)) = filter.cut(':') else panic("a filter has no colon")
-  if name == "plan" { return values.split(',').has(@plan) }
+  if name == "plan" { return @plan is some(plan) and values.split(',').has(plan) }
 
   (low, some(high)) = values.cut_text("..") else panic("a range has no dots")
   value = if name == "id" { @id } else { @created }
@@ -87,6 +97,12 @@ fn with_shop(scene: fn()) {
     "CUSTOMERS_TOKEN=placeholder",
   ]
   scenarios.run(main, autostart: false, settings: variables, scene)
+}
+
+// Gives the shop the usual cap, and the customers from 1 to `size`, a second apart.
+fn fill_shop(size: Size) {
+  Peers.cap = 1000
+  Peers.rows = List.filled_by(size, at => Row { id: at + 1, created: 1_600_000_001 + at })
 }
 
 fn exported() -> List<Row> {
@@ -118,6 +134,37 @@ test "a refusal's wait holds back the searches for other windows" {
     run = run_command("out {dates} {small} {both_fields}")
     expect run.stderr.contains("the service asks for a wait of")
     expect run.exit_code == 0 and exported() == customers()
+  })
+}
+
+test "the pages that were read before a token expired are exported" {
+  with_shop(() => {
+    fill_shop(900)
+    Peers.token_expires_after = 298
+    expect run_command("out").exit_code == 1
+    expect exported() == Peers.rows[..298]
+
+    whole = saved_account().windows[0]
+    expect whole.server_count == 900 and whole.distinct_records == 298 and whole.status == :failed
+    expect whole.error is some(reason) and reason.contains("401")
+  })
+}
+
+test "a crowded window's first page is exported if its pieces can't be searched" {
+  with_shop(() => {
+    fill_shop(3000)
+    Peers.token_expires_after = 100
+    expect run_command("out").exit_code == 1
+    expect exported() == Peers.rows[..100]
+  })
+}
+
+test "a later pass finishes a window that had one page refused" {
+  with_shop(() => {
+    fill_shop(900)
+    Peers.token_expires_after = 298
+    Peers.searches_while_expired = 1
+    expect run_command("out").exit_code == 0 and exported() == Peers.rows
   })
 }
 
