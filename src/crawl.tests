@@ -1,5 +1,5 @@
 import ./account { Account }
-import ./fake_store { Change, FakeStore, Row, all_time, created_at }
+import ./fake_store { Change, FakeStore, Row, all_time, created_at, is_match }
 import ./search { Search }
 import ./windows { Span }
 
@@ -153,6 +153,36 @@ type Event =
   | reorder(Who)
   | edit_fields(Who, PlanIndex, Score)
   | outage
+
+test "whichever searches fail, a pass keeps everyone whom a quiet service sent" (
+  drawn: List<Drawn>,
+  failing: List<SearchNumber>,
+  last_answered: SearchNumber,
+) {
+  var changes = failing.map(moment => (Int(moment), Change.fail_search))
+  for moment in 1..100 { changes.push((last_answered + moment, :fail_search)) }
+
+  var store = FakeStore { cap, rows: rows_of(drawn), changes }
+  found = with Search = edit store { cover(all_time(), Plan { ..plan, passes: 1 }) }
+  expect ids(found) == store.sent_ids.keys().sorted()
+}
+
+test "a window whose search fails has the error, and any count that it was given" (
+  drawn: List<Drawn>,
+  failing: SearchNumber,
+) {
+  var store = FakeStore { cap, rows: rows_of(drawn), changes: [(failing, :fail_search)] }
+  found = with Search = edit store { cover(all_time(), Plan { ..plan, passes: 1 }) }
+  window = store.history.get(failing)?.asked else return
+  was_counted = store.history[..failing].any(earlier => earlier.asked == window)
+  count = store.rows.count(row => is_match(row, window))
+
+  account = Account.new(found, plan.fields, cap, 0)
+  failed = account.windows.filter(entry => entry.status is :failed)
+  expect not account.complete and failed.size == 1
+  expect failed[0].error == "no answer"
+  expect failed[0].server_count == if was_counted { some(count) } else { none }
+}
 
 type PageSize = Int where 2 <= it <= cap
 

@@ -24,6 +24,7 @@ pub data FakeStore {
   largest_page: Size = Size.largest(),
   searches: Int = 0,
   history: List<Snapshot> = [],
+  sent_ids: Set<Text> = Set(),
 }
 
 pub FakeStore is Search {
@@ -38,6 +39,7 @@ pub FakeStore is Search {
     matches = @rows.filter(row => is_match(row, window))
     shown = matches[min(offset, matches.size)..].first_items(min(limit, @largest_page))
     customers = shown.map(row => Customer { id: row.id, json: "record {row.id}" })
+    for customer in customers { @sent_ids.add(customer.id) }
     :found(Page { count: matches.size, customers })
   }
 }
