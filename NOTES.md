@@ -11,6 +11,7 @@
    - It's such an instant, and the customer lacks one of those fields, or has a value that wasn't given.
 6. The service isn't asked again before the wait that it demanded is over. That has two limits: a wait is missed if the answer's headers are over 256 KB or can't be read, or if it's a redirect whose body breaks off.
 7. The export and its account appear together or not at all, and never replace an earlier export.
+8. A failed page never costs the pages before it.
 
 ## Other rules
 - The service is the one in README.md. The user names the fields that divide an instant, with their values, and the program doesn't guess.
@@ -26,6 +27,6 @@
 - A Retry-After holds back the next search, whatever its status and however long it is. If an answer has several, the longest counts. A date is read by this machine's clock or by the answer's Date header, whichever gives the longer wait. Each wait is logged. A run with no search left doesn't wait, and a new run knows nothing of an earlier one's wait.
 - A 429 is waited out however often it comes. With no Retry-After, the waits go from 1 s doubling to 1 min, and are logged too.
 - A search has a minute to answer. After no answer, a damaged one, a 408 or a 5xx, it's tried six times in all. An answer that isn't a page, as when one with no length is cut short, counts as a refusal.
-- If a search still fails, or is refused, its window is lost for that pass, with any pages already read. After three searches in a row go unanswered, the rest aren't sent, and the other windows that were read are saved as incomplete.
+- If a search still fails, or is refused, its window's reading ends there for that pass, and isn't split. It keeps the records already read, with its customers from the first pages of the larger windows that it's a piece of. Its entry has the last count that the service gave for it, if any, and the error, and it's never complete. After three searches in a row go unanswered, the rest aren't sent, and the other windows that were read are saved as incomplete.
 - If the summary can't be printed, that's logged, and the exit code is still 0 or 1.
 - A run that's killed leaves a hidden folder, .partial-tree-of-FOLDER, which the next run into FOLDER removes.

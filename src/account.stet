@@ -149,7 +149,7 @@ fn add_entries(
     distinct_records: found.distinct,
     was_split: found.source is :pieces(_),
     status: found.status(cap),
-    error: if found.source is :failure(reason) { reason } else { none },
+    error: found.error,
   })
 
   if found.source is :pieces(pieces) {

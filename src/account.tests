@@ -21,7 +21,7 @@ test "a complete account" {
 
 test "an incomplete account lists every window, and the summary names those at fault" {
   free = paged(window([7], 0, 0), 3, ["a", "b"])
-  team = Coverage.new(window([7], 1, 1), none, :failure("no answer"))
+  team = Coverage.new(window([7], 1, 1), none, :pages(Map()), error: "no answer")
   both = Coverage.new(window([7], 0, 1), 4, :pieces([free, team]))
   account = Account.new(Coverage.new(window([], 7, 7), 4, :pieces([both])), fields, 2, 5)
 

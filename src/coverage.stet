@@ -5,15 +5,17 @@ import ./windows { Field, Window }
 pub type Records = Map<Text, Text>
 
 // Where a window's records came from.
-pub type Source = pages(Records) | pieces(List<Coverage>) | failure(Text)
+pub type Source = pages(Records) | pieces(List<Coverage>)
 
 // `count` is the server's, and is none if it gave none. `was_steady` is false if the records were
-// seen to shift while they were read, in which case a matching count may be a coincidence.
+// seen to shift while they were read, in which case a matching count may be a coincidence. `error`
+// says why a search for this window failed, and the rest is then what came before that.
 pub type Coverage {
   pub readonly window: Window,
   pub readonly count: Size?,
   pub readonly source: Source,
   pub readonly was_steady: Bool,
+  pub readonly error: Text?,
   pub readonly distinct: Size,
 }
   claim @distinct == @source.gathered().size
@@ -23,13 +25,14 @@ pub fn Coverage.new(
   count: Size?,
   take source: Source,
   was_steady: Bool = true,
+  take error: Text? = none,
 ) -> Coverage {
   claim result.window == window and result.count == count and result.was_steady == was_steady
-  claim identical(result.source, source)
+  claim identical(result.source, source) and result.error == error
   claim if source is :pages(records) { result.distinct == records.size }
 
   distinct = source.records().size
-  Coverage { window, count, source, was_steady, distinct }
+  Coverage { window, count, source, was_steady, error, distinct }
 }
 
 // The same records, against a newer count. If that has changed, they're out of date.
@@ -41,10 +44,20 @@ pub fn Coverage.recounted(take self, count: Size) -> Coverage {
   Coverage { ..self, count, was_steady }
 }
 
+// Adds records that were read elsewhere to a window that wasn't split. Its own take precedence.
+pub fn Coverage.with_records(take self, take records: Records) -> Coverage {
+  :pages(own) = @source else return self
+  for id, record in own { records[id] = record }
+
+  source = Source.pages(records)
+  distinct = source.records().size
+  Coverage { ..self, source, distinct }
+}
+
 pub fn Coverage.into_pieces(take self) -> List<Coverage> {
   match take @source {
     :pieces(pieces) => pieces
-    :pages(_) | :failure(_) => []
+    :pages(_) => []
   }
 }
 
@@ -54,7 +67,7 @@ pub spec fn Coverage.outline(self) -> [Coverage] {
 
   match @source {
     :pieces(pieces) => [self] + pieces.flat_map(piece => piece.outline())
-    :pages(_) | :failure(_) => [self]
+    :pages(_) => [self]
   }
 }
 
@@ -67,7 +80,6 @@ pub spec fn Source.has(self, id: Text) -> Bool {
   match self {
     :pages(records) => records.has(id)
     :pieces(pieces) => any piece in pieces { piece.source.has(id) }
-    :failure(_) => false
   }
 }
 
@@ -76,7 +88,6 @@ pub spec fn Source.has_record(self, id: Text, record: Text) -> Bool {
   match self {
     :pages(records) => records.get(id) == record
     :pieces(pieces) => any piece in pieces { piece.source.has_record(id, record) }
-    :failure(_) => false
   }
 }
 
@@ -110,7 +121,6 @@ fn Source.add_records(self, edit all: Map<Str, Str>) {
   match self {
     :pages(records) => for id, record in records { all[id] = record }
     :pieces(pieces) => for piece in pieces { piece.source.add_records(edit all) }
-    :failure(_) => {}
   }
 }
 
@@ -126,19 +136,23 @@ pub table Status    | explanation: Str {
 
 // The rule for calling a window complete, in the spec's words.
 pub spec fn Coverage.is_accounted_for(self, cap: Int) -> Bool {
-  @count is some(count) and @distinct == count and @was_steady and match @source {
-    :pages(_) => count < cap
-    :pieces(pieces) => every piece in pieces { piece.is_accounted_for(cap) }
-    :failure(_) => false
-  }
+  @count is some(count)
+    and @distinct == count
+    and @was_steady
+    and @error is none
+    and match @source {
+      :pages(_) => count < cap
+      :pieces(pieces) => every piece in pieces { piece.is_accounted_for(cap) }
+    }
 }
 
 pub fn Coverage.status(self, cap: Int) -> Status {
   claim (result is :complete) == @is_accounted_for(cap)
 
+  if @error is not none { return :failed }
+
   count = @count else return :failed
   match @source {
-    :failure(_) => :failed
     :pages(_) if count >= cap => :capped
     :pages(_) if not @was_steady => :shifted
     :pages(_) if @distinct != count => :miscounted
@@ -166,7 +180,7 @@ pub spec fn Coverage.is_well_divided(self, fields: [Field]) -> Bool {
   match @source {
     :pieces(pieces) => @window.is_divided_into(pieces.map(piece => piece.window), fields)
       and every piece in pieces { piece.is_well_divided(fields) }
-    :pages(_) | :failure(_) => true
+    :pages(_) => true
   }
 }
 
@@ -174,7 +188,7 @@ pub spec fn Coverage.is_well_divided(self, fields: [Field]) -> Bool {
 pub spec fn Coverage.unsplit_windows_with(self, positions: [Int]) -> Int {
   match @source {
     :pieces(pieces) => pieces.sum(piece => piece.unsplit_windows_with(positions))
-    :pages(_) | :failure(_) => if @window.contains(positions) { 1 } else { 0 }
+    :pages(_) => if @window.contains(positions) { 1 } else { 0 }
   }
 }
 

@@ -43,7 +43,13 @@ test "one piece's surplus doesn't make up for another's loss" {
 }
 
 test "a failed search isn't an empty window" {
-  failed = Coverage.new(any_window(), none, :failure("no answer"))
+  failed = Coverage.new(any_window(), none, :pages(Records()), error: "no answer")
   expect failed.status(cap) == :failed
   expect split(1, [paged(1, ["a"]), failed]).status(cap) == :incomplete_pieces
+}
+
+test "a reading whose search failed isn't complete, though it matches its count" {
+  records: Records = Map.of_pairs([("a", "record a")])
+  failed = Coverage.new(any_window(), 1, :pages(records), error: "no answer")
+  expect failed.status(cap) == :failed and failed.recounted(1).status(cap) == :failed
 }

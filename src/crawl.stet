@@ -1,8 +1,8 @@
 // Decides which windows to search, until they cover every customer.
 import tasks
-import ./coverage { Coverage }
+import ./coverage { Coverage, Records }
 import ./paging
-import ./search { Limits, Search }
+import ./search { Customer, Limits, Page, Search }
 import ./windows { Field, Window }
 
 pub type Passes = Int where it >= 1
@@ -43,51 +43,70 @@ pub fn cover(window: Window, plan: Plan) -> Coverage {
   found
 }
 
-// Reads everything in a window. A search that fails costs only the window that it was for.
-fn explore(window: Window, plan: Plan) -> Coverage {
+// Reads everything in a window. `seen` are its customers from the first pages of the larger windows
+// that it's a piece of. A search that fails costs only what was still unread in its own window.
+fn explore(window: Window, plan: Plan, seen: [Frozen<Customer>] = []) -> Coverage {
   claim result.window == window and result.is_well_divided(plan.fields)
 
-  read_or_split(window, plan) catch search.SearchFailed(e) {
-    Coverage.new(window, none, :failure(e.reason))
+  found = read_or_split(window, plan, seen) catch search.SearchFailed(e) {
+    Coverage.new(window, none, :pages(Records()), error: e.reason)
   }
+
+  if found.error is none { return found }
+  found.with_records(Map.of(seen, customer => (copy customer.id, copy customer.json)))
 }
 
-fn read_or_split(window: Window, plan: Plan) -> Coverage {
+fn read_or_split(window: Window, plan: Plan, seen: [Frozen<Customer>]) -> Coverage {
   claim if succeeds {
     result.window == window and result.is_well_divided(plan.fields)
   }
 
   pieces = window.pieces(plan.fields)
   first = search.page_at(window, 0, plan.limits)
-  count = first.count
 
   // A server that reported a crowd everywhere, and showed nobody, would have us split without end.
   can_split = not pieces.is_empty() and not first.customers.is_empty()
-  if can_split and count >= plan.limits.cap { return split(window, count, pieces, plan) }
+  if can_split and first.count >= plan.limits.cap {
+    return split(window, first, pieces, plan, seen)
+  }
 
   // The service's pages may be smaller than we asked for.
-  fits_on_a_page = count <= first.customers.size
+  fits_on_a_page = first.count <= first.customers.size
   found = paging.read(window, first, plan.limits)
+  if found.error is not none { return found }
 
   // Smaller windows are quicker to read, and one that fits on a page can't shift at all.
   if can_split and not fits_on_a_page and not found.is_complete(plan.limits.cap) {
-    return better(found, split(window, count, pieces, plan), plan.limits.cap)
+    return better(found, split(window, first, pieces, plan, seen), plan.limits.cap)
   }
 
   found
 }
 
-fn split(window: Window, count: Size, pieces: [Window], plan: Plan) -> Coverage {
+fn split(
+  window: Window,
+  first: Page,
+  pieces: [Window],
+  plan: Plan,
+  seen: [Frozen<Customer>],
+) -> Coverage {
   proved require window.is_divided_into(pieces, plan.fields)
   claim result.window == window and result.is_well_divided(plan.fields)
 
-  found = pieces.map(piece => explore(piece, plan))
+  count = first.count
+  all_seen = seen + first.customers.map(customer => Frozen.of(customer))
+  found = pieces.map(
+    piece => explore(piece, plan, all_seen.filter(customer => piece.has(customer.positions)))
+  )
   if not window.is_instant() { return Coverage.new(window, count, :pieces(found)) }
 
   // Unlike a creation time, a field can change, and move a customer into a piece that was already
   // read. That leaves the pieces one short, unless a deletion hides it. So the instant's count has
   // to be the same afterward as it was before.
-  recount = some(search.count(window)) catch search.SearchFailed(_) { none }
+  recount = search.count(window) catch search.SearchFailed(e) {
+    return Coverage.new(window, count, :pieces(found), error: e.reason)
+  }
+
   Coverage.new(window, recount, :pieces(found), was_steady: recount == count)
 }
 

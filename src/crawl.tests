@@ -46,10 +46,15 @@ test "a value that isn't among a field's leaves the export incomplete" {
   expect not found.is_complete(cap) and ids(found) == ["0", "1", "2", "3"]
 }
 
-test "a failed search loses only its own window" {
-  var store = FakeStore { cap, rows: created_at([0, 1, 2, 13, 14]), changes: [(1, :fail_search)] }
+test "a failed search loses only those in its own window who hadn't been read" {
+  var store = FakeStore {
+    cap,
+    rows: created_at([0, 1, 2, 3, 13, 14]),
+    changes: [(1, :fail_search)],
+  }
+
   found = with Search = edit store { explore(all_time(), plan) }
-  expect not found.is_complete(cap) and ids(found) == ["3", "4"]
+  expect not found.is_complete(cap) and ids(found) == ["0", "1", "2", "4", "5"]
 }
 
 test "a later pass reads a window whose search failed" {

@@ -38,7 +38,12 @@ pub FakeStore is Search {
 
     matches = @rows.filter(row => is_match(row, window))
     shown = matches[min(offset, matches.size)..].first_items(min(limit, @largest_page))
-    customers = shown.map(row => Customer { id: row.id, json: "record {row.id}" })
+    customers = shown.map(row => Customer {
+      id: row.id,
+      json: "record {row.id}",
+      positions: row.positions.map(position => some(position)),
+    })
+
     for customer in customers { @sent_ids.add(customer.id) }
     :found(Page { count: matches.size, customers })
   }

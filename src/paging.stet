@@ -4,7 +4,8 @@ import ./search { Customer, Limits, Page, Search }
 import ./stayer { Stayer }
 import ./windows { Window }
 
-// Reads the rest of a window, up to the cap, given its first page.
+// Reads the rest of a window, up to the cap, given its first page. If a search fails, the reading
+// ends there, with the pages before it and the error.
 //
 // The count alone can hide a loss: if one customer is deleted and another added, it stays the same
 // while a third slips between two pages. So each page begins on the last record of the one before,
@@ -14,26 +15,27 @@ pub fn read(window: Window, take first: Page, limits: Limits) -> Coverage {
   claim before Search.page(asked, _, _) { asked == window }
 
   // Each record is one that the service sent, and is kept under the id that it came with.
-  claim if succeeds {
-    result.source is :pages(kept) and every id, json in kept { was_sent(first, id, json) }
+  claim result.source is :pages(kept) and every id, json in kept { was_sent(first, id, json) }
+
+  // Nobody whom the service sent is dropped, even if a later page fails.
+  claim every sent: Customer {
+    if was_sent(first, sent.id, sent.json) { result.source.has(sent.id) }
   }
 
-  // Nobody whom the service sent is dropped.
-  claim if succeeds {
-    every sent: Customer {
-      if was_sent(first, sent.id, sent.json) { result.source.has(sent.id) }
-    }
+  // A reading that has a failed page is never complete, even if its records match its count.
+  claim every Search.page returned answer {
+    answer is :found(_) or not result.is_accounted_for(limits.cap)
   }
 
   // However others come and go, a customer who keeps their place in the order is in a reading
   // that's complete.
   claim every stayer: Stayer {
-    if succeeds and stayer.is_there_throughout(first) and result.is_accounted_for(limits.cap) {
+    if stayer.is_there_throughout(first) and result.is_accounted_for(limits.cap) {
       result.source.has(stayer.id)
     }
   }
 
-  var records = Records(), page = first, offset: Size = 0, was_steady = true
+  var records = Records(), page = first, offset: Size = 0, was_steady = true, error: Text? = none
   loop {
     // What's kept, together with the page in hand, is what was sent.
     invariant every id, json in records { was_sent(old first, id, json) }
@@ -76,12 +78,16 @@ pub fn read(window: Window, take first: Page, limits: Limits) -> Coverage {
     if end >= min(page.count, limits.cap) or page.customers.size < 2 { break }
 
     offset = end - 1
-    next = search.page_at(window, offset, limits)
+    next = search.page_at(window, offset, limits) catch e {
+      error = e.reason
+      break
+    }
+
     if not follows_on(page, next) { was_steady = false }
     page = next
   }
 
-  Coverage.new(window, page.count, :pages(records), was_steady)
+  Coverage.new(window, page.count, :pages(records), was_steady, error)
 }
 
 fn keep(edit records: Records, customers: [Customer]) {

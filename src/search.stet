@@ -1,7 +1,7 @@
 // The service's search, as the rest of the program sees it.
-import ./windows { Window }
+import ./windows { Positions, Window }
 
-pub data Customer { id: Text, json: Text }
+pub data Customer { id: Text, json: Text, positions: Positions }
 
 // `count` is the number of matches in the whole window, even beyond the cap.
 pub data Page { count: Size, customers: List<Customer> }

@@ -47,24 +47,26 @@ fn read_page(body: [u8], axes: [Field], spans: [Span]) -> Page {
   answer = json.parse_with(body, any_valid_json)
   count = answer.at("total_count").int(min: 0, max: Size.largest())
   customers = answer.at("items").list(f: item => {
+    positions = axes.map(field => position_of(item.at(field.name), field))
+
     // If the service ignored a filter, splitting would go on and on without thinning the crowd.
     for axis, span in spans {
-      value = item.at(axes[axis].name)
-      if not is_within(value, axes[axis], span) { fail value.error("isn't what was searched for") }
+      if positions[axis] is some(position) and span.has(position) { continue }
+      fail item.at(axes[axis].name).error("isn't what was searched for")
     }
 
-    Customer { id: read_id(item.at("id")), json: item.json() }
+    Customer { id: read_id(item.at("id")), json: item.json(), positions }
   })
 
   Page { count, customers }
 }
 
-fn is_within(value: json.Node, field: Field, span: Span) -> Bool {
+fn position_of(value: json.Node, field: Field) -> Int? {
   match field.values {
-    :numbers(_) => whole_number(value) is some(number) and span.has(number)
+    :numbers(_) => whole_number(value)
     :listed(choices) => {
       word: Text = if value.as_text() is some(text) { text } else { value.json() }
-      choices.find(word) is some(index) and span.has(index)
+      choices.find(word)
     }
   }
 }

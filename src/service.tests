@@ -37,6 +37,7 @@ test "a record keeps all of its data, on one line" {
   customer = Customer {
     id: "12345678901234567890",
     json: `{"id":12345678901234567890,"created":7,"owes":1.50,"note":"a\nb"}`,
+    positions: [7, none, none],
   }
 
   expect answer_to(window([], 0, 9), page_of(item))
@@ -46,14 +47,19 @@ test "a record keeps all of its data, on one line" {
 test "a record that repeats a name, or is deeply nested, is kept as it came" {
   custom: Text = each(`{"phone":"1","phone":"2"}`, "[".repeat(300) + "]".repeat(300))
   item = `{"id":"a","created":7,"custom":` + custom + "}"
-  expect answer_to(window([], 0, 9), page_of(item))
-    == :found(Page { count: 1, customers: [Customer { id: "a", json: item }] })
+  expect answer_to(window([], 0, 9), page_of(item)) == :found(Page {
+    count: 1,
+    customers: [Customer { id: "a", json: item, positions: [7, none, none] }],
+  })
 }
 
 test "any record comes out on one line, however the service lays it out" (notes: json.Sample) {
   item = `{"id":"a","created":7,"notes":` + json.encode(notes.tree()) + "}"
-  expect answer_to(window([], 0, 9), json.pretty(page_of(item)))
-    == :found(Page { count: 1, customers: [Customer { id: "a", json: item }] })
+  expect answer_to(window([], 0, 9), json.pretty(page_of(item))) == :found(Page {
+    count: 1,
+    customers: [Customer { id: "a", json: item, positions: [7, none, none] }],
+  })
+
   expect not item.has('\n')
 }
 

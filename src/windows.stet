@@ -49,6 +49,17 @@ pub spec fn Window.contains(self, positions: [Int]) -> Bool {
     and @span.first <= positions[@fixed.size] <= @span.last
 }
 
+// A record's position on each axis, or none where it lacks the field or has a value with no place.
+pub type Positions = List<Int?>
+
+pub fn Window.has(self, positions: Positions) -> Bool {
+  for axis, position in @fixed {
+    if positions[axis] != position { return false }
+  }
+
+  positions[@fixed.size] is some(position) and @span.has(position)
+}
+
 // Whether a customer has one of the given values in every field.
 pub spec fn has_given_values(positions: [Int], fields: [Field]) -> Bool {
   positions.size == fields.size + 1 and every at, field in fields {
