@@ -2,8 +2,8 @@
 import tasks
 import time
 import server/scenarios {
-  CommandResult, FakeResponse, PeerRequest, Peers, peer_address, read_file, run_command, set_peer,
-  write_file,
+  CommandResult, FakeResponse, PeerRequest, Peers, peer_address, read_file, read_file_bytes,
+  run_command, set_peer, write_file,
 }
 
 with scenarios
@@ -12,9 +12,11 @@ data Row is json.Json { id: Int, created: Int, plan: Text? = none }
 
 // With `is_rate_limited`, every fifth search is told to wait. So is the search with the number
 // `refused_search`, by a 403 that gives the end of the wait as a date. After the page that ends
-// with the customer `token_expires_after`, the next `searches_while_expired` get a 401.
+// with the customer `token_expires_after`, the next `searches_while_expired` get a 401. The
+// customers in `sent_as` are searched by their rows, but sent as those bytes.
 shared type Shop {
   rows: List<Row> = [],
+  sent_as: Map<Int, List<u8>> = Map(),
   cap: Int = 4,
   is_rate_limited: Bool = false,
   refused_search: Int? = none,
@@ -56,7 +58,10 @@ Shop is Peers {
     matches = @rows.filter(row => asked.all(filter => row.matches(filter)))
     items = matches[min(offset, matches.size)..].first_items(limit)
     if items.last() is some(last) and @token_expires_after == last.id { @has_token_expired = true }
-    FakeResponse { body: "\{\"total_count\":{matches.size},\"items\":{json.encode(items)}}" }
+
+    records = items.map(row => concat([@sent_as.get(row.id) else json.encode(row).into_bytes()]))
+    page = concat(["\{\"total_count\":{matches.size},\"items\":[", records.join(","), "]}"])
+    FakeResponse { binary_body: page }
   }
 }
 
@@ -103,6 +108,11 @@ fn with_shop(scene: fn()) {
 fn fill_shop(size: Size) {
   Peers.cap = 1000
   Peers.rows = List.filled_by(size, at => Row { id: at + 1, created: 1_600_000_001 + at })
+}
+
+// Sends a customer of `fill_shop` with these members in place of its id.
+fn spoil(id: Int, members: [u8]) {
+  Peers.sent_as[id] = concat(["\{", members, ",\"created\":{1_600_000_000 + id}}"])
 }
 
 fn exported() -> List<Row> {
@@ -165,6 +175,54 @@ test "a later pass finishes a window that had one page refused" {
     Peers.token_expires_after = 298
     Peers.searches_while_expired = 1
     expect run_command("out").exit_code == 0 and exported() == Peers.rows
+  })
+}
+
+test "a record with no usable id is left out, and its window says so" {
+  with_shop(() => {
+    fill_shop(3000)
+    spoil(18, each(`"id":null`, `"name":"Ann"`, `"id":""`, `"id":{}`))
+    run = run_command("out")
+    expect run.exit_code == 1 and exported() == Peers.rows.filter(row => row.id != 18)
+
+    [short] = saved_account().windows.filter(entry => entry.error is not none)
+      else panic("one window should be at fault")
+    expect short.since.to_parts().0 <= 1_600_000_018 < short.until.to_parts().0
+    expect short.error == "a record had no usable id, and was left out"
+    expect run.stdout
+      == "INCOMPLETE: exported 2,999 records.\n"
+        + "Window {short.number} ({short.since} to {short.until}): its pages don't match the "
+        + "server's count ({short.distinct_records} of {short.distinct_records + 1}): "
+        + "a record had no usable id, and was left out\n"
+  })
+}
+
+test "a record that isn't UTF-8 is left out, and its window says so" {
+  with_shop(() => {
+    fill_shop(3000)
+    spoil(18, concat([`"id":18,"name":"Ren`, [0xE9], `"`]))
+    run = run_command("out")
+    expect run.exit_code == 1 and exported() == Peers.rows.filter(row => row.id != 18)
+    expect read_file_bytes("out/customers.jsonl")?.utf8() is not none
+    expect run.stdout.ends_with("): a record wasn't UTF-8, and was left out\n")
+  })
+}
+
+test "a bad record costs nobody else at the start, at the end, or where two pages meet" {
+  with_shop(() => {
+    fill_shop(900)
+    bad = [1, 100, 900]
+    for id in bad { spoil(id, `"id":null`) }
+    expect run_command("out").exit_code == 1
+    expect exported() == Peers.rows.filter(row => not bad.has(row.id))
+  })
+}
+
+test "a whole page of bad records costs nobody else" {
+  with_shop(() => {
+    fill_shop(3000)
+    for id in 1..=150 { spoil(id, `"id":null`) }
+    expect run_command("out").exit_code == 1 and exported() == Peers.rows[150..]
   })
 }
 
