@@ -1,4 +1,5 @@
 // These tests run the real main against a fake service, on a simulated network, disk and clock.
+import codec
 import tasks
 import time
 import server/scenarios {
@@ -223,6 +224,64 @@ test "a whole page of bad records costs nobody else" {
     fill_shop(3000)
     for id in 1..=150 { spoil(id, `"id":null`) }
     expect run_command("out").exit_code == 1 and exported() == Peers.rows[150..]
+  })
+}
+
+// `odd_name` is sound, and has the characters that might be put in place of a bad byte.
+type Damage = sound | odd_name | no_id(BadId) | not_utf8(BadBytes, Place)
+
+table BadId | member: Str {
+  missing   | `"uuid":1`
+  null      | `"id":null`
+  empty     | `"id":""`
+  flag      | `"id":true`
+  list      | `"id":[1]`
+}
+
+table BadBytes | hex: Str {
+  latin1       | "e9"
+  cut_short    | "f09f98"
+  overlong     | "c0af"
+  surrogate    | "eda080"
+}
+
+type Place = in_id | in_value | in_name | in_repeated_name | deep_inside
+
+fn Damage.members(self, id: Int) -> List<u8> {
+  sound_id = "\"id\":{id}"
+  match self {
+    :sound => concat([sound_id])
+    :odd_name => concat([sound_id, `,"name":"é¿¡�\ufffd"`])
+    :no_id(bad) => concat([bad.member])
+    :not_utf8(bad, place) => {
+      text = concat([`"`, codec.from_hex(bad.hex) else panic("not hex"), `"`])
+      match place {
+        :in_id => concat([`"id":`, text])
+        :in_value => concat([sound_id, `,"name":`, text])
+        :in_name => concat([sound_id, ",", text, ":1"])
+        :in_repeated_name => concat([sound_id, `,"name":`, text, `,"name":"Ann"`])
+        :deep_inside => concat([sound_id, `,"notes":`, "[".repeat(300), text, "]".repeat(300)])
+      }
+    }
+  }
+}
+
+type PageSize = Int where 2 <= it <= 4
+
+test "bad records cost only themselves, wherever they fall, and each reason is given" (
+  damages: List<Damage>,
+  page_size: PageSize,
+) {
+  with_shop(() => {
+    fill_shop(damages.size)
+    for at, damage in damages { spoil(at + 1, damage.members(at + 1)) }
+    run = run_command("out --cap 6 --page-size {page_size} --passes 1")
+
+    sound = Peers.rows.filter(row => damages[row.id - 1] is :sound | :odd_name)
+    expect run.exit_code == if sound.size == damages.size { 0 } else { 1 }
+    expect exported() == sound
+    expect run.stdout.contains("no usable id") == damages.any(damage => damage is :no_id(_))
+    expect run.stdout.contains("UTF-8") == damages.any(damage => damage is :not_utf8(_, _))
   })
 }
 
