@@ -11,14 +11,16 @@
    - It's such an instant, and the customer lacks one of those fields, or has a value that wasn't given.
 6. The service isn't asked again before the wait that it demanded is over. That has two limits: a wait is missed if the answer's headers are over 256 KB or can't be read, or if it's a redirect whose body breaks off.
 7. The export and its account appear together or not at all, and never replace an earlier export.
-8. A failed page never costs the pages before it.
+8. A bad record costs only itself, and a failed page never costs the pages before it.
 
 ## Other rules
 - The service is the one in README.md. The user names the fields that divide an instant, with their values, and the program doesn't guess.
 - By default, a run covers those created before it began, by the clock of the machine that runs it. If that's slow, the newest customers count as outside the dates.
 - A window with exactly as many records as the cap has reached it. If it can't be split, it's incomplete, and the records that could be read are still exported.
-- A window that shifts or misses its count is split too, unless it all came on one page.
-- There are up to five passes, two seconds apart. A later one asks for counts again, and rereads only what's changed or incomplete. If neither reading of a window is complete, the fuller is kept. A service that never holds still for a pass gives an incomplete export.
+- A window that shifts or misses its count is split too, unless it all came on one page, or it's only short of its bad records.
+- A record is bad if it isn't UTF-8, or has no id that's a number or a string with something in it. It's left out, and never repaired or given an id. Its window is incomplete, and says why in its `error` and in the summary. If a crowded instant is divided by a field that the record lacks, such as `id`, and the service never sent it, the instant only says that it doesn't add up.
+- A record from outside its window fails the search, even a bad one. But one with no usable id isn't put outside by that id, or by a field that it lacks. An answer with a byte that isn't UTF-8 outside its records isn't a page.
+- There are up to five passes, two seconds apart. A later one asks for counts again, and rereads only what's changed or incomplete. The fuller reading of a window is kept, unless the later one is complete, or only short of its bad records. A service that never holds still for a pass gives an incomplete export.
 - An instant that was divided by fields is reread as a whole, and its count has to be the same before and after.
 - A customer at such an instant whose field is missing, or isn't among the given values, isn't exported, and the instant is reported as not adding up, unless others came and went meanwhile (see rule 5).
 - The ids 7 and "7" are the same customer. In a range, 7, "7" and 7.0 are the same number.

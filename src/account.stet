@@ -2,6 +2,7 @@
 import json { Json }
 import time { Timestamp }
 import ./coverage { Coverage, Status }
+import ./search { Flaw }
 import ./windows { Field, Window }
 
 // `windows` starts with the whole search, and has each window before its pieces.
@@ -13,7 +14,8 @@ pub data Account {
   windows: List<Entry>,
 }
 
-// The window has those created from `since` up to, but not including, `until`.
+// The window has those created from `since` up to, but not including, `until`. `error` says why
+// records were left out of it, and why its search failed.
 pub data Entry {
   number: Size,
   piece_of: Size?,
@@ -149,7 +151,7 @@ fn add_entries(
     distinct_records: found.distinct,
     was_split: found.source is :pieces(_),
     status: found.status(cap),
-    error: found.error,
+    error: what_went_wrong(found),
   })
 
   if found.source is :pieces(pieces) {
@@ -166,6 +168,12 @@ fn add_entries(
   }
 }
 
+fn what_went_wrong(found: Coverage) -> Text? {
+  var reasons = Flaw.all.filter(flaw => found.left_out.has(flaw)).map(flaw => "{flaw.explanation}")
+  if found.error is some(reason) { reasons.push(reason) }
+  if reasons.is_empty() { none } else { reasons.join("; ") }
+}
+
 fn timestamp(seconds: Int) -> Timestamp { Timestamp.of(Moment.from_seconds(seconds)) }
 
 fn filters(window: Window, fields: [Field]) -> List<Text> {
@@ -178,7 +186,8 @@ pub fn Account.summary(self) -> Text {
   verdict = if @complete { "Complete" } else { "INCOMPLETE" }
   var lines = "{verdict}: exported {@records.with_noun("record", "records")}.\n"
   for entry in @windows {
-    if entry.status is not :complete | :incomplete_pieces { lines.add("{entry.problem()}\n") }
+    is_at_fault = entry.error is not none or entry.status is not :complete | :incomplete_pieces
+    if is_at_fault { lines.add("{entry.problem()}\n") }
   }
 
   if @records_outside_dates > 0 {

@@ -46,3 +46,11 @@ test "an entry has a filter for each field, and the earliest and latest dates ar
   widest = Account.new(always, fields, 2, 0).windows[0]
   expect "{widest.since} {widest.until}" == "0000-01-01T00:00:00Z 9999-12-31T23:59:59Z"
 }
+
+test "an entry gives each reason once, and its error too" {
+  left_out: List<Flaw> = [:not_utf8, :no_id, :not_utf8]
+  found = Coverage.new(window([], 0, 9), 5, :pages(Map()), error: "no answer", left_out: left_out)
+  expect Account.new(found, fields, 9, 0).windows[0].error
+    == "a record had no usable id, and was left out; "
+      + "a record wasn't UTF-8, and was left out; no answer"
+}

@@ -1,4 +1,5 @@
 // What was found in each window, and whether that's all of it.
+import ./search { Flaw }
 import ./windows { Field, Window }
 
 // Each customer's JSON, by its id.
@@ -9,13 +10,15 @@ pub type Source = pages(Records) | pieces(List<Coverage>)
 
 // `count` is the server's, and is none if it gave none. `was_steady` is false if the records were
 // seen to shift while they were read, in which case a matching count may be a coincidence. `error`
-// says why a search for this window failed, and the rest is then what came before that.
+// says why a search for this window failed, and the rest is then what came before that. `left_out`
+// has the flaw of each bad record that was seen in this window, and in none of its pieces.
 pub type Coverage {
   pub readonly window: Window,
   pub readonly count: Size?,
   pub readonly source: Source,
   pub readonly was_steady: Bool,
   pub readonly error: Text?,
+  pub readonly left_out: List<Flaw>,
   pub readonly distinct: Size,
 }
   claim @distinct == @source.gathered().size
@@ -26,13 +29,14 @@ pub fn Coverage.new(
   take source: Source,
   was_steady: Bool = true,
   take error: Text? = none,
+  take left_out: List<Flaw> = [],
 ) -> Coverage {
   claim result.window == window and result.count == count and result.was_steady == was_steady
-  claim identical(result.source, source) and result.error == error
+  claim identical(result.source, source) and result.error == error and result.left_out == left_out
   claim if source is :pages(records) { result.distinct == records.size }
 
   distinct = source.records().size
-  Coverage { window, count, source, was_steady, error, distinct }
+  Coverage { window, count, source, was_steady, error, left_out, distinct }
 }
 
 // The same records, against a newer count. If that has changed, they're out of date.
@@ -140,6 +144,7 @@ pub spec fn Coverage.is_accounted_for(self, cap: Int) -> Bool {
     and @distinct == count
     and @was_steady
     and @error is none
+    and @left_out.is_empty()
     and match @source {
       :pages(_) => count < cap
       :pieces(pieces) => every piece in pieces { piece.is_accounted_for(cap) }
@@ -152,10 +157,11 @@ pub fn Coverage.status(self, cap: Int) -> Status {
   if @error is not none { return :failed }
 
   count = @count else return :failed
+  matches_count = @distinct == count and @left_out.is_empty()
   match @source {
     :pages(_) if count >= cap => :capped
     :pages(_) if not @was_steady => :shifted
-    :pages(_) if @distinct != count => :miscounted
+    :pages(_) if not matches_count => :miscounted
     :pages(_) => :complete
     :pieces(pieces) => {
       for piece in pieces {
@@ -164,7 +170,7 @@ pub fn Coverage.status(self, cap: Int) -> Status {
 
       if not @was_steady {
         :shifted
-      } else if @distinct != count {
+      } else if not matches_count {
         :does_not_add_up
       } else {
         :complete
@@ -174,6 +180,25 @@ pub fn Coverage.status(self, cap: Int) -> Status {
 }
 
 pub fn Coverage.is_complete(self, cap: Int) -> Bool { @status(cap) is :complete }
+
+// Whether the window is complete but for its bad records, so that no other reading could add to it.
+pub fn Coverage.is_fully_read(self, cap: Int) -> Bool {
+  count = @count else return false
+  if @error is not none or not @was_steady or @distinct + @bad_records() != count { return false }
+
+  match @source {
+    :pages(_) => count < cap
+    :pieces(pieces) => pieces.all(piece => piece.is_fully_read(cap))
+  }
+}
+
+// How many records were left out of the window and its pieces.
+pub fn Coverage.bad_records(self) -> Int {
+  match @source {
+    :pages(_) => @left_out.size
+    :pieces(pieces) => @left_out.size + pieces.sum(piece => piece.bad_records())
+  }
+}
 
 // Wherever a window was split, its pieces share out its customers.
 pub spec fn Coverage.is_well_divided(self, fields: [Field]) -> Bool {

@@ -2,7 +2,7 @@
 import tasks
 import ./coverage { Coverage, Records }
 import ./paging
-import ./search { Customer, Limits, Page, Search }
+import ./search { Customer, Flaw, Limits, Page, Search }
 import ./windows { Field, Window }
 
 pub type Passes = Int where it >= 1
@@ -61,23 +61,26 @@ fn read_or_split(window: Window, plan: Plan, seen: [Frozen<Customer>]) -> Covera
     result.window == window and result.is_well_divided(plan.fields)
   }
 
+  cap = plan.limits.cap
   pieces = window.pieces(plan.fields)
   first = search.page_at(window, 0, plan.limits)
 
   // A server that reported a crowd everywhere, and showed nobody, would have us split without end.
-  can_split = not pieces.is_empty() and not first.customers.is_empty()
-  if can_split and first.count >= plan.limits.cap {
+  can_split = not pieces.is_empty()
+  shows_someone = first.items.any(item => item.is_in(window))
+  if can_split and shows_someone and first.count >= cap {
     return split(window, first, pieces, plan, seen)
   }
 
-  // The service's pages may be smaller than we asked for.
-  fits_on_a_page = first.count <= first.customers.size
   found = paging.read(window, first, plan.limits)
-  if found.error is not none { return found }
+  if found.error is not none or found.is_fully_read(cap) { return found }
+
+  // The service's pages may be smaller than we asked for.
+  fits_on_a_page = first.count <= first.items.size
 
   // Smaller windows are quicker to read, and one that fits on a page can't shift at all.
-  if can_split and not fits_on_a_page and not found.is_complete(plan.limits.cap) {
-    return better(found, split(window, first, pieces, plan, seen), plan.limits.cap)
+  if can_split and (shows_someone or found.distinct > 0) and not fits_on_a_page {
+    return better(found, split(window, first, pieces, plan, seen), cap)
   }
 
   found
@@ -94,20 +97,34 @@ fn split(
   claim result.window == window and result.is_well_divided(plan.fields)
 
   count = first.count
-  all_seen = seen + first.customers.map(customer => Frozen.of(customer))
+  all_seen = seen + first.items.filter_map(item => Frozen.of(try item.as_customer()))
   found = pieces.map(
     piece => explore(piece, plan, all_seen.filter(customer => piece.has(customer.positions)))
   )
-  if not window.is_instant() { return Coverage.new(window, count, :pieces(found)) }
+
+  left_out = flaws_in_no_piece(window, first, found)
+  if not window.is_instant() {
+    return Coverage.new(window, count, :pieces(found), left_out: left_out)
+  }
 
   // Unlike a creation time, a field can change, and move a customer into a piece that was already
   // read. That leaves the pieces one short, unless a deletion hides it. So the instant's count has
   // to be the same afterward as it was before.
   recount = search.count(window) catch search.SearchFailed(e) {
-    return Coverage.new(window, count, :pieces(found), error: e.reason)
+    return Coverage.new(window, count, :pieces(found), error: e.reason, left_out: left_out)
   }
 
-  Coverage.new(window, recount, :pieces(found), was_steady: recount == count)
+  Coverage.new(window, recount, :pieces(found), was_steady: recount == count, left_out: left_out)
+}
+
+// A record with no id is in no range of ids, so only the window above can say why it's missing.
+fn flaws_in_no_piece(window: Window, first: Page, pieces: [Coverage]) -> List<Flaw> {
+  if pieces.sum(piece => piece.distinct + piece.bad_records()) >= first.count { return [] }
+
+  first.items.filter_map(item => {
+    is_in_a_piece = pieces.any(piece => item.is_in(piece.window))
+    if item.is_in(window) and not is_in_a_piece { item.flaw() } else { none }
+  })
 }
 
 // Asks for the window's count again, and rereads the parts that are incomplete or have changed.
@@ -130,7 +147,8 @@ fn recheck(take earlier: Coverage, plan: Plan) -> Coverage {
   better(earlier.recounted(count), explore(window, plan), cap)
 }
 
-// Chooses between an incomplete reading and a later one. If neither is complete, the fuller wins.
+// Chooses between an incomplete reading and a later one. Unless that's fully read, the fuller wins.
 fn better(take earlier: Coverage, take later: Coverage, cap: Int) -> Coverage {
-  if later.is_complete(cap) or later.distinct >= earlier.distinct { later } else { earlier }
+  if later.is_fully_read(cap) or later.distinct > earlier.distinct { return later }
+  if later.distinct < earlier.distinct or earlier.is_fully_read(cap) { earlier } else { later }
 }

@@ -1,6 +1,6 @@
 import ./account { Account }
 import ./fake_store { Change, FakeStore, Row, all_time, created_at, is_match }
-import ./search { Search }
+import ./search { BadRecord, Search }
 import ./windows { Span }
 
 const cap = 5
@@ -125,8 +125,48 @@ test "a reading isn't complete once its count has changed, even if it can't be r
 }
 
 test "a count with no records behind it isn't chased" {
-  Search.page.answer_next(:found(search.Page { count: 5000, customers: [] }))
+  Search.page.answer_next(:found(search.Page { count: 5000, items: [] }))
   expect explore(all_time(), plan).status(cap) == :capped
+}
+
+test "a crowd isn't chased if none of its records is known to be in the window" {
+  blank = BadRecord { flaw: :no_id, likeness: "null", positions: [none, none, none] }
+  Search.page.answer_next(:found(Page { count: 5000, items: [:bad(blank)] }))
+  expect explore(all_time(), plan).status(cap) == :capped
+}
+
+test "a window that's only short of a bad record isn't split" {
+  var store = FakeStore { cap, rows: created_at([0, 1, 14, 15]) }
+  store.rows[each(0..4)].flaw = :no_id
+  found = with Search = edit store { explore(all_time(), plan) }
+  expect found.distinct == 3 and found.left_out == [:no_id] and store.searches == 2
+}
+
+test "a bad record doesn't make a reading that missed someone the better one" {
+  var rows = created_at([0, 1, 2, 3, 12, 13, 14])
+  rows[6].flaw = :not_utf8
+  var store = FakeStore { cap: 9, rows, changes: [(1, :delete("0")), (1, :delete("1"))] }
+  found = with Search = edit store {
+    cover(all_time(), Plan { ..plan, limits: Limits { cap: 9, page_size: 3 } })
+  }
+
+  expect ids(found) == ["2", "3", "4", "5"]
+}
+
+test "a bad record that's in no piece is reported by the window that it leaves short" {
+  var rows = imported([(0, 0), (0, 9), (0, 1), (0, 2), (0, 3), (1, 0)])
+  rows[1].flaw = :no_id
+  rows[4].flaw = each(none, some(Flaw.not_utf8))
+  summary = Account.new(crawl_store(rows), plan.fields, cap, 0).summary()
+
+  [line] = summary.lines().filter(one => one.contains("no usable id")) else panic("not one line")
+  expect line.contains("plan:free): ")
+}
+
+test "a rereading that fails doesn't lose why a record was left out" {
+  rows: List<Row> = [Row { id: "0", positions: [7], flaw: :no_id }]
+  found = crawl_store(rows, [(2, :fail_search), (4, :fail_search)])
+  expect found.left_out == [:no_id] and found.count == 1
 }
 
 // Few values are drawn, so that instants get crowded.

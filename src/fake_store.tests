@@ -1,9 +1,9 @@
 // A service for tests, whose customers change between searches.
-import ./search { Customer, Page, Search }
+import ./search { BadRecord, Customer, Flaw, Item, Page, Search }
 import ./windows { Span, Window }
 
 // `positions` are the creation time and then the other fields.
-pub data Row { id: Text, positions: List<Int> }
+pub data Row { id: Text, positions: List<Int>, flaw: Flaw? = none }
 
 pub type Change =
   | delete(id: Text)
@@ -38,15 +38,16 @@ pub FakeStore is Search {
 
     matches = @rows.filter(row => is_match(row, window))
     shown = matches[min(offset, matches.size)..].first_items(min(limit, @largest_page))
-    customers = shown.map(row => Customer {
-      id: row.id,
-      json: "record {row.id}",
-      positions: row.positions.map(position => some(position)),
-    })
-
-    for customer in customers { @sent_ids.add(customer.id) }
-    :found(Page { count: matches.size, customers })
+    for row in shown { @sent_ids.add(row.id) }
+    :found(Page { count: matches.size, items: shown.map(row => row.item()) })
   }
+}
+
+fn Row.item(self) -> Item {
+  text = "record {@id}"
+  positions = @positions.map(position => some(position))
+  flaw = @flaw else return :customer(Customer { id: @id, json: text, positions })
+  :bad(BadRecord { flaw, likeness: text, positions })
 }
 
 fn FakeStore.apply(edit self, change: Change) {

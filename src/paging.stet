@@ -1,6 +1,6 @@
 // Reads one window a page at a time, and notices if its records shift meanwhile.
 import ./coverage { Coverage, Records }
-import ./search { Customer, Limits, Page, Search }
+import ./search { Customer, Flaw, Item, Limits, Page, Search }
 import ./stayer { Stayer }
 import ./windows { Window }
 
@@ -35,11 +35,15 @@ pub fn read(window: Window, take first: Page, limits: Limits) -> Coverage {
     }
   }
 
-  var records = Records(), page = first, offset: Size = 0, was_steady = true, error: Text? = none
+  var page = first, offset: Size = 0
+  var records = Records(), left_out = List<Flaw>(), was_steady = true, error: Text? = none
   loop {
     // What's kept, together with the page in hand, is what was sent.
     invariant every id, json in records { was_sent(old first, id, json) }
-    invariant every customer in page.customers { was_sent(old first, customer.id, customer.json) }
+    invariant every item in page.items {
+      if item is :customer(customer) { was_sent(old first, customer.id, customer.json) }
+    }
+
     invariant every sent: Customer {
       if was_sent(old first, sent.id, sent.json) {
         records.has(sent.id) or page.has(sent.id, sent.json)
@@ -48,8 +52,11 @@ pub fn read(window: Window, take first: Page, limits: Limits) -> Coverage {
 
     // While the pages overlap, there are no more records than places that were read.
     invariant if offset == 0 { records.is_empty() }
-    invariant if was_steady and offset > 0 {
-      records.size <= offset + 1 and page.customers.size > 0 and records.has(page.customers[0].id)
+    invariant if was_steady and left_out.is_empty() and offset > 0 {
+      records.size <= offset + 1
+        and page.items.size > 0
+        and page.items[0] is :customer(start)
+        and records.has(start.id)
     }
 
     // And a stayer has either been read, or comes after the start of this page.
@@ -58,24 +65,30 @@ pub fn read(window: Window, take first: Page, limits: Limits) -> Coverage {
         stayer.fits(page, offset)
           and (offset == 0
             or not was_steady
+            or not left_out.is_empty()
             or records.has(stayer.id)
-            or stayer.ahead.has(page.customers[0].id))
+            or (page.items[0] is :customer(start) and stayer.ahead.has(start.id)))
       }
     }
 
-    keep(edit records, page.customers)
+    keep(edit records, page.items)
+    overlap = if was_steady and offset > 0 { 1 } else { 0 }
+    left_out.extend(page.items[overlap..].filter_map(item => item.flaw()))
 
-    end = offset + page.customers.size
+    end = offset + page.items.size
 
     // So the records only match the count if the pages reached the end, and no stayer is past that.
-    prove if was_steady { records.size <= end }
+    prove if was_steady and left_out.is_empty() { records.size <= end }
     prove every stayer: Stayer {
-      if was_steady and end >= page.count and stayer.is_there_throughout(old first) {
+      if was_steady
+          and left_out.is_empty()
+          and end >= page.count
+          and stayer.is_there_throughout(old first) {
         records.has(stayer.id)
       }
     }
 
-    if end >= min(page.count, limits.cap) or page.customers.size < 2 { break }
+    if end >= min(page.count, limits.cap) or page.items.size < 2 { break }
 
     offset = end - 1
     next = search.page_at(window, offset, limits) catch e {
@@ -87,25 +100,30 @@ pub fn read(window: Window, take first: Page, limits: Limits) -> Coverage {
     page = next
   }
 
-  Coverage.new(window, page.count, :pages(records), was_steady, error)
+  Coverage.new(window, page.count, :pages(records), was_steady, error, left_out)
 }
 
-fn keep(edit records: Records, customers: [Customer]) {
-  claim records.size <= old records.size + customers.size
-  claim if customers.size > 0 and (old records).has(customers[0].id) {
-    records.size < old records.size + customers.size
+fn keep(edit records: Records, items: [Item]) {
+  claim records.size <= old records.size + items.size
+  claim if items.size > 0 and items[0] is :customer(start) and (old records).has(start.id) {
+    records.size < old records.size + items.size
   }
 
   claim every id: Text {
-    records.has(id) == ((old records).has(id) or any customer in customers { customer.id == id })
+    records.has(id)
+      == ((old records).has(id)
+        or any item in items { item is :customer(customer) and customer.id == id })
   }
 
   claim every id, json in records {
-    (old records).get(id) == json
-      or any customer in customers { customer.id == id and customer.json == json }
+    (old records).get(id) == json or any item in items {
+      item is :customer(customer) and customer.id == id and customer.json == json
+    }
   }
 
-  for customer in customers { records[customer.id] = customer.json }
+  for item in items {
+    if item is :customer(customer) { records[customer.id] = customer.json }
+  }
 }
 
 spec fn was_sent(first: Page, id: Text, json: Text) -> Bool {
@@ -113,5 +131,11 @@ spec fn was_sent(first: Page, id: Text, json: Text) -> Bool {
 }
 
 fn follows_on(page: Page, next: Page) -> Bool {
-  next.count == page.count and next.customers.first()?.id == page.customers.last()?.id
+  end = page.items.last() else return false
+  start = next.items.first() else return false
+  next.count == page.count and is_same_record(end, start)
+}
+
+fn is_same_record(a: Item, b: Item) -> Bool {
+  if a is :customer(one) and b is :customer(other) { one.id == other.id } else { a == b }
 }

@@ -42,7 +42,7 @@ test "a change in the count is noticed" {
 }
 
 test "pages that run out early don't match the count" {
-  Search.page.answer_next(:found(Page { count: 5, customers: [] }))
+  Search.page.answer_next(:found(Page { count: 5, items: [] }))
   found = read(all_time(), search.page_at(all_time(), 0, limits), limits)
   expect found.status(limits.cap) == :miscounted
 }

@@ -3,11 +3,40 @@ import ./windows { Positions, Window }
 
 pub data Customer { id: Text, json: Text, positions: Positions }
 
+// Why a record can't be exported.
+pub table Flaw | explanation: Str {
+  no_id        | "a record had no usable id, and was left out"
+  not_utf8     | "a record wasn't UTF-8, and was left out"
+}
+
+// `likeness` is only for knowing the record again where two pages meet.
+pub data BadRecord { flaw: Flaw, likeness: Text, positions: Positions }
+
+// A bad record keeps its place on a page, since the service's offsets and counts include it.
+pub type Item = customer(Customer) | bad(BadRecord)
+
+pub fn Item.as_customer(self) -> Customer? {
+  if self is :customer(customer) { customer } else { none }
+}
+
+pub fn Item.flaw(self) -> Flaw? {
+  if self is :bad(record) { record.flaw } else { none }
+}
+
+pub fn Item.is_in(self, window: Window) -> Bool {
+  match self {
+    :customer(customer) => window.has(customer.positions)
+    :bad(record) => window.has(record.positions)
+  }
+}
+
 // `count` is the number of matches in the whole window, even beyond the cap.
-pub data Page { count: Size, customers: List<Customer> }
+pub data Page { count: Size, items: List<Item> }
 
 pub spec fn Page.has(self, id: Text, json: Text) -> Bool {
-  any customer in @customers { customer.id == id and customer.json == json }
+  any item in @items {
+    item is :customer(customer) and customer.id == id and customer.json == json
+  }
 }
 
 pub port Search {

@@ -2,7 +2,7 @@
 import json
 import web
 import ./caller { Caller }
-import ./search { Customer, Page, Search, SearchFailed }
+import ./search { BadRecord, Customer, Flaw, Item, Page, Search, SearchFailed }
 import ./windows { Field, Span, Window }
 
 // `axes` has the creation time, and then the fields that can divide an instant.
@@ -44,21 +44,76 @@ fn Service.fetch(edit self, spans: [Span], offset: Size, limit: Int) -> Page {
 const any_valid_json = json.Options { allow_duplicates: true, keep_deeper_raw: true }
 
 fn read_page(body: [u8], axes: [Field], spans: [Span]) -> Page {
-  answer = json.parse_with(body, any_valid_json)
+  (answer, not_utf8) = parse_answer(body)
   count = answer.at("total_count").int(min: 0, max: Size.largest())
-  customers = answer.at("items").list(f: item => {
-    positions = axes.map(field => position_of(item.at(field.name), field))
 
-    // If the service ignored a filter, splitting would go on and on without thinning the crowd.
-    for axis, span in spans {
-      if positions[axis] is some(position) and span.has(position) { continue }
-      fail item.at(axes[axis].name).error("isn't what was searched for")
-    }
+  var items = List<Item>()
+  for record in answer.at("items").items() {
+    items.push(read_item(record, not not_utf8.has(items.size), axes, spans))
+  }
 
-    Customer { id: read_id(item.at("id")), json: item.json(), positions }
-  })
+  Page { count, items }
+}
 
-  Page { count, customers }
+// Also returns the indexes of the items that aren't UTF-8. json refuses a whole text for one such
+// byte, so that text is parsed twice, with two stand-ins for them, to see which parts differ.
+fn parse_answer(body: [u8]) -> (json.Doc, Set<Int>) {
+  if body.utf8() is not none { return (json.parse_with(body, any_valid_json), Set()) }
+
+  answer = json.parse_with(with_stand_in(body, '¿'), any_valid_json)
+  twin = json.parse_with(with_stand_in(body, '¡'), any_valid_json)
+  if other_members(answer) != other_members(twin) { fail answer.root().error("isn't UTF-8") }
+
+  twin_records = twin.at("items").list(f: record => record.json())
+  var not_utf8 = Set<Int>()
+  for index, record in answer.at("items").items().list() {
+    if record.json() != twin_records[index] { not_utf8.add(index) }
+  }
+
+  (answer, not_utf8)
+}
+
+// A stand-in that isn't ASCII can only be part of a string, so it can't mend broken JSON.
+fn with_stand_in(bytes: [u8], stand_in: Char) -> Text {
+  var text = "", at = 0
+  while at < bytes.size {
+    (char, size) = bytes.decode_char(at) else (stand_in, 1)
+    text.push_char(char)
+    at += size
+  }
+
+  text
+}
+
+// The names and values of everything in an answer but its items.
+fn other_members(answer: json.Doc) -> List<(Text, Text)> {
+  answer.root()
+    .entries()
+    .filter(member => member.name != "items")
+    .map(member => ("{member.name}", member.value.json()))
+}
+
+fn read_item(record: json.Node, is_utf8: Bool, axes: [Field], spans: [Span]) -> Item {
+  id = read_id(record.at("id"))
+  positions = axes.map(field => position_of(record.at(field.name), field))
+
+  // If the service ignored a filter, splitting would go on and on without thinning the crowd.
+  for axis, span in spans {
+    if positions[axis] is some(position) and span.has(position) { continue }
+
+    // A record with no id isn't put outside by what it lacks. A service may take that id for 0.
+    value = record.at(axes[axis].name)
+    if id is none and (axes[axis].name == "id" or not value.has_value()) { continue }
+
+    fail value.error("isn't what was searched for")
+  }
+
+  if is_utf8 and id is some(usable) {
+    return :customer(Customer { id: usable, json: record.json(), positions })
+  }
+
+  flaw: Flaw = if is_utf8 { :no_id } else { :not_utf8 }
+  :bad(BadRecord { flaw, likeness: record.json(), positions })
 }
 
 fn position_of(value: json.Node, field: Field) -> Int? {
@@ -77,6 +132,6 @@ fn whole_number(value: json.Node) -> Int? {
   value.decimal(Int.min_value(), Int.max_value(), places: 0) catch _ { none }
 }
 
-fn read_id(id: json.Node) -> Text {
-  if id.value() is :number(digits) { digits } else { id.text(min: 1) }
+fn read_id(id: json.Node) -> Text? {
+  if id.value() is :number(text) | :text(text) and not text.is_empty() { text } else { none }
 }

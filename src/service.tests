@@ -12,8 +12,9 @@ fn window(take fixed: List<Int>, first: Int, last: Int) -> Window {
 }
 
 // What the search gives if the service responds with this body.
-fn answer_to(asked: Window, body: Str) -> Search.page {
-  var http = web.FakeHttp { replies: [web.reply(200, body)] }, service = new_service()
+fn answer_to(asked: Window, body: [u8]) -> Search.page {
+  reply = web.Response { status: 200, body: copy body }
+  var http = web.FakeHttp { replies: [:response(reply)] }, service = new_service()
   with Http = edit http { service.page(asked, 0, 10) }
 }
 
@@ -41,7 +42,7 @@ test "a record keeps all of its data, on one line" {
   }
 
   expect answer_to(window([], 0, 9), page_of(item))
-    == :found(Page { count: 1, customers: [customer] })
+    == :found(Page { count: 1, items: [:customer(customer)] })
 }
 
 test "a record that repeats a name, or is deeply nested, is kept as it came" {
@@ -49,7 +50,7 @@ test "a record that repeats a name, or is deeply nested, is kept as it came" {
   item = `{"id":"a","created":7,"custom":` + custom + "}"
   expect answer_to(window([], 0, 9), page_of(item)) == :found(Page {
     count: 1,
-    customers: [Customer { id: "a", json: item, positions: [7, none, none] }],
+    items: [:customer(Customer { id: "a", json: item, positions: [7, none, none] })],
   })
 }
 
@@ -57,7 +58,7 @@ test "any record comes out on one line, however the service lays it out" (notes:
   item = `{"id":"a","created":7,"notes":` + json.encode(notes.tree()) + "}"
   expect answer_to(window([], 0, 9), json.pretty(page_of(item))) == :found(Page {
     count: 1,
-    customers: [Customer { id: "a", json: item, positions: [7, none, none] }],
+    items: [:customer(Customer { id: "a", json: item, positions: [7, none, none] })],
   })
 
   expect not item.has('\n')
@@ -66,7 +67,7 @@ test "any record comes out on one line, however the service lays it out" (notes:
 test "an id is the same whether it's a number or a string" {
   id = each(`7`, `"7"`, `"\u0037"`)
   expect answer_to(window([], 0, 9), page_of(`{"created": 7, "id": ` + id + "}")) is :found(page)
-    and page.customers[0].id == "7"
+    and page.items[0].as_customer()?.id == "7"
 }
 
 test "ids that are strings of digits can be searched by a range" {
@@ -76,7 +77,7 @@ test "ids that are strings of digits can be searched by a range" {
   ])
 
   answer = with Http = edit http { service.page(window([7], 0, 99), 0, 10) }
-  expect answer is :found(page) and page.customers[0].id == "17"
+  expect answer is :found(page) and page.items[0].as_customer()?.id == "17"
 }
 
 // The ways that services write a whole number.
@@ -112,19 +113,37 @@ test "a record from outside the window fails the search" {
     `{"id": "a", "created": 7, "plan": "a & b", "score": 0}`,
     `{"id": "a", "created": 7, "plan": "free", "score": 1}`,
     `{"id": "a", "created": 7, "plan": "free"}`,
+    `{"id": null, "created": 8, "plan": "free", "score": 0}`,
+    `{"id": null, "created": 7, "plan": "pro", "score": 0}`,
   )
   expect answer_to(window([7, 0], -5, 0), page_of(item)) is :failed(reason)
     and reason.contains("isn't what was searched for")
 }
 
 test "an answer that isn't a page fails the search" {
-  body: Text = each(
-    "<html>",
-    `{"items": []}`,
-    `{"total_count": -1, "items": []}`,
-    `{"total_count": 0}`,
-    page_of(`{"created": 7}`),
-    page_of(`{"id": "", "created": 7}`),
-  )
+  body: Text =
+    each("<html>", `{"items": []}`, `{"total_count": -1, "items": []}`, `{"total_count": 0}`)
   expect answer_to(window([], 0, 9), body) is :failed(_)
+}
+
+test "a record with no usable id keeps its place on the page" {
+  item = each(`{"created": 7}`, `{"id": "", "created": 7}`, `{}`, "null")
+  expect answer_to(window([], 0, 9), page_of(item)) is :found(page)
+    and page.items.map(one => one.flaw()) == [:no_id]
+}
+
+test "a record with no id doesn't fail a search by a range of ids" {
+  ids = Span { first: 0, last: 99 }
+  page = read_page(page_of(`{"id": ""}`), [Field { name: "id", values: :numbers(ids) }], [ids])
+  expect page.items[0].flaw() == :no_id
+}
+
+test "a byte that isn't UTF-8 fails the search, unless it's in a record from the window" {
+  body: Text = each(
+    `{"total_count": 0, "items": [], "note": "?"}`,
+    `{"total_count": 0, "items": [], "?": 1}`,
+    `{"total_count": 0?, "items": []}`,
+    page_of(`{"id": "?", "created": 10}`),
+  )
+  expect answer_to(window([], 0, 9), body.bytes.replace("?", [0xE9])) is :failed(_)
 }

@@ -16,9 +16,11 @@ pub spec fn Stayer.is_there_throughout(self, first: Page) -> Bool {
 // The page could be from a list that has the customer, with just the right ones ahead.
 pub spec fn Stayer.fits(self, page: Page, offset: Int) -> Bool {
   any place in 0..page.count {
-    every at, customer in page.customers {
-      (offset + at == place) == (customer.id == @id)
-        and (offset + at < place) == @ahead.has(customer.id)
+    every at, item in page.items {
+      if item is :customer(customer) {
+        (offset + at == place) == (customer.id == @id)
+          and (offset + at < place) == @ahead.has(customer.id)
+      }
     }
   }
 }
