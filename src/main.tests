@@ -9,15 +9,17 @@ import server/scenarios {
 
 with scenarios
 
-data Row is json.Json { id: Int, created: Int, plan: Text? = none }
+data Row is json.Json { id: Int, created: Int?, plan: Text? = none }
 
 // With `is_rate_limited`, every fifth search is told to wait. So is the search with the number
 // `refused_search`, by a 403 that gives the end of the wait as a date. After the page that ends
 // with the customer `token_expires_after`, the next `searches_while_expired` get a 401. The
-// customers in `sent_as` are searched by their rows, but sent as those bytes.
+// customers in `sent_as` are searched by their rows, but sent as those bytes. `turnover` has
+// how many sign up after each search, or if it's negative, how many of the first are deleted.
 shared type Shop {
   rows: List<Row> = [],
   sent_as: Map<Int, List<u8>> = Map(),
+  turnover: List<Int> = [],
   cap: Int = 4,
   is_rate_limited: Bool = false,
   refused_search: Int? = none,
@@ -62,8 +64,18 @@ Shop is Peers {
 
     records = items.map(row => concat([@sent_as.get(row.id) else json.encode(row).into_bytes()]))
     page = concat(["\{\"total_count\":{matches.size},\"items\":[", records.join(","), "]}"])
+    @turn_over(request.at)
     FakeResponse { binary_body: page }
   }
+}
+
+fn Shop.turn_over(edit self, now: Moment) {
+  change = @turnover.get(@searches - 1) else return
+  for at in 0..change {
+    @rows.push(Row { id: @searches * 10_000 + at, created: now.seconds() })
+  }
+
+  if change < 0 { @rows.remove_range(0, min(-change, @rows.size)) }
 }
 
 with Peers = Shop {}
@@ -78,7 +90,7 @@ fn Row.matches(self, filter: Str) -> Bool {
   if name == "plan" { return @plan is some(plan) and values.split(',').has(plan) }
 
   (low, some(high)) = values.cut_text("..") else panic("a range has no dots")
-  value = if name == "id" { @id } else { @created }
+  value = if name == "id" { @id } else { @created else return false }
   low.to_int() is some(first) and high.to_int() is some(last) and first <= value <= last
 }
 
@@ -322,6 +334,62 @@ test "with no dates, everyone is exported from the year 1 to the second before t
     expect run_command("out {small}").exit_code == 0
     expect exported().map(row => row.id) == [0, 1, 2, 3]
     expect saved_account().records_outside_dates == 1
+  })
+}
+
+const year_2100 = 4_102_444_800
+
+fn add_customers(count: Size, created: Int?) {
+  for _ in 0..count {
+    id = Peers.rows.size + 1
+    Peers.rows.push(Row { id, created })
+    if created is none {
+      Peers.sent_as[id] = concat(["\{\"id\":{id},\"created\":null}"])
+    }
+  }
+}
+
+test "customers with no creation time make an export of everyone incomplete" {
+  with_shop(() => {
+    fill_shop(500)
+    add_customers(7, none)
+    add_customers(2, year_2100)
+    expect run_command("out") == CommandResult {
+      exit_code: 1,
+      stdout: "INCOMPLETE: exported 500 records.\n"
+        + "7 records have no creation time, and can't be exported.\n"
+        + "The service also has 2 other records, outside the dates that were searched.\n",
+    }
+
+    saved = saved_account()
+    expect exported() == Peers.rows[..500] and not saved.complete
+    expect saved.records_outside_dates == 2
+    expect saved.windows.map(entry => entry.status) == [:complete]
+  })
+}
+
+test "a run with either date is judged on its dates, and still counts those with none" {
+  with_shop(() => {
+    fill_shop(500)
+    add_customers(7, none)
+    add_customers(2, year_2100)
+    expect run_command(each("out --until 2021-01-01", "out --since 0001-01-01")) == CommandResult {
+      stdout: "Complete: exported 500 records.\n"
+        + "7 records have no creation time, and can't be exported.\n"
+        + "The service also has 2 other records, outside the dates that were searched.\n",
+    }
+
+    saved = saved_account()
+    expect exported() == Peers.rows[..500] and saved.complete
+    expect saved.records_outside_dates == 2
+  })
+}
+
+test "signups during a run aren't taken for customers with no creation time" {
+  with_shop(() => {
+    fill_shop(500)
+    Peers.turnover = List.filled(100, 1)
+    expect run_command("out").exit_code == 0 and exported() == Peers.rows[..500]
   })
 }
 
