@@ -393,6 +393,36 @@ test "signups during a run aren't taken for customers with no creation time" {
   })
 }
 
+const year_1 = -62_135_596_800
+
+type Nearby = Int where -2 <= it <= 2
+type Created = unknown | at(Int) | near_year_1(Nearby) | near_the_run(Nearby)
+
+test "an export of everyone is complete just if it has all but those created since it began" (
+  times: List<Created>,
+) {
+  with_shop(() => {
+    began = Clock.now().seconds()
+    fill_shop(0)
+    for created in times {
+      add_customers(1, match created {
+        :unknown => none
+        :at(seconds) => seconds
+        :near_year_1(seconds) => year_1 + seconds
+        :near_the_run(seconds) => began + seconds
+      })
+    }
+
+    run = run_command("out")
+    found = exported()
+    has_everyone =
+      Peers.rows.all(row => found.has(row) or (row.created is some(at) and at >= began))
+    expect run.exit_code == if has_everyone { 0 } else { 1 }
+    expect saved_account().complete == has_everyone
+    expect run.stdout.starts_with("Complete") == has_everyone
+  })
+}
+
 test "an empty service has an empty export" {
   with_shop(() => {
     Peers.rows = []
