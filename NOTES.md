@@ -12,6 +12,8 @@
 6. The service isn't asked again before the wait that it demanded is over. That has two limits: a wait is missed if the answer's headers are over 256 KB or can't be read, or if it's a redirect whose body breaks off.
 7. The export and its account appear together or not at all, and never replace an earlier export.
 8. A bad record costs only itself, and a failed page never costs the pages before it.
+9. An export of everyone, from a service that isn't changing, is called complete only if it has every customer but those created since the run began.
+10. Signups alone during a run, or deletions alone, aren't taken for customers with no creation time.
 
 ## Other rules
 - The service is the one in README.md. The user names the fields that divide an instant, with their values, and the program doesn't guess.
@@ -26,6 +28,8 @@
 - The ids 7 and "7" are the same customer. In a range, 7, "7" and 7.0 are the same number.
 - A record that repeats a name is exported with both values. If that's its id or a field that's searched, the last one counts.
 - Dates are in UTC. `--since` is included, and is the year 1 by default. `--until` isn't included.
+- A run is for everyone if it has neither `--since` nor `--until`. By rule 9, a customer dated before the year 1 makes it incomplete, as one with no creation time does.
+- Those who are outside the dates, or have none, are counted before any window is read. If one of those counts fails, nothing is saved, and the exit code is 3.
 - A Retry-After holds back the next search, whatever its status and however long it is. If an answer has several, the longest counts. A date is read by this machine's clock or by the answer's Date header, whichever gives the longer wait. Each wait is logged. A run with no search left doesn't wait, and a new run knows nothing of an earlier one's wait.
 - A 429 is waited out however often it comes. With no Retry-After, the waits go from 1 s doubling to 1 min, and are logged too.
 - A search has a minute to answer. After no answer, a damaged one, a 408 or a 5xx, it's tried six times in all. An answer that isn't a page, as when one with no length is cut short, counts as a refusal.

@@ -1,15 +1,19 @@
 // The account of what each window covered, which is saved beside the export.
 import json { Json }
 import time { Timestamp }
+import ./census { Census }
 import ./coverage { Coverage, Status }
 import ./search { Flaw }
 import ./windows { Field, Window }
 
 // `windows` starts with the whole search, and has each window before its pieces.
+// `records_before_year_1` is only there if a run for everyone found some.
 pub data Account {
   complete: Bool,
   records: Size,
   records_outside_dates: Size,
+  records_without_dates: Size,
+  records_before_year_1: Size?,
   cap: Int,
   windows: List<Entry>,
 }
@@ -31,13 +35,17 @@ pub data Entry {
 
 pub Account is Json
 
-pub fn Account.new(
-  whole: Coverage,
-  fields: [Field],
-  cap: Int,
-  records_outside_dates: Size,
-) -> Account {
-  claim result.complete == whole.is_accounted_for(cap)
+pub fn Account.new(whole: Coverage, fields: [Field], cap: Int, others: Census) -> Account {
+  claim result.complete
+    == (whole.is_accounted_for(cap)
+      and if others.is_for_everyone {
+        others.without_dates == 0 and others.too_early == 0
+      } else {
+        true
+      })
+
+  claim result.records_outside_dates == others.outside_dates
+  claim result.records_without_dates == others.without_dates
 
   // Nobody is told "complete" about an export that's shorter or longer than the server's count.
   claim result.records == whole.source.records().size
@@ -55,10 +63,14 @@ pub fn Account.new(
 
   var entries = List<Entry>()
   add_entries(edit entries, whole, none, fields, cap)
+
+  misses_others = others.is_for_everyone and (others.without_dates > 0 or others.too_early > 0)
   Account {
-    complete: whole.is_complete(cap),
+    complete: whole.is_complete(cap) and not misses_others,
     records: whole.distinct,
-    records_outside_dates,
+    records_outside_dates: others.outside_dates,
+    records_without_dates: others.without_dates,
+    records_before_year_1: if others.too_early > 0 { others.too_early } else { none },
     cap,
     windows: entries,
   }
@@ -181,7 +193,7 @@ fn filters(window: Window, fields: [Field]) -> List<Text> {
   List.filled_by(window.fixed.size, at => fields[at].filter(spans[at + 1]))
 }
 
-// The verdict, and a line for each window that's at fault.
+// The verdict, a line for each window that's at fault, and those who are in no window.
 pub fn Account.summary(self) -> Text {
   verdict = if @complete { "Complete" } else { "INCOMPLETE" }
   var lines = "{verdict}: exported {@records.with_noun("record", "records")}.\n"
@@ -190,9 +202,19 @@ pub fn Account.summary(self) -> Text {
     if is_at_fault { lines.add("{entry.problem()}\n") }
   }
 
+  if @records_without_dates > 0 {
+    undated = @records_without_dates.with_noun("record has", "records have")
+    lines.add("{undated} no creation time, and can't be exported.\n")
+  }
+
   if @records_outside_dates > 0 {
     outside = @records_outside_dates.with_noun("other record", "other records")
     lines.add("The service also has {outside}, outside the dates that were searched.\n")
+  }
+
+  if @records_before_year_1 is some(count) {
+    early = count.with_noun("is", "are")
+    lines.add("Of those, {early} dated before the year 1, so this isn't everyone.\n")
   }
 
   lines

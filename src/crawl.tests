@@ -1,4 +1,5 @@
 import ./account { Account }
+import ./census { Census }
 import ./fake_store { Change, FakeStore, Row, all_time, created_at, is_match }
 import ./search { BadRecord, Search }
 import ./windows { Span }
@@ -157,7 +158,7 @@ test "a bad record that's in no piece is reported by the window that it leaves s
   var rows = imported([(0, 0), (0, 9), (0, 1), (0, 2), (0, 3), (1, 0)])
   rows[1].flaw = :no_id
   rows[4].flaw = each(none, some(Flaw.not_utf8))
-  summary = Account.new(crawl_store(rows), plan.fields, cap, 0).summary()
+  summary = Account.new(crawl_store(rows), plan.fields, cap, Census {}).summary()
 
   [line] = summary.lines().filter(one => one.contains("no usable id")) else panic("not one line")
   expect line.contains("plan:free): ")
@@ -222,7 +223,7 @@ test "a window whose search fails has the error, and any count that it was given
   was_counted = store.history[..failing].any(earlier => earlier.asked == window)
   count = store.rows.count(row => is_match(row, window))
 
-  account = Account.new(found, plan.fields, cap, 0)
+  account = Account.new(found, plan.fields, cap, Census {})
   failed = account.windows.filter(entry => entry.status is :failed)
   expect not account.complete and failed.size == 1
   expect failed[0].error == "no answer"
@@ -243,7 +244,7 @@ test "asking for larger pages than the service gives changes nothing" (
       cover(all_time(), Plan { ..plan, limits: Limits { cap, page_size } })
     }
 
-    Account.new(found, plan.fields, cap, 0)
+    Account.new(found, plan.fields, cap, Census {})
   })
 
   expect accounts[0] == accounts[1]

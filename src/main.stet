@@ -9,6 +9,7 @@ import json
 import system
 import web
 import ./account { Account }
+import ./census
 import ./crawl { Plan }
 import ./jsonl
 import ./options { Options }
@@ -36,7 +37,13 @@ const exit_nothing_saved: u8 = 3
 
 // The folder appears with both of its files or not at all. The searching is done while it's being
 // made, so that a folder that exists or can't be written is found before hours of work.
-fn export(folder: Path, window: Window, plan: Plan, take api: web.Client) -> Account {
+fn export(
+  folder: Path,
+  window: Window,
+  is_for_everyone: Bool,
+  plan: Plan,
+  take api: web.Client,
+) -> Account {
   // The lines and the account both come from one crawl, of the window that was asked for.
   claim crawl.cover.calls.size <= 1
   claim before crawl.cover(covered, used) { covered == window and used == plan }
@@ -46,7 +53,10 @@ fn export(folder: Path, window: Window, plan: Plan, take api: web.Client) -> Acc
 
   claim if succeeds {
     any crawl.cover returned found {
-      result == Account.new(found, plan.fields, plan.limits.cap, result.records_outside_dates)
+      any census.count returned others {
+        others.is_for_everyone == is_for_everyone
+          and result == Account.new(found, plan.fields, plan.limits.cap, others)
+      }
     }
   }
 
@@ -60,9 +70,9 @@ fn export(folder: Path, window: Window, plan: Plan, take api: web.Client) -> Acc
     folder,
     system.TreeOptions { max_total_bytes: Size.largest() },
     tree => {
-      outside = service.count_outside(window)
+      others = census.count(edit service, window.span, is_for_everyone, plan.passes)
       found = with Search = edit service { crawl.cover(window, plan) }
-      account = Account.new(found, plan.fields, plan.limits.cap, outside)
+      account = Account.new(found, plan.fields, plan.limits.cap, others)
 
       tree.add_file("customers.jsonl", fill: add => jsonl.write(found.source, add))
       tree.add_file("account.json", fill: add => add("{json.pretty(json.encode(account))}\n"))
@@ -94,10 +104,9 @@ fn main() -> u8 {
     return io.report(exit_bad_setting, "customer-export: {e}")
   }
 
-  account = export(chosen.folder.path(), window, chosen.plan(), web.Client {
-    ..api,
-    timeout: 1m,
-  }) catch e {
+  folder = chosen.folder.path()
+  client = web.Client { ..api, timeout: 1m }
+  account = export(folder, window, chosen.is_for_everyone(), chosen.plan(), client) catch e {
     return match e {
       SearchFailed(failed) =>
         report(exit_nothing_saved, "can't search the service: {failed.reason}")

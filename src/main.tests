@@ -153,7 +153,7 @@ test "every customer is exported once, through rate limits" {
 
 test "a refusal's wait holds back the searches for other windows" {
   with_shop(() => {
-    Peers.refused_search = each(3..20)
+    Peers.refused_search = each(5..22)  // The first four searches are the census.
     run = run_command("out {dates} {small} {both_fields}")
     expect run.stderr.contains("the service asks for a wait of")
     expect run.exit_code == 0 and exported() == customers()
@@ -363,7 +363,7 @@ test "customers with no creation time make an export of everyone incomplete" {
 
     saved = saved_account()
     expect exported() == Peers.rows[..500] and not saved.complete
-    expect saved.records_outside_dates == 2
+    expect saved.records_without_dates == 7 and saved.records_outside_dates == 2
     expect saved.windows.map(entry => entry.status) == [:complete]
   })
 }
@@ -381,7 +381,7 @@ test "a run with either date is judged on its dates, and still counts those with
 
     saved = saved_account()
     expect exported() == Peers.rows[..500] and saved.complete
-    expect saved.records_outside_dates == 2
+    expect saved.records_without_dates == 7 and saved.records_outside_dates == 2
   })
 }
 
@@ -390,6 +390,7 @@ test "signups during a run aren't taken for customers with no creation time" {
     fill_shop(500)
     Peers.turnover = List.filled(100, 1)
     expect run_command("out").exit_code == 0 and exported() == Peers.rows[..500]
+    expect saved_account().records_without_dates == 0
   })
 }
 
@@ -420,6 +421,55 @@ test "an export of everyone is complete just if it has all but those created sin
     expect run.exit_code == if has_everyone { 0 } else { 1 }
     expect saved_account().complete == has_everyone
     expect run.stdout.starts_with("Complete") == has_everyone
+
+    undated = times.count(created => created is :unknown)
+    expect saved_account().records_without_dates == undated
+    expect saved_account().records_outside_dates == times.size - undated - found.size
+  })
+}
+
+test "a customer from before the year 1 makes an export of everyone incomplete" {
+  with_shop(() => {
+    fill_shop(3)
+    add_customers(1, year_1 - 1)
+    expect run_command("out") == CommandResult {
+      exit_code: 1,
+      stdout: "INCOMPLETE: exported 3 records.\n"
+        + "The service also has 1 other record, outside the dates that were searched.\n"
+        + "Of those, 1 is dated before the year 1, so this isn't everyone.\n",
+    }
+  })
+}
+
+type Few = Int where 0 <= it <= 3
+
+test "signups alone, or deletions alone, never add to those with no creation time" (
+  changes: List<Few>,
+  are_signups: Bool,
+  undated: Few,
+) {
+  with_shop(() => {
+    fill_shop(50)
+    add_customers(undated, none)
+    Peers.turnover = changes.map(count => if are_signups { Int(count) } else { -count })
+    _ = run_command("out")
+    expect saved_account().records_without_dates <= undated
+  })
+}
+
+test "one burst of signups or deletions doesn't hide a customer with no creation time" {
+  with_shop(() => {
+    fill_shop(50)
+    add_customers(1, none)
+    Peers.turnover = List.filled(each(0..5), 0) + [each(-3, 3)]
+    expect run_command("out").exit_code == 1 and saved_account().records_without_dates == 1
+  })
+}
+
+test "nothing is saved if any count of the census is refused" {
+  with_shop(() => {
+    Peers.refused_search = each(1..5)
+    expect run_command("out {small}").exit_code == 3 and is_nothing_saved()
   })
 }
 

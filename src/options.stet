@@ -34,6 +34,8 @@ pub fn Options.window(self, now: Moment) -> Window? {
   if first < end { Window { span: Span { first, last: end - 1 } } } else { none }
 }
 
+pub fn Options.is_for_everyone(self) -> Bool { @since is none and @until is none }
+
 pub fn Options.plan(self) -> Plan {
   Plan {
     fields: @split_by.map(choice => choice.field),

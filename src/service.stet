@@ -5,11 +5,12 @@ import ./caller { Caller }
 import ./search { BadRecord, Customer, Flaw, Item, Page, Search, SearchFailed }
 import ./windows { Field, Span, Window }
 
+pub const any_time = Span { first: Int.min_value(), last: Int.max_value() }
+
 // `axes` has the creation time, and then the fields that can divide an instant.
 pub type Service { caller: Caller, axes: List<Field> }
 
 pub fn Service.new(take api: web.Client, fields: [Field]) -> Service {
-  any_time = Span { first: Int.min_value(), last: Int.max_value() }
   var axes: List<Field> = [Field { name: "created", values: :numbers(any_time) }]
   axes.extend(fields)
   Service { caller: Caller.new(api), axes }
@@ -21,12 +22,8 @@ pub Service is Search {
   }
 }
 
-// Counts the customers that are outside a window of dates, or have no creation time.
-pub fn Service.count_outside(edit self, window: Window) -> Size {
-  inside = @fetch(window.spans(), 0, 1).count
-  all = @fetch([], 0, 1).count
-  if all > inside { all - inside } else { 0 }  // Some may be deleted between the two counts.
-}
+// With no spans, this counts every customer, even one who has no creation time.
+pub fn Service.count(edit self, spans: [Span]) -> Size { @fetch(spans, 0, 1).count }
 
 // `spans` limit the search on the leading axes.
 fn Service.fetch(edit self, spans: [Span], offset: Size, limit: Int) -> Page {

@@ -14,7 +14,9 @@ from http.server import BaseHTTPRequestHandler, ThreadingHTTPServer
 
 # This is longer than the program waits of its own accord, before a retry or a second pass.
 WAIT = 4
-WAITING_SEARCH = 3
+
+# The first search after the four of the census.
+WAITING_SEARCH = 5
 
 PAGE = b'{"total_count": 1, "items": [{"id": 1, "created": 1600000000}]}'
 ZIPPED = gzip.compress(PAGE)
