@@ -20,6 +20,12 @@ pub fn Caller.new(take api: web.Client) -> Caller { Caller { client: PacedClient
 // Returns the body of a 200. A rate limit is waited out for as long as it lasts, and doesn't use up
 // any tries, which is why this isn't left to web.Retry.
 pub fn Caller.get(edit self, url: Url) -> List<u8> {
+  claim if succeeds {
+    last PacedClient.send returned :response(response)
+      and response.status == 200
+      and result == response.body
+  }
+
   if @unanswered_in_a_row >= calls_in_an_outage {
     fail SearchFailed { reason: "not tried, because the service had stopped answering" }
   }

@@ -46,6 +46,11 @@ test "a refusal isn't retried" {
     == Outcome { bodies: [none], tries: 1, waited: 0s }
 }
 
+test "no 2xx but a 200 is an answer" {
+  expect call([web.reply(u16(each(201..300)), "ok")])
+    == Outcome { bodies: [none], tries: 1, waited: 0s }
+}
+
 test "a wait that comes with the last try holds back the next call" {
   expect call(List.filled(6, come_back_in(503, "60")) + [ok()], calls: 2)
     == Outcome { bodies: [none, "ok"], tries: 7, waited: 6m }

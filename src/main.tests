@@ -20,6 +20,7 @@ shared type Shop {
   rows: List<Row> = [],
   sent_as: Map<Int, List<u8>> = Map(),
   turnover: List<Int> = [],
+  page_status: Int = 200,
   cap: Int = 4,
   is_rate_limited: Bool = false,
   refused_search: Int? = none,
@@ -65,7 +66,7 @@ Shop is Peers {
     records = items.map(row => concat([@sent_as.get(row.id) else json.encode(row).into_bytes()]))
     page = concat(["\{\"total_count\":{matches.size},\"items\":[", records.join(","), "]}"])
     @turn_over(request.at)
-    FakeResponse { binary_body: page }
+    FakeResponse { status: @page_status, binary_body: page }
   }
 }
 
@@ -524,6 +525,15 @@ test "nothing is saved if the service refuses the token or is down" {
     run = run_command("out {small}")
     expect run.exit_code == 3 and run.stderr.contains("customer-export: can't search the service")
     expect is_nothing_saved() and not run.stderr.contains("placeholder")
+  })
+}
+
+test "only a 200 is a page, whatever the body says" {
+  with_shop(() => {
+    Peers.rows = []
+    Peers.page_status = 202
+    run = run_command("out")
+    expect run.exit_code == 3 and run.stderr.contains("202") and is_nothing_saved()
   })
 }
 

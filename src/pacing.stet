@@ -37,6 +37,19 @@ pub fn PacedClient.send(edit self, url: Url, own_wait: Duration) -> web.SendResu
       and if sent is :response(response) { @demanded_wait == wait_demanded_by(response) }
   }
 
+  // A 2xx keeps its status and its page, unless its body breaks off or can't be unzipped.
+  claim every web.Call.next failed broken { succeeds and identical(broken, result) }
+  claim fails
+    or web.Client.open failed _
+    or web.Call.next failed _
+    or any web.Client.open returned call {
+      if result is :response(response) {
+        response.status == call.response.status and is_page_of(call.response, response.body)
+      } else {
+        gzip.decompress failed _
+      }
+    }
+
   // A wait that's interrupted is still owed.
   claim if fails {
     web.Client.open never called and @demanded_wait == old @demanded_wait
@@ -57,16 +70,49 @@ pub fn PacedClient.send(edit self, url: Url, own_wait: Duration) -> web.SendResu
 }
 
 fn read_body(edit call: web.Call) -> web.SendResult {
-  var body = List<u8>(), piece = List<u8>()
-  while call.next(edit piece) catch broken { return broken } { body.extend(piece) }
+  head = copy call.response
+  var body = List<u8>()
+  loop {
+    invariant body == received() and web.Call.next never failed
 
-  if call.response.header("content-encoding")?.lower_ascii() is some("gzip" | "x-gzip") {
+    piece = next_piece(edit call) catch broken { return broken }
+    body.extend(piece else break)
+  }
+
+  if is_zipped(head) {
     body = gzip.decompress(body, max_output: max_body) catch _ {
-      return :truncated(call.response.status, :bad_gzip)
+      return :truncated(head.status, :bad_gzip)
     }
   }
 
-  :response(web.Response { ..call.response, body })
+  :response(web.Response { ..head, body, truncated: call.response.truncated })
+}
+
+fn next_piece(edit call: web.Call) -> List<u8>? {
+  claim web.Call.next.calls.size == 1
+  claim every web.Call.next(_, given) returned has_more {
+    succeeds and result == if has_more { some(given) } else { none }
+  }
+
+  var piece = List<u8>()
+  if call.next(edit piece) { piece } else { none }
+}
+
+fn is_zipped(response: web.Response) -> Bool {
+  response.header("content-encoding")?.lower_ascii() is some("gzip" | "x-gzip")
+}
+
+spec fn received() -> [u8] {
+  next_piece.calls.flat_map(call => if call.result is some(some(piece)) { piece } else { [] })
+}
+
+spec fn is_page_of(head: web.Response, page: [u8]) -> Bool {
+  last web.Call.next returned false
+    and if is_zipped(head) {
+      any gzip.decompress(zipped) returned unzipped { zipped == received() and unzipped == page }
+    } else {
+      page == received()
+    }
 }
 
 // A gateway and the service behind it may each add a Retry-After.

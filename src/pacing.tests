@@ -39,3 +39,20 @@ test "a wait that's interrupted is still owed" {
     expect client.send("?offset=0", 0s).status() == 200 and Clock.now() - start >= 30s
   }
 }
+
+test "a 2xx comes through with its own status and body" (body: List<u8>, is_zipped: Bool) {
+  var client = PacedClient.new(web.Client { site: web.site("https://shop.example/customers") })
+  for status in 200..300 {
+    page: List<u8> = if status == 204 { [] } else { body }  // A 204 can't have a body.
+    var reply = web.Response { status: u16(status), body: page }
+    if is_zipped and status != 204 {
+      reply.headers =
+        web.Headers.of([("content-encoding", if status % 2 == 0 { "gzip" } else { "X-Gzip" })])
+      reply.body = gzip.compress(page)
+    }
+
+    var http = web.FakeHttp { replies: [:response(reply)] }
+    sent = with Http = edit http { client.send("?offset=0", 0s) }
+    expect sent is :response(response) and response.status == status and response.body == page
+  }
+}
