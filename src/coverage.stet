@@ -50,6 +50,12 @@ pub fn Coverage.recounted(take self, count: Size) -> Coverage {
 
 // Adds records that were read elsewhere to a window that wasn't split. Its own take precedence.
 pub fn Coverage.with_records(take self, take records: Records) -> Coverage {
+  claim if @source is :pages(_) {
+    every id: Text {
+      result.source.has(id) == (@source.has(id) or records.has(id))
+    }
+  }
+
   :pages(own) = @source else return self
   for id, record in own { records[id] = record }
 

@@ -47,6 +47,9 @@ pub fn cover(window: Window, plan: Plan) -> Coverage {
 // that it's a piece of. A search that fails costs only what was still unread in its own window.
 fn explore(window: Window, plan: Plan, seen: [Frozen<Customer>] = []) -> Coverage {
   claim result.window == window and result.is_well_divided(plan.fields)
+  claim before Coverage.new(judged, count, _, _) {
+    if count is some(number) { search.gave_count(judged, number) }
+  }
 
   found = read_or_split(window, plan, seen) catch search.SearchFailed(e) {
     Coverage.new(window, none, :pages(Records()), error: e.reason)
@@ -95,6 +98,13 @@ fn split(
 ) -> Coverage {
   proved require window.is_divided_into(pieces, plan.fields)
   claim result.window == window and result.is_well_divided(plan.fields)
+
+  // `cover`'s claim about counts rests on this.
+  claim before Coverage.new(judged, given, _, _) {
+    if given is some(number) {
+      (judged == window and number == first.count) or search.gave_count(judged, number)
+    }
+  }
 
   count = first.count
   all_seen = seen + first.items.filter_map(item => Frozen.of(try item.as_customer()))

@@ -88,6 +88,7 @@ fn read_body(edit call: web.Call) -> web.SendResult {
   :response(web.Response { ..head, body, truncated: call.response.truncated })
 }
 
+// Returns each piece as a result, so that a claim can join them.
 fn next_piece(edit call: web.Call) -> List<u8>? {
   claim web.Call.next.calls.size == 1
   claim every web.Call.next(_, given) returned has_more {
@@ -106,6 +107,7 @@ spec fn received() -> [u8] {
   next_piece.calls.flat_map(call => if call.result is some(some(piece)) { piece } else { [] })
 }
 
+// The page is all of the body's pieces in order, unzipped if the headers say so.
 spec fn is_page_of(head: web.Response, page: [u8]) -> Bool {
   last web.Call.next returned false
     and if is_zipped(head) {

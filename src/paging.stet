@@ -22,9 +22,10 @@ pub fn read(window: Window, take first: Page, limits: Limits) -> Coverage {
     if was_sent(first, sent.id, sent.json) { result.source.has(sent.id) }
   }
 
-  // A reading that has a failed page is never complete, even if its records match its count.
+  // A reading that has a failed page or a bad record is never complete, whatever its count.
+  claim first.is_sound() or not result.is_accounted_for(limits.cap)
   claim every Search.page returned answer {
-    answer is :found(_) or not result.is_accounted_for(limits.cap)
+    (answer is :found(page) and page.is_sound()) or not result.is_accounted_for(limits.cap)
   }
 
   // However others come and go, a customer who keeps their place in the order is in a reading
@@ -48,6 +49,12 @@ pub fn read(window: Window, take first: Page, limits: Limits) -> Coverage {
       if was_sent(old first, sent.id, sent.json) {
         records.has(sent.id) or page.has(sent.id, sent.json)
       }
+    }
+
+    // A bad record has either been noted, or is on the page in hand.
+    invariant if left_out.is_empty() and page.is_sound() {
+      (old first).is_sound()
+        and every Search.page returned answer { answer is :found(sent) and sent.is_sound() }
     }
 
     // While the pages overlap, there are no more records than places that were read.

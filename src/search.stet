@@ -39,6 +39,10 @@ pub spec fn Page.has(self, id: Text, json: Text) -> Bool {
   }
 }
 
+pub spec fn Page.is_sound(self) -> Bool {
+  every item in @items { item is :customer(_) }
+}
+
 pub port Search {
   page(window: Window, offset: Size, limit: Int) within forever -> found(Page) | failed(Text)
 }
