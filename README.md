@@ -11,14 +11,16 @@ Build it with `stet release -o out/customer-export`, and keep the files in out/ 
 Each run makes a new folder, which only you can read:
 
 - **customers.jsonl** has one record on each line.
-- **account.json** says whether the export is `complete`, and lists every window with its dates, filters, the server's count, its distinct records and its status.
+- **account.json** says whether the export is `complete`, and lists every window with its dates, filters, the server's count, its distinct records, its status and any `error`. It also counts the service's `records_outside_dates`, and its `records_without_dates`, which have no creation time.
+
+A record that has no usable id, or isn't UTF-8, is left out. If a search fails, the records that were already read are still exported. Either way the window is incomplete, and says why.
 
 `--split-by` is needed if a thousand customers were created in one second, as in an import. Give a range of whole numbers or a list of values, covering everyone at that instant. The fields are tried in order, and those that never change work best. `--help` has the other options.
 
 | Exit code | Meaning |
 |-|-|
 | 0 | The export is complete for its dates, which by default end as the run starts |
-| 1 | It's saved but incomplete, and the windows at fault are printed |
+| 1 | It's saved but incomplete, and the summary says why |
 | 2 | An option or a setting is wrong |
 | 3 | The service couldn't be searched at all, or the folder exists or couldn't be saved |
 
@@ -32,29 +34,33 @@ The program sends this, with the token as a bearer token and the filter percent-
 
     {"total_count": 2650, "items": [{"id": 17, "created": 1600000000, "plan": "free"}]}
 
-Ranges include both ends, `created` is in whole Unix seconds and never changes, and an `id` is a string or a number. `total_count` is the true number of matches, even beyond the cap. One search has no filter, to count the customers outside the dates. A rate limit is a 429, with or without Retry-After, and a Retry-After on any other answer is obeyed too. For another API, change src/service.stet.
+Ranges include both ends, `created` is in whole Unix seconds and never changes, and an `id` is a string or a number. `total_count` is the true number of matches, even beyond the cap. To count the customers who are in no window, a run begins with a search that has no filter, and others over the whole range of 64-bit times. Only a 200 is a page. A rate limit is a 429, with or without Retry-After, and a Retry-After on any other answer is obeyed too. For another API, change src/service.stet.
 
 ## What's proved, and what's tested
 
 Proved, each with where its proof stops:
 
 - **The export.** Every customer in the pages of the account's windows gets exactly one line, with a record that was read for that id. There are as many lines as the account's `records`, and if it's complete, that's the count for the whole search. Finding a record's id in the JSON, and putting a line's bytes in the file, are only tested.
-- **The verdict.** The account says `complete` exactly when every window, split or not, has as many distinct records as its count, wasn't marked as shifted, and was split if it reached the cap. A saved export exits with 0 if so, and with 1 if not. Each count is one that a search for that window returned, and paging a window keeps every id that its searches returned and no other. Turning a search into a request, and the answer into a count and records, are only tested.
+- **The verdict.** The account says `complete` exactly when every window, split or not, has as many distinct records as its count, wasn't marked as shifted, has no error or bad record, and was split if it reached the cap, and when a run for everyone counted nobody with no creation time or from before the year 1. A saved export exits with 0 if so, and with 1 if not. Each count is one that a search for that window returned, and paging a window keeps every id that its searches returned and no other, even if a later page fails. Pages that include a failed one, or a bad record, are never judged complete. Turning a search into a request, reading the answer's count and its good and bad records, and telling from the options whether a run is for everyone, are only tested.
 - **The account.** It lists every window that the crawl kept, in order, with its own dates, filters, count and distinct records, the window that it's a piece of, and whether it's complete. The wording of a filter, the reason that's given for an incomplete window, and writing account.json are only tested.
 - **Splitting.** At any depth and after any pass, a window's pieces don't overlap or reach outside it. Each customer in the dates is in exactly one unsplit window, provided that its `--split-by` values are among those given. Any window can be split but a single point with no field left. Choosing to split, the default dates, and getting the dates, fields and cap from the command line, are only tested.
 - **Paging.** If a window's pages are judged complete, they have every customer who was in it throughout and changed places with nobody in the sort order, however others came and went. That supposes that the service's pages and counts are true. Noticing moves and edits, and carrying this through split windows and later passes, are only tested.
+- **Customers with no creation time.** Given three true counts, the rule below never overstates their number under signups alone or deletions alone, and is exact if nothing changed. Asking for those counts is only tested.
+- **Answers.** A 2xx keeps the status and the whole body that the HTTP library gave, unless the body breaks off or can't be unzipped, and only a 200's body is passed on to be read as a page. Telling from the headers whether it's zipped is only tested.
 - **Waits.** Every request goes through one function, which first pauses for the wait in the last answer's headers, whatever its status. Getting those headers when the body is damaged, reading Retry-After, and that the pause lasts that long, are only tested. NOTES.md lists the answers whose wait is missed.
 - **Files.** The program only touches files through the library's save of a whole folder, which it never allows to replace another. That both files then appear or neither is only tested.
 
-Also only tested: that a quiet service is exported in full, retries, the waits after a 429 that names none, the count of those outside the dates, and the printed summary. The tests include generated customers that change between searches, and simulated network and disk faults.
+Also only tested: that a quiet service is exported in full but for its bad records, that a failed piece keeps its customers from the first pages of larger windows, the choice between two readings, retries, the waits after a 429 that names none, the count of those outside the dates, and the printed summary. The tests include generated customers that change between searches, and simulated network and disk faults.
 
-Checked at run time: each record that the service returns is inside the window that was asked for, and no record has a line break.
+Checked at run time: each record that's exported is inside the window that was asked for, and no record has a line break.
 
 ## What counts can't reveal
 
 An export isn't a snapshot, and may have a customer who was deleted or edited after being read.
 
-A customer with no creation time is in no window, so is never exported. Such customers don't make an export incomplete, and are counted in the account's `records_outside_dates`.
+A customer with no creation time is in no window, so is never exported. Any such customer makes a run with neither `--since` nor `--until` incomplete, and so does one dated before the year 1, which the account gives as `records_before_year_1`. A run with either option is judged on its dates alone.
+
+The number with no creation time is found as the run starts. It's the count with no filter, less the larger of the counts over all times just before and just after it. If those two differ, the counting is done again, up to `--passes` times in all, and the last try decides. That rule has a limit: each signup or deletion during the last try can hide one customer with no creation time, so a service that never holds still can hide a few. It takes both a signup and a deletion in that try to report one who isn't there.
 
 A complete export can also miss a customer who was there all along. For that, someone has to be added to the customer's window of dates, and someone deleted from it, between that window's first search and its last. One visitor who comes and goes can be both. And in that time, one of these has to be true too:
 
