@@ -1,5 +1,9 @@
 # Notes
 
+## Open questions
+- Is an instant "divided by other fields" if `--split-by` only adds a field to the list? For now it is: any change to the list has every divided instant read again.
+- If an unsplit window is read again in halves, and only one half is read in full, do that half's deleted customers go? For now they do, since a creation time never changes. In a divided instant nobody goes until all of it is read in full, since a field can change.
+
 ## Rules that must always hold
 1. No record appears twice in the export.
 2. A window that reaches the cap is split further, or reported as incomplete.
@@ -14,6 +18,10 @@
 8. A bad record costs only itself, and a failed page never costs the pages before it.
 9. An export of everyone, from a service that isn't changing, is called complete only if it has every customer but those created since the run began.
 10. Signups alone during a run, or deletions alone, aren't taken for customers with no creation time.
+11. Resuming loses no customer that the earlier export had, unless a window that held that customer was read again in full without them. It never changes the earlier export.
+12. If the service's customers and the options don't change, then however often a run is stopped and resumed, a last resume that runs undisturbed gives every customer that one undisturbed run would, and the same verdict.
+13. A resumed export is complete only against a count for the whole search that the service gave in that run. Rules 5 and 9 take the first run and its resumes as one long run.
+14. Neither the token nor the service's address appears in what's saved.
 
 ## Other rules
 - The service is the one in README.md. The user names the fields that divide an instant, with their values, and the program doesn't guess.
@@ -22,17 +30,23 @@
 - A window that shifts or misses its count is split too, unless it all came on one page, or it's only short of its bad records.
 - A record is bad if it isn't UTF-8, or has no id that's a number or a string with something in it. It's left out, and never repaired or given an id. Its window is incomplete, and says why in its `error` and in the summary. If a crowded instant is divided by a field that the record lacks, such as `id`, and the service never sent it, the instant only says that it doesn't add up.
 - A record from outside its window fails the search, even a bad one. But one with no usable id isn't put outside by that id, or by a field that it lacks. An answer with a byte that isn't UTF-8 outside its records isn't a page.
-- There are up to five passes, two seconds apart. A later one asks for counts again, and rereads only what's changed or incomplete. The fuller reading of a window is kept, unless the later one is complete, or only short of its bad records. A service that never holds still for a pass gives an incomplete export.
+- There are up to five passes, two seconds apart. A later one asks for counts again, and rereads only what's changed or incomplete. A service that never holds still for a pass gives an incomplete export.
+- A later reading of a window replaces the earlier if it's complete, or only short of its bad records. Otherwise the customers of both are kept, each with its newer record, as are the reasons for both readings' bad records. Such a mixture is never complete, and its status is `mixed` if nothing else is wrong with it. That holds within a run and between runs.
 - An instant that was divided by fields is reread as a whole, and its count has to be the same before and after.
-- A customer at such an instant whose field is missing, or isn't among the given values, isn't exported, and the instant is reported as not adding up, unless others came and went meanwhile (see rule 5).
+- A customer at such an instant whose field is missing, or isn't among the given values, isn't exported unless an earlier reading had them, and the instant is reported as not adding up, unless others came and went meanwhile (see rule 5).
 - The ids 7 and "7" are the same customer. In a range, 7, "7" and 7.0 are the same number.
 - A record that repeats a name is exported with both values. If that's its id or a field that's searched, the last one counts.
 - Dates are in UTC. `--since` is included, and is the year 1 by default. `--until` isn't included.
 - A run is for everyone if it has neither `--since` nor `--until`. By rule 9, a customer dated before the year 1 makes it incomplete, as one with no creation time does.
-- Those who are outside the dates, or have none, are counted before any window is read. If one of those counts fails, nothing is saved, and the exit code is 3.
-- A Retry-After holds back the next search, whatever its status and however long it is. If an answer has several, the longest counts. A date is read by this machine's clock or by the answer's Date header, whichever gives the longer wait. Each wait is logged. A run with no search left doesn't wait, and a new run knows nothing of an earlier one's wait.
+- Those who are outside the dates, or have none, are counted before any window is read. If one of those counts fails or is interrupted, nothing is saved, and the exit code is 3.
+- A Retry-After holds back the next search, whatever its status and however long it is. If an answer has several, the longest counts. A date is read by this machine's clock or by the answer's Date header, whichever gives the longer wait. Each wait is logged. A run with no search left doesn't wait. A resumed run first waits out the rest of the wait that its export was saved with, and knows of no other run's.
 - A 429 is waited out however often it comes. With no Retry-After, the waits go from 1 s doubling to 1 min, and are logged too.
 - A search has a minute to answer. After no answer, a damaged one, a 408 or a 5xx, it's tried six times in all. An answer that isn't a page, as when one with no length is cut short, counts as a refusal.
 - If a search still fails, or is refused, its window's reading ends there for that pass, and isn't split. It keeps the records already read, with its customers from the first pages of the larger windows that it's a piece of. Its entry has the last count that the service gave for it, if any, and the error, and it's never complete. After three searches in a row go unanswered, the rest aren't sent, and the other windows that were read are saved as incomplete.
+- If a window's count can't be had again, it and its pieces keep their records and their standing. But if a resumed run's last try at counting the whole search fails, the first window has that error, and the export is incomplete.
+- An instant that was divided by other fields keeps its old filters and its standing until a run reaches it. The export is incomplete until then.
+- A record counts as reused if its line came from the earlier export, even if the service showed it again beside a count, or on the first page of a window that was then split.
+- CUSTOMERS_URL has to be spelled as it was for the earlier export. A new folder inside the earlier export's is a wrong option.
+- A signal leaves work undone if it cuts off any search or a later pass. One that comes while the export is being saved is ignored.
 - If the summary can't be printed, that's logged, and the exit code is still 0 or 1.
-- A run that's killed leaves a hidden folder, .partial-tree-of-FOLDER, which the next run into FOLDER removes.
+- A run that's killed, other than by Ctrl-C or SIGTERM, leaves a hidden folder, .partial-tree-of-FOLDER, which the next run into FOLDER removes.
