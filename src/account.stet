@@ -48,7 +48,7 @@ pub fn Account.new(whole: Coverage, fields: [Field], cap: Int, others: Census) -
   claim result.records_without_dates == others.without_dates
 
   // Nobody is told "complete" about an export that's shorter or longer than the server's count.
-  claim result.records == whole.source.records().size
+  claim result.records == whole.records().size
   claim if result.complete { whole.count == result.records }
 
   claim if result.complete {

@@ -7,7 +7,11 @@ fn window(take fixed: List<Int>, first: Int, last: Int) -> Window {
 }
 
 fn paged(take where_read: Window, count: Size, ids: [Str]) -> Coverage {
-  Coverage.new(where_read, count, :pages(Map.of(ids, id => ("{id}", "record {id}"))))
+  Coverage.new(
+    where_read,
+    count,
+    :pages(Map.of(ids, id => ("{id}", coverage.Record { json: "record {id}", created: 0 }))),
+  )
 }
 
 test "a complete account" {

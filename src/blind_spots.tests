@@ -34,7 +34,7 @@ fn misses(rows: [Row], changes: [(Int, Change)], last: Int = 7) -> List<(Text, M
   found = with Search = edit store { crawl.cover(dates, plan) }
   if not found.is_complete(cap) { return [] }
 
-  exported = found.source.records()
+  exported = found.records()
   rows
     .filter(one => not exported.has(one.id) and store.history.all(moment => has(moment, one.id)))
     .map(one => (copy one.id, explain(one.id, window_of(one, found), store.history)))

@@ -1,9 +1,16 @@
 // What was found in each window, and whether that's all of it.
-import ./search { Flaw }
+import ./search { Customer, Flaw }
 import ./windows { Field, Window }
 
-// Each customer's JSON, by its id.
-pub type Records = Map<Text, Text>
+pub data Record { json: Text, created: Int }
+
+pub fn Record.of(customer: Customer) -> Record {
+  created = customer.positions[0] else panic("a customer in a window has a creation time")
+  Record { json: customer.json, created }
+}
+
+// Each customer's record, by its id.
+pub type Records = Map<Text, Record>
 
 // Where a window's records came from.
 pub type Source = pages(Records) | pieces(List<Coverage>)
@@ -12,6 +19,7 @@ pub type Source = pages(Records) | pieces(List<Coverage>)
 // seen to shift while they were read, in which case a matching count may be a coincidence. `error`
 // says why a search for this window failed, and the rest is then what came before that. `left_out`
 // has the flaw of each bad record that was seen in this window, and in none of its pieces.
+// `carried` has the customers whom only an earlier reading found, and makes the window a mixture.
 pub type Coverage {
   pub readonly window: Window,
   pub readonly count: Size?,
@@ -19,9 +27,10 @@ pub type Coverage {
   pub readonly was_steady: Bool,
   pub readonly error: Text?,
   pub readonly left_out: List<Flaw>,
+  pub readonly carried: Records,
   pub readonly distinct: Size,
 }
-  claim @distinct == @source.gathered().size
+  claim @distinct == @source.gathered(@carried).size
 
 pub fn Coverage.new(
   take window: Window,
@@ -30,13 +39,15 @@ pub fn Coverage.new(
   was_steady: Bool = true,
   take error: Text? = none,
   take left_out: List<Flaw> = [],
+  take carried: Records = Records(),
 ) -> Coverage {
   claim result.window == window and result.count == count and result.was_steady == was_steady
   claim identical(result.source, source) and result.error == error and result.left_out == left_out
-  claim if source is :pages(records) { result.distinct == records.size }
+  claim identical(result.carried, carried)
+  claim if source is :pages(records) and carried.is_empty() { result.distinct == records.size }
 
-  distinct = source.records().size
-  Coverage { window, count, source, was_steady, error, left_out, distinct }
+  distinct = source.gathered(carried).size
+  Coverage { window, count, source, was_steady, error, left_out, carried, distinct }
 }
 
 // The same records, against a newer count. If that has changed, they're out of date.
@@ -47,6 +58,9 @@ pub fn Coverage.recounted(take self, count: Size) -> Coverage {
   was_steady = @was_steady and @count == count
   Coverage { ..self, count, was_steady }
 }
+
+// The same records, after a search for the window has failed.
+pub fn Coverage.failed(take self, reason: Str) -> Coverage { Coverage { ..self, error: reason } }
 
 // Adds records that were read elsewhere to a window that wasn't split. Its own take precedence.
 pub fn Coverage.with_records(take self, take records: Records) -> Coverage {
@@ -60,8 +74,60 @@ pub fn Coverage.with_records(take self, take records: Records) -> Coverage {
   for id, record in own { records[id] = record }
 
   source = Source.pages(records)
-  distinct = source.records().size
+  distinct = source.gathered(@carried).size
   Coverage { ..self, source, distinct }
+}
+
+// What's kept of two readings of a window: the later if it's fully read, and otherwise a mixture.
+pub fn combine(earlier: Coverage, take later: Coverage, cap: Int) -> Coverage {
+  if later.is_fully_read(cap) { return later }
+
+  read_later = later.distinct
+  missed = earlier.records_not_in(later)
+  later.carry(missed, cap)
+
+  if later.distinct > read_later {
+    known = Set.of(later.flaws())
+    later.left_out.extend(earlier.flaws().filter(flaw => not known.has(flaw)))
+  }
+
+  later
+}
+
+fn Coverage.records_not_in(self, other: Coverage) -> Records {
+  others = other.records()
+  var rest = Records()
+  for id, record in @records() {
+    if not others.has(id) { rest[id] = record }
+  }
+
+  rest
+}
+
+// Gives each customer to the smallest window of dates that has it, unless that was fully read. They
+// aren't shared among an instant's pieces, since one who's missing from a piece may be in another.
+fn Coverage.carry(edit self, take missed: Records, cap: Int) {
+  if missed.is_empty() or @is_fully_read(cap) { return }
+
+  if not @window.is_instant() and edit @source is :pieces(halves) and halves.size == 2 {
+    (early, late) = divide(missed, halves[1].window.span.first)
+    halves[0].carry(early, cap)
+    halves[1].carry(late, cap)
+  } else {
+    for id, record in missed { @carried[id] = record }
+  }
+
+  @distinct = @source.gathered(@carried).size
+}
+
+// Those created before this time, and the others.
+fn divide(take records: Records, time: Int) -> (Records, Records) {
+  var early = Records(), late = Records()
+  for id, record in records {
+    if record.created < time { early[id] = record } else { late[id] = record }
+  }
+
+  (early, late)
 }
 
 pub fn Coverage.into_pieces(take self) -> List<Coverage> {
@@ -85,52 +151,69 @@ pub spec fn Coverage.has_piece(self, window: Window) -> Bool {
   @source is :pieces(pieces) and any piece in pieces { piece.window == window }
 }
 
-// Whether any page in the window, or in its pieces, had this customer.
+// Whether the window, or any of its pieces, read this customer or carries them.
+pub spec fn Coverage.has(self, id: Text) -> Bool { @carried.has(id) or @source.has(id) }
+
 pub spec fn Source.has(self, id: Text) -> Bool {
   match self {
     :pages(records) => records.has(id)
-    :pieces(pieces) => any piece in pieces { piece.source.has(id) }
+    :pieces(pieces) => any piece in pieces { piece.carried.has(id) or piece.source.has(id) }
   }
 }
 
-// Whether any page in the window, or in its pieces, had this record for this customer.
-pub spec fn Source.has_record(self, id: Text, record: Text) -> Bool {
+// Whether the window, or any of its pieces, read or carries this record for this customer.
+pub spec fn Coverage.has_record(self, id: Text, record: Record) -> Bool {
+  @carried.get(id) == record or @source.has_record(id, record)
+}
+
+spec fn Source.has_record(self, id: Text, record: Record) -> Bool {
   match self {
     :pages(records) => records.get(id) == record
-    :pieces(pieces) => any piece in pieces { piece.source.has_record(id, record) }
+    :pieces(pieces) => any piece in pieces {
+      piece.carried.get(id) == record or piece.source.has_record(id, record)
+    }
   }
 }
 
 // Every record in the window or its pieces, by id. One that was read twice is there once.
-pub fn Source.records(self) -> Map<Str, Str> {
+pub fn Coverage.records(self) -> Map<Str, read Record> {
   // No customer who was read is dropped, and none is made up.
   claim every id: Text { result.has(id) == @has(id) }
 
   // Each has a record that was read for that customer.
   claim every id, record in result { @has_record(id, record) }
 
-  claim identical(result, @gathered())
+  claim result.size == @distinct
 
-  @gathered()
+  @source.gathered(@carried)
 }
 
 // Coverage's claim calls this, so it can't have claims of its own that look inside a Coverage.
-fn Source.gathered(self) -> Map<Str, Str> {
-  var all = Map<Str, Str>()
-  @add_records(edit all)
+fn Source.gathered(self, carried: Records) -> Map<Str, read Record> {
+  var all = Map<Str, read Record>()
+  @add_records(carried, edit all)
   all
 }
 
-fn Source.add_records(self, edit all: Map<Str, Str>) {
-  from self
+fn Source.add_records(self, carried: Records, edit all: Map<Str, read Record>) {
+  from self, carried
 
-  claim every id: Text { all.has(id) == ((old all).has(id) or @has(id)) }
-  claim every id, record in all { (old all).get(id) == record or @has_record(id, record) }
-  claim if self is :pages(records) and (old all).is_empty() { all.size == records.size }
+  claim every id: Text {
+    all.has(id) == ((old all).has(id) or carried.has(id) or @has(id))
+  }
 
+  claim every id, record in all {
+    (old all).get(id) == record or carried.get(id) == record or @has_record(id, record)
+  }
+
+  claim if self is :pages(records) and carried.is_empty() and (old all).is_empty() {
+    all.size == records.size
+  }
+
+  for id, record in carried { all[id] = record }
   match self {
     :pages(records) => for id, record in records { all[id] = record }
-    :pieces(pieces) => for piece in pieces { piece.source.add_records(edit all) }
+    :pieces(pieces) => for piece in pieces { piece.source.add_records(piece.carried, edit all) }
   }
 }
 
@@ -142,6 +225,7 @@ pub table Status    | explanation: Str {
   does_not_add_up   | "its pieces don't add up to the server's count"
   incomplete_pieces | "some of its pieces are incomplete"
   failed            | "its search failed"
+  mixed             | "it has customers from an earlier reading, whom the last one didn't find"
 }
 
 // The rule for calling a window complete, in the spec's words.
@@ -151,6 +235,7 @@ pub spec fn Coverage.is_accounted_for(self, cap: Int) -> Bool {
     and @was_steady
     and @error is none
     and @left_out.is_empty()
+    and @carried.is_empty()
     and match @source {
       :pages(_) => count < cap
       :pieces(pieces) => every piece in pieces { piece.is_accounted_for(cap) }
@@ -168,6 +253,7 @@ pub fn Coverage.status(self, cap: Int) -> Status {
     :pages(_) if count >= cap => :capped
     :pages(_) if not @was_steady => :shifted
     :pages(_) if not matches_count => :miscounted
+    :pages(_) if not @carried.is_empty() => :mixed
     :pages(_) => :complete
     :pieces(pieces) => {
       for piece in pieces {
@@ -178,6 +264,8 @@ pub fn Coverage.status(self, cap: Int) -> Status {
         :shifted
       } else if not matches_count {
         :does_not_add_up
+      } else if not @carried.is_empty() {
+        :mixed
       } else {
         :complete
       }
@@ -190,7 +278,8 @@ pub fn Coverage.is_complete(self, cap: Int) -> Bool { @status(cap) is :complete 
 // Whether the window is complete but for its bad records, so that no other reading could add to it.
 pub fn Coverage.is_fully_read(self, cap: Int) -> Bool {
   count = @count else return false
-  if @error is not none or not @was_steady or @distinct + @bad_records() != count { return false }
+  if @error is not none or not @was_steady or not @carried.is_empty() { return false }
+  if @distinct + @flaws().size != count { return false }
 
   match @source {
     :pages(_) => count < cap
@@ -198,11 +287,11 @@ pub fn Coverage.is_fully_read(self, cap: Int) -> Bool {
   }
 }
 
-// How many records were left out of the window and its pieces.
-pub fn Coverage.bad_records(self) -> Int {
+// The flaw of each record that was left out of the window and its pieces.
+pub fn Coverage.flaws(self) -> List<Flaw> {
   match @source {
-    :pages(_) => @left_out.size
-    :pieces(pieces) => @left_out.size + pieces.sum(piece => piece.bad_records())
+    :pages(_) => @left_out
+    :pieces(pieces) => @left_out + pieces.flat_map(piece => piece.flaws())
   }
 }
 

@@ -1,6 +1,6 @@
 // Decides which windows to search, until they cover every customer.
 import tasks
-import ./coverage { Coverage, Records }
+import ./coverage { Coverage, Record, Records }
 import ./paging
 import ./search { Customer, Flaw, Limits, Page, Search }
 import ./windows { Field, Window }
@@ -56,7 +56,7 @@ fn explore(window: Window, plan: Plan, seen: [Frozen<Customer>] = []) -> Coverag
   }
 
   if found.error is none { return found }
-  found.with_records(Map.of(seen, customer => (copy customer.id, copy customer.json)))
+  found.with_records(Map.of(seen, customer => (copy customer.id, Record.of(customer))))
 }
 
 fn read_or_split(window: Window, plan: Plan, seen: [Frozen<Customer>]) -> Coverage {
@@ -83,7 +83,7 @@ fn read_or_split(window: Window, plan: Plan, seen: [Frozen<Customer>]) -> Covera
 
   // Smaller windows are quicker to read, and one that fits on a page can't shift at all.
   if can_split and (shows_someone or found.distinct > 0) and not fits_on_a_page {
-    return better(found, split(window, first, pieces, plan, seen), cap)
+    return coverage.combine(found, split(window, first, pieces, plan, seen), cap)
   }
 
   found
@@ -129,7 +129,7 @@ fn split(
 
 // A record with no id is in no range of ids, so only the window above can say why it's missing.
 fn flaws_in_no_piece(window: Window, first: Page, pieces: [Coverage]) -> List<Flaw> {
-  if pieces.sum(piece => piece.distinct + piece.bad_records()) >= first.count { return [] }
+  if pieces.sum(piece => piece.distinct + piece.flaws().size) >= first.count { return [] }
 
   first.items.filter_map(item => {
     is_in_a_piece = pieces.any(piece => item.is_in(piece.window))
@@ -154,11 +154,12 @@ fn recheck(take earlier: Coverage, plan: Plan) -> Coverage {
     return Coverage.new(window, count, :pieces(pieces))
   }
 
-  better(earlier.recounted(count), explore(window, plan), cap)
-}
+  later = explore(window, plan)
 
-// Chooses between an incomplete reading and a later one. Unless that's fully read, the fuller wins.
-fn better(take earlier: Coverage, take later: Coverage, cap: Int) -> Coverage {
-  if later.is_fully_read(cap) or later.distinct > earlier.distinct { return later }
-  if later.distinct < earlier.distinct or earlier.is_fully_read(cap) { earlier } else { later }
+  // If even its first page failed, there's no second reading.
+  if later.count is none and later.error is some(reason) {
+    return earlier.recounted(count).failed(reason)
+  }
+
+  coverage.combine(earlier, later, cap)
 }

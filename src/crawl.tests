@@ -25,7 +25,7 @@ fn imported(values: [(Int, Int)]) -> List<Row> {
   List.filled_by(values.size, at => Row { id: "{at}", positions: [7, values[at].0, values[at].1] })
 }
 
-fn ids(found: Coverage) -> List<Text> { found.source.records().map((id, _) => "{id}").sorted() }
+fn ids(found: Coverage) -> List<Text> { found.records().map((id, _) => "{id}").sorted() }
 
 test "crowded dates are split until each window is below the cap" {
   found = crawl_store(created_at([0, 0, 1, 1, 2, 7, 8, 15, 15, 15, 15]))
@@ -111,7 +111,8 @@ test "a rereading that fails doesn't lose what was read" {
   instant = Window { span: Span { first: 7, last: 7 } }
   var store = FakeStore { cap, rows: created_at(List.filled(9, 7)), changes: [(3, :fail_search)] }
   found = with Search = edit store { cover(instant, Plan { ..plan, fields: [], passes: 2 }) }
-  expect store.searches == 4 and found.status(cap) == :capped and found.distinct == cap
+  expect store.searches == 4 and found.status(cap) == :failed and found.distinct == cap
+  expect found.count == 9
 }
 
 test "a reading isn't complete once its count has changed, even if it can't be read again" {
@@ -122,7 +123,16 @@ test "a reading isn't complete once its count has changed, even if it can't be r
   }
 
   found = with Search = edit store { recheck(explore(all_time(), plan), plan) }
-  expect found.status(cap) == :shifted and found.count == 1 and ids(found) == ["0", "1"]
+  expect found.status(cap) == :failed and found.count == 1 and ids(found) == ["0", "1"]
+  expect not found.was_steady
+}
+
+test "two passes that both fail keep the customers of both, and aren't complete" {
+  // Each pass reads one page of three. Search 2 is the second pass's count.
+  changes: List<(Int, Change)> = [(1, :fail_search), (2, :move_to_front("3")), (4, :fail_search)]
+  var store = FakeStore { cap, rows: created_at([0, 1, 2, 3]), changes }
+  found = with Search = edit store { cover(all_time(), Plan { ..plan, passes: 2 }) }
+  expect ids(found) == ["0", "1", "2", "3"] and found.count == 4 and not found.is_complete(cap)
 }
 
 test "a count with no records behind it isn't chased" {

@@ -1,9 +1,12 @@
-import ./coverage { Coverage }
 import ./windows { Span, Window }
 
 fn paged(take records: List<(Text, Text)>) -> Coverage {
   window = Window { span: Span { first: 0, last: 9 } }
-  Coverage.new(window, records.size, :pages(Map.of_pairs(records)))
+  Coverage.new(
+    window,
+    records.size,
+    :pages(Map.of(records, ((id, json)) => (copy id, Record { json, created: 0 }))),
+  )
 }
 
 test "a customer who was read in two windows has one line, with the later record" {
@@ -11,6 +14,6 @@ test "a customer who was read in two windows has one line, with the later record
   late = paged([("c", "c"), ("a", "a after its edit")])
 
   var file = List<u8>()
-  write(:pieces([early, late]), bytes => file.extend(bytes))
+  write(Coverage.new(early.window, 3, :pieces([early, late])), bytes => file.extend(bytes))
   expect file.utf8() == "a after its edit\nb\nc\n"
 }

@@ -47,8 +47,8 @@ fn export(
   // The lines and the account both come from one crawl, of the window that was asked for.
   claim crawl.cover.calls.size <= 1
   claim before crawl.cover(covered, used) { covered == window and used == plan }
-  claim before jsonl.write(source, _) {
-    any crawl.cover returned found { identical(source, found.source) }
+  claim before jsonl.write(written, _) {
+    any crawl.cover returned found { identical(written, found) }
   }
 
   claim if succeeds {
@@ -74,7 +74,7 @@ fn export(
       found = with Search = edit service { crawl.cover(window, plan) }
       account = Account.new(found, plan.fields, plan.limits.cap, others)
 
-      tree.add_file("customers.jsonl", fill: add => jsonl.write(found.source, add))
+      tree.add_file("customers.jsonl", fill: add => jsonl.write(found, add))
       tree.add_file("account.json", fill: add => add("{json.pretty(json.encode(account))}\n"))
       saved = account
     },

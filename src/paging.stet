@@ -1,5 +1,5 @@
 // Reads one window a page at a time, and notices if its records shift meanwhile.
-import ./coverage { Coverage, Records }
+import ./coverage { Coverage, Record, Records }
 import ./search { Customer, Flaw, Item, Limits, Page, Search }
 import ./stayer { Stayer }
 import ./windows { Window }
@@ -15,7 +15,8 @@ pub fn read(window: Window, take first: Page, limits: Limits) -> Coverage {
   claim before Search.page(asked, _, _) { asked == window }
 
   // Each record is one that the service sent, and is kept under the id that it came with.
-  claim result.source is :pages(kept) and every id, json in kept { was_sent(first, id, json) }
+  claim result.source is :pages(kept)
+    and every id, record in kept { was_sent(first, id, record.json) }
 
   // Nobody whom the service sent is dropped, even if a later page fails.
   claim every sent: Customer {
@@ -40,7 +41,7 @@ pub fn read(window: Window, take first: Page, limits: Limits) -> Coverage {
   var records = Records(), left_out = List<Flaw>(), was_steady = true, error: Text? = none
   loop {
     // What's kept, together with the page in hand, is what was sent.
-    invariant every id, json in records { was_sent(old first, id, json) }
+    invariant every id, record in records { was_sent(old first, id, record.json) }
     invariant every item in page.items {
       if item is :customer(customer) { was_sent(old first, customer.id, customer.json) }
     }
@@ -122,14 +123,14 @@ fn keep(edit records: Records, items: [Item]) {
         or any item in items { item is :customer(customer) and customer.id == id })
   }
 
-  claim every id, json in records {
-    (old records).get(id) == json or any item in items {
-      item is :customer(customer) and customer.id == id and customer.json == json
+  claim every id, record in records {
+    (old records).get(id) == record or any item in items {
+      item is :customer(customer) and customer.id == id and customer.json == record.json
     }
   }
 
   for item in items {
-    if item is :customer(customer) { records[customer.id] = customer.json }
+    if item is :customer(customer) { records[customer.id] = Record.of(customer) }
   }
 }
 

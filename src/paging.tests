@@ -29,7 +29,7 @@ test "a record that slips between pages is noticed, though the count stays the s
     (1, :insert(9, newcomer)),
     (1, :insert(9, Row { ..newcomer, id: "newer" })),
   ])
-  expect found.count == 7 and found.distinct == 8 and not found.source.records().has("3")
+  expect found.count == 7 and found.distinct == 8 and not found.records().has("3")
   expect found.status(limits.cap) == :shifted
 }
 
