@@ -194,9 +194,13 @@ fn filters(window: Window, fields: [Field]) -> List<Text> {
 }
 
 // The verdict, a line for each window that's at fault, and those who are in no window.
-pub fn Account.summary(self) -> Text {
+pub fn Account.summary(self, was_interrupted: Bool = false) -> Text {
   verdict = if @complete { "Complete" } else { "INCOMPLETE" }
   var lines = "{verdict}: exported {@records.with_noun("record", "records")}.\n"
+  if was_interrupted {
+    lines.add("The run was interrupted. To go on from it, use --resume.\n")
+  }
+
   for entry in @windows {
     is_at_fault = entry.error is not none or entry.status is not :complete | :incomplete_pieces
     if is_at_fault { lines.add("{entry.problem()}\n") }

@@ -65,7 +65,7 @@ fn whole_body(take sent: web.SendResult) -> List<u8> {
     return response.body
   }
 
-  fail SearchFailed { reason: sent.describe() }
+  fail SearchFailed { reason: if sent is :canceled(_) { search.stopped } else { sent.describe() } }
 }
 
 fn is_passing_trouble(sent: web.SendResult) -> Bool {

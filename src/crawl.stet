@@ -151,7 +151,14 @@ fn recheck(take earlier: Coverage, plan: Plan) -> Coverage {
   if earlier.source is :pieces(_) and not window.is_instant() {
     var pieces = List<Coverage>()
     for piece in take earlier.into_pieces() { pieces.push(recheck(piece, plan)) }
-    return Coverage.new(window, count, :pieces(pieces))
+    found = Coverage.new(window, count, :pieces(pieces))
+
+    // The pieces may add up though a signal kept some from being counted again.
+    return if tasks.is_canceled() and found.is_complete(cap) {
+      found.failed(search.stopped)
+    } else {
+      found
+    }
   }
 
   later = explore(window, plan)

@@ -6,7 +6,9 @@ import error
 import file_trees
 import io
 import json
+import sockets { SignalQueue }
 import system
+import tasks
 import web
 import ./account { Account }
 import ./census
@@ -35,6 +37,14 @@ const exit_incomplete: u8 = 1
 const exit_bad_setting: u8 = 2
 const exit_nothing_saved: u8 = 3
 
+// A run was interrupted if a signal left it with work to do.
+data Outcome { account: Account, was_interrupted: Bool }
+
+// A signal cancels the searches and waits in `work`, and nothing after it.
+fn until_signal<R, E>(signals: SignalQueue, work: fn() -> R fails E) -> R {
+  tasks.cancel_when(work, () => { _ = signals.next() })
+}
+
 // The folder appears with both of its files or not at all. The searching is done while it's being
 // made, so that a folder that exists or can't be written is found before hours of work.
 fn export(
@@ -42,8 +52,9 @@ fn export(
   window: Window,
   is_for_everyone: Bool,
   plan: Plan,
-  take api: web.Client,
-) -> Account {
+  api: web.Client,
+  signals: SignalQueue,
+) -> Outcome {
   // The lines and the account both come from one crawl, of the window that was asked for.
   claim crawl.cover.calls.size <= 1
   claim before crawl.cover(covered, used) { covered == window and used == plan }
@@ -55,7 +66,7 @@ fn export(
     any crawl.cover returned found {
       any census.count returned others {
         others.is_for_everyone == is_for_everyone
-          and result == Account.new(found, plan.fields, plan.limits.cap, others)
+          and result.account == Account.new(found, plan.fields, plan.limits.cap, others)
       }
     }
   }
@@ -65,18 +76,25 @@ fn export(
   // A second client wouldn't know of the waits that the first was given.
   claim PacedClient.new.calls.size <= 1
 
-  var service = Service.new(api, plan.fields), saved: Account? = none
+  var service = Service.new(api, plan.fields), saved: Outcome? = none
   file_trees.save_tree_with(
     folder,
     system.TreeOptions { max_total_bytes: Size.largest() },
     tree => {
-      others = census.count(edit service, window.span, is_for_everyone, plan.passes)
-      found = with Search = edit service { crawl.cover(window, plan) }
+      (others, found, was_stopped) = until_signal(signals, () => {
+        counted = census.count(edit service, window.span, is_for_everyone, plan.passes)
+        covered = with Search = edit service { crawl.cover(window, plan) }
+        (counted, covered, tasks.is_canceled())
+      })
+
       account = Account.new(found, plan.fields, plan.limits.cap, others)
 
       tree.add_file("customers.jsonl", fill: add => jsonl.write(found, add))
       tree.add_file("account.json", fill: add => add("{json.pretty(json.encode(account))}\n"))
-      saved = account
+      saved = Outcome {
+        account,
+        was_interrupted: was_stopped and not found.is_complete(plan.limits.cap),
+      }
     },
   )
 
@@ -90,7 +108,7 @@ fn report(exit_code: u8, message: Str) -> u8 {
 fn main() -> u8 {
   // Once an export is saved, the exit code is 0 if it's complete, and 1 if it isn't.
   claim every export returned saved {
-    result == if saved.complete { 0 } else { 1 }
+    result == if saved.account.complete { 0 } else { 1 }
   }
 
   claim if export failed _ { result == 3 }
@@ -106,7 +124,9 @@ fn main() -> u8 {
 
   folder = chosen.folder.path()
   client = web.Client { ..api, timeout: 1m }
-  account = export(folder, window, chosen.is_for_everyone(), chosen.plan(), client) catch e {
+  outcome = sockets.receive_signals([:int, :term], signals => {
+    export(folder, window, chosen.is_for_everyone(), chosen.plan(), client, signals)
+  }) catch e {
     return match e {
       SearchFailed(failed) =>
         report(exit_nothing_saved, "can't search the service: {failed.reason}")
@@ -116,9 +136,9 @@ fn main() -> u8 {
   }
 
   // The export is saved by now, so a summary that's lost doesn't change the exit code.
-  io.write_stdout(account.summary()) catch e {
+  io.write_stdout(outcome.account.summary(outcome.was_interrupted)) catch e {
     Log.line("customer-export: can't print the summary: {e}")
   }
 
-  if account.complete { exit_complete } else { exit_incomplete }
+  if outcome.account.complete { exit_complete } else { exit_incomplete }
 }

@@ -2,9 +2,10 @@
 import codec
 import tasks
 import time
+import unix { SignalKind }
 import server/scenarios {
   CommandResult, FakeResponse, PeerRequest, Peers, peer_address, read_file, read_file_bytes,
-  run_command, set_peer, write_file,
+  run_command, set_peer, start_command, wait_for, write_file,
 }
 
 with scenarios
@@ -15,7 +16,9 @@ data Row is json.Json { id: Int, created: Int?, plan: Text? = none }
 // `refused_search`, by a 403 that gives the end of the wait as a date. After the page that ends
 // with the customer `token_expires_after`, the next `searches_while_expired` get a 401. The
 // customers in `sent_as` are searched by their rows, but sent as those bytes. `turnover` has
-// how many sign up after each search, or if it's negative, how many of the first are deleted.
+// how many sign up after each search, or if it's negative, how many of the first are deleted. The
+// search after the page that ends with `held_up_after`, or the one with the number
+// `held_up_search`, gets `holdup` as its answer.
 shared type Shop {
   rows: List<Row> = [],
   sent_as: Map<Int, List<u8>> = Map(),
@@ -26,10 +29,15 @@ shared type Shop {
   refused_search: Int? = none,
   token_expires_after: Int? = none,
   searches_while_expired: Size = Size.largest(),
+  held_up_after: Int? = none,
+  held_up_search: Int? = none,
+  holdup: Holdup = :slow_answer,
   has_token_expired: Bool = false,
   blocked_until: Moment = Moment.epoch(),
   searches: Int = 0,
 }
+
+type Holdup = slow_answer | refusal(status: Int, wait_seconds: Int)
 
 Shop is Peers {
   fn respond(edit self, request: PeerRequest) -> FakeResponse {
@@ -50,6 +58,12 @@ Shop is Peers {
       return FakeResponse { status: 403, headers: [("retry-after", until)] }
     }
 
+    if @held_up_search == @searches {
+      :refusal(status, seconds) = @holdup else return FakeResponse { delay_ms: 50_000 }
+      @blocked_until = request.at + Duration.from_seconds(seconds)
+      return FakeResponse { status, headers: [("retry-after", "{seconds}")] }
+    }
+
     if @has_token_expired and @searches_while_expired > 0 {
       @searches_while_expired -= 1
       return FakeResponse { status: 401 }
@@ -62,6 +76,10 @@ Shop is Peers {
     matches = @rows.filter(row => asked.all(filter => row.matches(filter)))
     items = matches[min(offset, matches.size)..].first_items(limit)
     if items.last() is some(last) and @token_expires_after == last.id { @has_token_expired = true }
+    if items.last() is some(last) and @held_up_after == last.id {
+      @held_up_after = none
+      @held_up_search = @searches + 1
+    }
 
     records = items.map(row => concat([@sent_as.get(row.id) else json.encode(row).into_bytes()]))
     page = concat(["\{\"total_count\":{matches.size},\"items\":[", records.join(","), "]}"])
@@ -566,5 +584,53 @@ test "a wrong command line exits with 2" {
       "CUSTOMERS_URL=nowhere out",
     )
     expect run_command(wrong).exit_code == 2 and Peers.searches == 0
+  })
+}
+
+// These make four unsplit windows of 800, of the customers of `fill_shop(3200)`.
+const four_windows = "--since 2020-09-13T12:26:41Z --until 2020-09-13T13:20:01Z"
+
+// Sends the signal just after a search is held up. The run has to end at once.
+fn interrupt(command: Str, signal: SignalKind = :int) -> CommandResult {
+  run = start_command(command)
+  wait_for(10m, () => {
+    run.exit_code() is not none or (Peers.held_up_search is some(held) and Peers.searches >= held)
+  })
+
+  _ = tasks.sleep(100ms)
+  searches = Peers.searches
+  if run.exit_code() is none { run.signal(signal) }
+  exit_code = run.wait_for_exit(100ms) else panic("the run didn't stop")
+  expect Peers.searches == searches
+
+  Peers.held_up_search = none
+  CommandResult { exit_code, stdout: run.stdout(), stderr: run.stderr() }
+}
+
+test "a signal saves what was read, without sitting out a wait, a retry or a slow answer" {
+  with_shop(() => {
+    fill_shop(3200)
+    Peers.held_up_after = 1898
+    Peers.holdup = each(:refusal(429, 6), :refusal(503, 0), :slow_answer)
+    run = interrupt("out {four_windows}", each(:int, :term))
+    expect run.exit_code == 1 and run.stdout.contains("interrupted")
+    expect exported() == Peers.rows[..1898] and not saved_account().complete
+  })
+}
+
+test "a signal during the opening counts saves nothing" {
+  with_shop(() => {
+    Peers.held_up_search = each(1..5)
+    run = interrupt("out {small}")
+    expect run.exit_code == 3 and run.stderr.contains("stopped") and is_nothing_saved()
+  })
+}
+
+test "a signal between two passes leaves work undone" {
+  with_shop(() => {
+    Peers.held_up_search = 5
+    Peers.holdup = :refusal(403, 0)
+    run = interrupt("out {small}")
+    expect run.exit_code == 1 and run.stdout.contains("interrupted") and Peers.searches == 5
   })
 }

@@ -133,9 +133,9 @@ fn read_wait(retry_after: Str, now: Moment) -> Duration? {
   web.Response { status: 429, headers }.retry_after(now, limit: forever)
 }
 
-// Only returns once the whole wait is over.
+// Only returns once the whole wait is over, and never after a cancel. Yielding lets in a signal
+// that came while we were computing.
 fn pause(wait: Duration) {
-  if wait > 0s and tasks.sleep(wait) is not :woke {
-    fail SearchFailed { reason: "the search was interrupted" }
-  }
+  may_go_on = if wait > 0s { tasks.sleep(wait) is :woke } else { tasks.yield_now() }
+  if not may_go_on { fail SearchFailed { reason: search.stopped } }
 }

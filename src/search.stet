@@ -55,6 +55,9 @@ pub data Limits { cap: TwoOrMore, page_size: TwoOrMore }
 
 pub data SearchFailed { reason: Text }
 
+// The reason for a search that a signal cut off, or kept from being sent.
+pub const stopped = "the run was stopped"
+
 // Asks for as many records from `offset` on as the limits allow.
 pub fn page_at(window: Window, offset: Size, limits: Limits) -> Page {
   require offset < limits.cap
@@ -72,8 +75,6 @@ fn ask(window: Window, offset: Size, limit: Int) -> Page {
   match Search.page(window, offset, limit) {
     :found(page) => page
     :failed(reason) => fail SearchFailed { reason }
-    :timed_out | :canceled | :malformed => fail SearchFailed {
-      reason: "the search was interrupted",
-    }
+    :timed_out | :canceled | :malformed => fail SearchFailed { reason: stopped }
   }
 }
