@@ -43,6 +43,45 @@ pub fn cover(window: Window, plan: Plan) -> Coverage {
   found
 }
 
+// Goes on from what an earlier run found, as if with more passes of that run.
+pub fn resume(take earlier: Coverage, plan: Plan) -> Coverage {
+  proved require earlier.is_well_divided(plan.fields)
+  claim result.window == earlier.window and result.is_well_divided(plan.fields)
+
+  // No earlier run's count is enough to call the whole search complete.
+  claim if result.is_accounted_for(plan.limits.cap) {
+    search.gave_count(result.window, result.distinct)
+  }
+
+  // As in `cover`, each new count and first page is the window's own.
+  claim before Coverage.new(judged, count, _, _) {
+    if count is some(number) { search.gave_count(judged, number) }
+  }
+
+  claim before Coverage.recounted(judged, count) { search.gave_count(judged.window, count) }
+  claim before paging.read(paged, first, _) {
+    any Search.page(asked, offset, _) returned :found(page) {
+      asked == paged and offset == 0 and page == first
+    }
+  }
+
+  var found = earlier, failure: Text? = none
+  for pass in 0..plan.passes {
+    if pass > 0 and tasks.sleep(pause_between_passes) is not :woke { break }
+
+    count = search.count(found.window) catch e {
+      failure = e.reason
+      continue
+    }
+
+    failure = none
+    found = update(found, count, plan)
+    if found.is_complete(plan.limits.cap) { return found }
+  }
+
+  if failure is some(reason) { found.failed(reason) } else { found }
+}
+
 // Reads everything in a window. `seen` are its customers from the first pages of the larger windows
 // that it's a piece of. A search that fails costs only what was still unread in its own window.
 fn explore(window: Window, plan: Plan, seen: [Frozen<Customer>] = []) -> Coverage {
@@ -137,14 +176,22 @@ fn flaws_in_no_piece(window: Window, first: Page, pieces: [Coverage]) -> List<Fl
   })
 }
 
-// Asks for the window's count again, and rereads the parts that are incomplete or have changed.
+// A window whose count can't be had again stays as it was.
 fn recheck(take earlier: Coverage, plan: Plan) -> Coverage {
+  proved require earlier.is_well_divided(plan.fields)
+  claim result.window == earlier.window and result.is_well_divided(plan.fields)
+
+  count = search.count(earlier.window) catch search.SearchFailed(_) { return earlier }
+  update(earlier, count, plan)
+}
+
+// Given a window's new count, rereads the parts that are incomplete or have changed.
+fn update(take earlier: Coverage, count: Size, plan: Plan) -> Coverage {
   proved require earlier.is_well_divided(plan.fields)
   claim result.window == earlier.window and result.is_well_divided(plan.fields)
 
   cap = plan.limits.cap
   window = copy earlier.window
-  count = search.count(window) catch search.SearchFailed(_) { return earlier }
   if earlier.count == count and earlier.is_complete(cap) { return earlier }
 
   // An instant is reread as a whole, since customers may have moved between its pieces.

@@ -260,21 +260,15 @@ test "asking for larger pages than the service gives changes nothing" (
   expect accounts[0] == accounts[1]
 }
 
-// Customers come and go while the others stay as they are, or else they leave, move and are edited.
-// Counts can't reveal every mix of all of those at once, which blind_spots.tests tries.
-test "whoever was there all along is in a complete export" (
-  drawn: List<Drawn>,
-  events: List<(SearchNumber, Event)>,
+fn changes_of(
+  events: [(SearchNumber, Event)],
+  drawn: [Drawn],
   has_newcomers: Bool,
-) {
-  rows = rows_of(drawn)
-  var changes = List<(Int, Change)>(), departed = Set<Text>()
+) -> List<(Int, Change)> {
+  var changes = List<(Int, Change)>()
   for number, (moment, event) in events {
     change: Change = match event {
-      :leave(who) => {
-        departed.add("{who}")
-        :delete("{who}")
-      }
+      :leave(who) => :delete("{who}")
       :join(index, newcomer) if has_newcomers => :insert(index, newcomer.row("new {number}"))
       :reorder(who) if not has_newcomers => :move_to_front("{who}")
       :edit_fields(who, new_plan, score) if not has_newcomers and who < drawn.size =>
@@ -285,9 +279,107 @@ test "whoever was there all along is in a complete export" (
     changes.push((moment, change))
   }
 
+  changes
+}
+
+// Customers come and go while the others stay as they are, or else they leave, move and are edited.
+// Counts can't reveal every mix of all of those at once, which blind_spots.tests tries.
+test "whoever was there all along is in a complete export" (
+  drawn: List<Drawn>,
+  events: List<(SearchNumber, Event)>,
+  has_newcomers: Bool,
+) {
+  rows = rows_of(drawn)
+  changes = changes_of(events, drawn, has_newcomers)
+  departed =
+    events.filter_map(((_, event)) => if event is :leave(who) { some("{who}") } else { none })
   found = crawl_store(rows, changes)
   if found.is_complete(cap) {
     exported = ids(found)
     expect rows.all(row => departed.has(row.id) or exported.has(row.id))
   }
+}
+
+// Every search fails from this one on.
+fn stop_at(first_failure: Int) -> List<(Int, Change)> {
+  List.filled_by(100, later => (first_failure + later, Change.fail_search))
+}
+
+fn resume_store(
+  take earlier: Coverage,
+  take rows: List<Row>,
+  take changes: List<(Int, Change)> = [],
+  new_plan: Plan = plan,
+) -> Coverage {
+  var store = FakeStore { cap: new_plan.limits.cap, rows, changes }
+  with Search = edit store { resume(earlier, new_plan) }
+}
+
+test "an unchanged count for a complete window stands for its pieces" {
+  rows = created_at([0, 1, 2, 13, 14, 15])
+  earlier = crawl_store(rows)
+  var store = FakeStore { cap, rows }
+  found = with Search = edit store { resume(earlier, plan) }
+  expect found == earlier and store.searches == 1
+}
+
+test "a resume isn't complete without its own count of the whole search" {
+  rows = created_at([0, 1, 2, 13, 14, 15])
+  found = resume_store(crawl_store(rows), rows, stop_at(0))
+  expect found.error == "no answer" and found.distinct == 6
+  expect found.into_pieces().all(piece => piece.is_complete(cap))
+}
+
+test "a count that fails once doesn't have a complete window paged again" {
+  rows = created_at([0, 1, 2, 3])
+  earlier = crawl_store(rows)
+  var store = FakeStore { cap, rows, changes: [(0, :fail_search)] }
+  found = with Search = edit store { resume(earlier, plan) }
+  expect found.is_complete(cap) and store.searches == 2
+}
+
+test "a window that reaches a lower cap is split" {
+  rows = created_at([0, 1, 14, 15])
+  lower = Plan { ..plan, limits: Limits { cap: 4, page_size: 3 } }
+  found = resume_store(crawl_store(rows), rows, [], lower)
+  expect found.is_complete(4) and found.into_pieces().map(piece => piece.distinct) == [2, 2]
+}
+
+test "however often it's stopped, a last resume gives what one undisturbed run would" (
+  drawn: List<Drawn>,
+  bad: List<Who>,
+  first_stop: SearchNumber,
+  later_stops: List<SearchNumber>,
+) {
+  var rows = rows_of(drawn)
+  for who in bad.first_items(2) {
+    if who < rows.size { rows[who].flaw = :no_id }
+  }
+
+  var found = crawl_store(rows, stop_at(first_stop))
+  for stop in later_stops { found = resume_store(found, rows, stop_at(stop)) }
+  found = resume_store(found, rows, [], Plan { ..plan, passes: 1 })
+
+  undisturbed = crawl_store(rows)
+  expect ids(found) == ids(undisturbed)
+  expect Account.new(found, plan.fields, cap, Census {}).windows
+    == Account.new(undisturbed, plan.fields, cap, Census {}).windows
+}
+
+// With no newcomers, counts have no blind spot, so a window that's read in full has everyone.
+test "a resume loses nobody who's still a customer, whatever moves or fails" (
+  drawn: List<Drawn>,
+  first_stop: SearchNumber,
+  events: List<(SearchNumber, Event)>,
+  second_stop: SearchNumber,
+) {
+  rows = rows_of(drawn)
+  earlier = crawl_store(rows, stop_at(first_stop))
+  changes = changes_of(events, drawn, has_newcomers: false) + stop_at(second_stop)
+  var store = FakeStore { cap, rows: rows.reversed(), changes }
+  found = with Search = edit store { resume(earlier, plan) }
+
+  had = ids(earlier)
+  kept = ids(found)
+  expect store.rows.all(row => kept.has(row.id) or not had.has(row.id))
 }
