@@ -5,7 +5,6 @@ import cli
 import error
 import file_trees
 import io
-import json
 import sockets { SignalQueue }
 import system
 import tasks
@@ -16,6 +15,7 @@ import ./crawl { Plan }
 import ./jsonl
 import ./options { Options }
 import ./pacing { PacedClient }
+import ./saved { Fingerprint, Run }
 import ./search { Search, SearchFailed }
 import ./service { Service }
 import ./windows { Window }
@@ -45,19 +45,12 @@ fn until_signal<R, E>(signals: SignalQueue, work: fn() -> R fails E) -> R {
   tasks.cancel_when(work, () => { _ = signals.next() })
 }
 
-// The folder appears with both of its files or not at all. The searching is done while it's being
+// The folder appears with all of its files or not at all. The searching is done while it's being
 // made, so that a folder that exists or can't be written is found before hours of work.
-fn export(
-  folder: Path,
-  window: Window,
-  is_for_everyone: Bool,
-  plan: Plan,
-  api: web.Client,
-  signals: SignalQueue,
-) -> Outcome {
+fn export(folder: Path, run: Run, plan: Plan, api: web.Client, signals: SignalQueue) -> Outcome {
   // The lines and the account both come from one crawl, of the window that was asked for.
   claim crawl.cover.calls.size <= 1
-  claim before crawl.cover(covered, used) { covered == window and used == plan }
+  claim before crawl.cover(covered, used) { covered == Window { span: run.dates } and used == plan }
   claim before jsonl.write(written, _) {
     any crawl.cover returned found { identical(written, found) }
   }
@@ -65,7 +58,7 @@ fn export(
   claim if succeeds {
     any crawl.cover returned found {
       any census.count returned others {
-        others.is_for_everyone == is_for_everyone
+        others.is_for_everyone == run.is_for_everyone
           and result.account == Account.new(found, plan.fields, plan.limits.cap, others)
       }
     }
@@ -76,29 +69,28 @@ fn export(
   // A second client wouldn't know of the waits that the first was given.
   claim PacedClient.new.calls.size <= 1
 
-  var service = Service.new(api, plan.fields), saved: Outcome? = none
+  var service = Service.new(api, plan.fields), outcome: Outcome? = none
   file_trees.save_tree_with(
     folder,
     system.TreeOptions { max_total_bytes: Size.largest() },
     tree => {
       (others, found, was_stopped) = until_signal(signals, () => {
-        counted = census.count(edit service, window.span, is_for_everyone, plan.passes)
-        covered = with Search = edit service { crawl.cover(window, plan) }
+        counted = census.count(edit service, run.dates, run.is_for_everyone, plan.passes)
+        covered = with Search = edit service { crawl.cover(Window { span: run.dates }, plan) }
         (counted, covered, tasks.is_canceled())
       })
 
       account = Account.new(found, plan.fields, plan.limits.cap, others)
 
-      tree.add_file("customers.jsonl", fill: add => jsonl.write(found, add))
-      tree.add_file("account.json", fill: add => add("{json.pretty(json.encode(account))}\n"))
-      saved = Outcome {
+      saved.write(edit tree, found, account, run)
+      outcome = Outcome {
         account,
         was_interrupted: was_stopped and not found.is_complete(plan.limits.cap),
       }
     },
   )
 
-  saved else panic("a folder that was saved has an account")
+  outcome else panic("a folder that was saved has an account")
 }
 
 fn report(exit_code: u8, message: Str) -> u8 {
@@ -107,8 +99,8 @@ fn report(exit_code: u8, message: Str) -> u8 {
 
 fn main() -> u8 {
   // Once an export is saved, the exit code is 0 if it's complete, and 1 if it isn't.
-  claim every export returned saved {
-    result == if saved.account.complete { 0 } else { 1 }
+  claim every export returned done {
+    result == if done.account.complete { 0 } else { 1 }
   }
 
   claim if export failed _ { result == 3 }
@@ -122,10 +114,20 @@ fn main() -> u8 {
     return io.report(exit_bad_setting, "customer-export: {e}")
   }
 
+  address = Env.get("CUSTOMERS_URL") else panic("the client was made from this setting")
+  plan = chosen.plan()
+  run = Run {
+    address: Fingerprint.of(address),
+    dates: window.span,
+    is_for_everyone: chosen.is_for_everyone(),
+    cap: plan.limits.cap,
+    fields: plan.fields,
+  }
+
   folder = chosen.folder.path()
   client = web.Client { ..api, timeout: 1m }
   outcome = sockets.receive_signals([:int, :term], signals => {
-    export(folder, window, chosen.is_for_everyone(), chosen.plan(), client, signals)
+    export(folder, run, plan, client, signals)
   }) catch e {
     return match e {
       SearchFailed(failed) =>

@@ -1,5 +1,6 @@
 // These tests run the real main against a fake service, on a simulated network, disk and clock.
 import codec
+import json
 import tasks
 import time
 import unix { SignalKind }

@@ -2,6 +2,7 @@
 import json
 import web
 import ./caller { Caller }
+import ./coverage { Record }
 import ./search { BadRecord, Customer, Flaw, Item, Page, Search, SearchFailed }
 import ./windows { Field, Span, Window }
 
@@ -111,6 +112,13 @@ fn read_item(record: json.Node, is_utf8: Bool, axes: [Field], spans: [Span]) -> 
 
   flaw: Flaw = if is_utf8 { :no_id } else { :not_utf8 }
   :bad(BadRecord { flaw, likeness: record.json(), positions })
+}
+
+// A line of an earlier export, and its id.
+pub fn read_exported(line: [u8]) -> (Text, Record)? {
+  customer = json.parse_with(line, any_valid_json) catch _ { return none }
+  created = try whole_number(customer.at("created"))
+  (try read_id(customer.at("id")), Record { json: try line.utf8(), created })
 }
 
 fn position_of(value: json.Node, field: Field) -> Int? {
