@@ -11,6 +11,7 @@ import ./windows { Field, Window }
 pub data Account {
   complete: Bool,
   records: Size,
+  records_reused: Size,
   records_outside_dates: Size,
   records_without_dates: Size,
   records_before_year_1: Size?,
@@ -68,6 +69,7 @@ pub fn Account.new(whole: Coverage, fields: [Field], cap: Int, others: Census) -
   Account {
     complete: whole.is_complete(cap) and not misses_others,
     records: whole.distinct,
+    records_reused: whole.records().count((_, record) => record.is_reused),
     records_outside_dates: others.outside_dates,
     records_without_dates: others.without_dates,
     records_before_year_1: if others.too_early > 0 { others.too_early } else { none },
@@ -194,9 +196,14 @@ fn filters(window: Window, fields: [Field]) -> List<Text> {
 }
 
 // The verdict, a line for each window that's at fault, and those who are in no window.
-pub fn Account.summary(self, was_interrupted: Bool = false) -> Text {
+pub fn Account.summary(self, was_resumed: Bool = false, was_interrupted: Bool = false) -> Text {
   verdict = if @complete { "Complete" } else { "INCOMPLETE" }
   var lines = "{verdict}: exported {@records.with_noun("record", "records")}.\n"
+  if was_resumed {
+    reused = @records_reused.with_noun("record was", "records were")
+    lines.add("{reused} reused from the earlier export.\n")
+  }
+
   if was_interrupted {
     lines.add("The run was interrupted. To go on from it, use --resume.\n")
   }

@@ -18,8 +18,8 @@ test "a complete account" {
   account = Account.new(paged(window([], 0, 59), 1, ["a"]), fields, 2, Census {})
   expect account.summary() == "Complete: exported 1 record.\n"
   expect json.encode(account)
-    == `{"complete":true,"records":1,"records_outside_dates":0,"records_without_dates":0,`
-      + `"cap":2,"windows":[`
+    == `{"complete":true,"records":1,"records_reused":0,"records_outside_dates":0,`
+      + `"records_without_dates":0,"cap":2,"windows":[`
       + `{"number":1,"since":"1970-01-01T00:00:00Z","until":"1970-01-01T00:01:00Z","filters":[],`
       + `"server_count":1,"distinct_records":1,"was_split":false,"status":"complete"}]}`
 }

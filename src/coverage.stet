@@ -2,7 +2,8 @@
 import ./search { Customer, Flaw }
 import ./windows { Field, Window }
 
-pub data Record { json: Text, created: Int }
+// A record is reused if it came from an earlier export, and not from the service.
+pub data Record { json: Text, created: Int, is_reused: Bool = false }
 
 pub fn Record.of(customer: Customer) -> Record {
   created = customer.positions[0] else panic("a customer in a window has a creation time")
@@ -210,10 +211,19 @@ fn Source.add_records(self, carried: Records, edit all: Map<Str, read Record>) {
     all.size == records.size
   }
 
-  for id, record in carried { all[id] = record }
+  add_newest(carried, edit all)
   match self {
-    :pages(records) => for id, record in records { all[id] = record }
+    :pages(records) => add_newest(records, edit all)
     :pieces(pieces) => for piece in pieces { piece.source.add_records(piece.carried, edit all) }
+  }
+}
+
+// If a customer is in two windows, what was read in this run wins over what was reused.
+fn add_newest(records: Records, edit all: Map<Str, read Record>) {
+  from records
+
+  for id, record in records {
+    if record.is_reused { _ = all.get_or_insert(id, record) } else { all[id] = record }
   }
 }
 

@@ -1,4 +1,4 @@
-// customer-export FOLDER [--split-by FIELD]...
+// customer-export FOLDER [--resume OLD] [--split-by FIELD]...
 //
 // Exports every customer from the service at CUSTOMERS_URL, whose token is CUSTOMERS_TOKEN.
 import cli
@@ -11,20 +11,25 @@ import tasks
 import web
 import ./account { Account }
 import ./census
+import ./coverage { Coverage }
 import ./crawl { Plan }
 import ./jsonl
 import ./options { Options }
 import ./pacing { PacedClient }
-import ./saved { Fingerprint, Run }
+import ./saved { Export, Refusal, Run }
 import ./search { Search, SearchFailed }
 import ./service { Service }
-import ./windows { Window }
+import ./windows { Span, Window }
 
 // Every request goes through the function that keeps to the service's waits.
 claim never uses Http except [PacedClient.send]
 
 // Files are only written as one new folder, which never takes the place of another.
-claim never uses files except [file_trees.save_tree_with, file_trees.TreeWriter.add_file]
+claim never uses files except [
+  files.read,
+  file_trees.save_tree_with,
+  file_trees.TreeWriter.add_file,
+]
 
 claim before file_trees.save_tree_with(_, options, _) {
   options.durable and not options.replace_target and not options.allow_empty_target
@@ -45,18 +50,46 @@ fn until_signal<R, E>(signals: SignalQueue, work: fn() -> R fails E) -> R {
   tasks.cancel_when(work, () => { _ = signals.next() })
 }
 
+spec fn is_crawl_of(found: Coverage?, dates: Span, plan: Plan) -> Bool {
+  whole = found else return true
+  whole.window.fixed.is_empty()
+    and whole.window.span == dates
+    and whole.is_well_divided(plan.fields)
+}
+
+fn find(dates: Span, plan: Plan, take earlier: Coverage?) -> Coverage {
+  proved require is_crawl_of(earlier, dates, plan)
+  claim is_crawl_of(result, dates, plan)
+  claim before crawl.cover(_, used) { used == plan }
+  claim before crawl.resume(_, used) { used == plan }
+
+  match take earlier {
+    some(found) => crawl.resume(found, plan)
+    none => crawl.cover(Window { span: dates }, plan)
+  }
+}
+
 // The folder appears with all of its files or not at all. The searching is done while it's being
 // made, so that a folder that exists or can't be written is found before hours of work.
-fn export(folder: Path, run: Run, plan: Plan, api: web.Client, signals: SignalQueue) -> Outcome {
+fn export(
+  folder: Path,
+  run: Run,
+  plan: Plan,
+  take earlier: Coverage?,
+  api: web.Client,
+  signals: SignalQueue,
+) -> Outcome {
+  proved require is_crawl_of(earlier, run.dates, plan)
+
   // The lines and the account both come from one crawl, of the window that was asked for.
-  claim crawl.cover.calls.size <= 1
-  claim before crawl.cover(covered, used) { covered == Window { span: run.dates } and used == plan }
+  claim find.calls.size <= 1
+  claim before find(dates, used, _) { dates == run.dates and used == plan }
   claim before jsonl.write(written, _) {
-    any crawl.cover returned found { identical(written, found) }
+    any find returned found { identical(written, found) }
   }
 
   claim if succeeds {
-    any crawl.cover returned found {
+    any find returned found {
       any census.count returned others {
         others.is_for_everyone == run.is_for_everyone
           and result.account == Account.new(found, plan.fields, plan.limits.cap, others)
@@ -76,12 +109,11 @@ fn export(folder: Path, run: Run, plan: Plan, api: web.Client, signals: SignalQu
     tree => {
       (others, found, was_stopped) = until_signal(signals, () => {
         counted = census.count(edit service, run.dates, run.is_for_everyone, plan.passes)
-        covered = with Search = edit service { crawl.cover(Window { span: run.dates }, plan) }
+        covered = with Search = edit service { find(run.dates, plan, earlier.take()) }
         (counted, covered, tasks.is_canceled())
       })
 
       account = Account.new(found, plan.fields, plan.limits.cap, others)
-
       saved.write(edit tree, found, account, run)
       outcome = Outcome {
         account,
@@ -97,6 +129,22 @@ fn report(exit_code: u8, message: Str) -> u8 {
   io.report(exit_code, "customer-export: {system.unquoted_line(message)}")
 }
 
+fn read_earlier(old_folder: Path, new_folder: Path) -> Export {
+  earlier = saved.read(old_folder)
+
+  // A new folder that can't be looked at, or that's the old one itself, is refused when it's made.
+  is_inside = (io.is_within(new_folder, old_folder) and not io.exists(new_folder)) catch _ { false }
+  if is_inside {
+    fail Refusal { reason: "the new folder is inside it, and would change it" }
+  }
+
+  earlier
+}
+
+fn refuse(old_folder: cli.File, reason: Str) -> u8 {
+  report(exit_bad_setting, "can't resume {old_folder.text()}: {reason}")
+}
+
 fn main() -> u8 {
   // Once an export is saved, the exit code is 0 if it's complete, and 1 if it isn't.
   claim every export returned done {
@@ -106,29 +154,39 @@ fn main() -> u8 {
   claim if export failed _ { result == 3 }
 
   chosen = cli.read<Options>(program_name) catch e { return cli.report(e) }
-  window = chosen.window(Clock.now()) else return cli.report(
+  dates = chosen.dates(Clock.now()) else return cli.report(
     cli.invalid(program_name, "--since has to be before --until, or before now")
   )
+
+  sockets.receive_signals([:int, :term], signals => carry_out(chosen, dates, signals))
+}
+
+// `dates` are only for a run that isn't resumed.
+fn carry_out(chosen: Options, dates: Span, signals: SignalQueue) -> u8 {
+  folder = chosen.folder.path()
+  var earlier: Export? = none
+  if chosen.resume is some(old_folder) {
+    earlier = read_earlier(old_folder.path(), folder) catch e {
+      return refuse(old_folder, e.reason)
+    }
+  }
 
   api = web.from_env(url: "CUSTOMERS_URL", bearer: "CUSTOMERS_TOKEN") catch e {
     return io.report(exit_bad_setting, "customer-export: {e}")
   }
 
   address = Env.get("CUSTOMERS_URL") else panic("the client was made from this setting")
-  plan = chosen.plan()
-  run = Run {
-    address: Fingerprint.of(address),
-    dates: window.span,
-    is_for_everyone: chosen.is_for_everyone(),
-    cap: plan.limits.cap,
-    fields: plan.fields,
+  if chosen.resume is some(old_folder) and earlier?.run.address.matches(address) == false {
+    return refuse(old_folder, "it came from another CUSTOMERS_URL")
   }
 
-  folder = chosen.folder.path()
+  (run, found): (Run, Coverage?) = match take earlier {
+    some(resumed) => (chosen.applied_to(resumed.run), some(resumed.found))
+    none => (chosen.first_run(dates, address), none)
+  }
+
   client = web.Client { ..api, timeout: 1m }
-  outcome = sockets.receive_signals([:int, :term], signals => {
-    export(folder, run, plan, client, signals)
-  }) catch e {
+  outcome = export(folder, run, chosen.plan(run), found, client, signals) catch e {
     return match e {
       SearchFailed(failed) =>
         report(exit_nothing_saved, "can't search the service: {failed.reason}")
@@ -137,10 +195,19 @@ fn main() -> u8 {
     }
   }
 
-  // The export is saved by now, so a summary that's lost doesn't change the exit code.
-  io.write_stdout(outcome.account.summary(outcome.was_interrupted)) catch e {
+  print_summary(
+    outcome.account.summary(chosen.resume is not none, outcome.was_interrupted),
+    signals,
+  )
+  if outcome.account.complete { exit_complete } else { exit_incomplete }
+}
+
+// The export is saved by now, so a summary that's lost doesn't change the exit code.
+fn print_summary(summary: Str, signals: SignalQueue) {
+  // Only a new signal gives up on it, as when nobody is reading the output.
+  while signals.next(wait: 0s) is not none {}
+
+  until_signal(signals, () => io.write_stdout(summary)) catch e {
     Log.line("customer-export: can't print the summary: {e}")
   }
-
-  if outcome.account.complete { exit_complete } else { exit_incomplete }
 }

@@ -5,13 +5,14 @@ import tasks
 import time
 import unix { SignalKind }
 import server/scenarios {
-  CommandResult, FakeResponse, PeerRequest, Peers, peer_address, read_file, read_file_bytes,
-  run_command, set_peer, start_command, wait_for, write_file,
+  CommandResult, FakeResponse, PeerRequest, Peers, count_files_containing, peer_address,
+  remove_file, read_file, read_file_bytes, run_command, set_peer, start_command, wait_for,
+  write_file,
 }
 
 with scenarios
 
-data Row is json.Json { id: Int, created: Int?, plan: Text? = none }
+data Row is json.Json { id: Int, created: Int?, plan: Text? = none, full_name: Text? = none }
 
 // With `is_rate_limited`, every fifth search is told to wait. So is the search with the number
 // `refused_search`, by a 403 that gives the end of the wait as a date. After the page that ends
@@ -24,6 +25,7 @@ shared type Shop {
   rows: List<Row> = [],
   sent_as: Map<Int, List<u8>> = Map(),
   turnover: List<Int> = [],
+  token: Text = "placeholder",
   page_status: Int = 200,
   cap: Int = 4,
   is_rate_limited: Bool = false,
@@ -36,15 +38,14 @@ shared type Shop {
   has_token_expired: Bool = false,
   blocked_until: Moment = Moment.epoch(),
   searches: Int = 0,
+  sent_on_later_pages: Set<Int> = Set(),
 }
 
 type Holdup = slow_answer | refusal(status: Int, wait_seconds: Int)
 
 Shop is Peers {
   fn respond(edit self, request: PeerRequest) -> FakeResponse {
-    if request.header("authorization") != "Bearer placeholder" {
-      return FakeResponse { status: 401 }
-    }
+    if request.header("authorization") != "Bearer {@token}" { return FakeResponse { status: 401 } }
 
     expect request.at >= @blocked_until
     @searches += 1
@@ -81,6 +82,8 @@ Shop is Peers {
       @held_up_after = none
       @held_up_search = @searches + 1
     }
+
+    if offset > 0 { @sent_on_later_pages.extend(items.map(row => row.id)) }
 
     records = items.map(row => concat([@sent_as.get(row.id) else json.encode(row).into_bytes()]))
     page = concat(["\{\"total_count\":{matches.size},\"items\":[", records.join(","), "]}"])
@@ -148,13 +151,13 @@ fn spoil(id: Int, members: [u8]) {
   Peers.sent_as[id] = concat(["\{", members, ",\"created\":{1_600_000_000 + id}}"])
 }
 
-fn exported() -> List<Row> {
-  text = read_file("out/customers.jsonl") else panic("there's no export")
+fn exported(folder: Str = "out") -> List<Row> {
+  text = read_file("{folder}/customers.jsonl") else panic("there's no export")
   text.lines().map(line => json.decode<Row>(line)).sorted_by(row => row.id)
 }
 
-fn saved_account() -> Account {
-  json.decode<Account>(read_file("out/account.json") else panic("there's no account"))
+fn saved_account(folder: Str = "out") -> Account {
+  json.decode<Account>(read_file("{folder}/account.json") else panic("there's no account"))
 }
 
 fn is_nothing_saved() -> Bool {
@@ -634,4 +637,254 @@ test "a signal between two passes leaves work undone" {
     run = interrupt("out {small}")
     expect run.exit_code == 1 and run.stdout.contains("interrupted") and Peers.searches == 5
   })
+}
+
+const saved_files = ["customers.jsonl", "account.json", "resume.jsonl"]
+
+fn contents(folder: Str) -> List<Text?> { saved_files.map(name => read_file("{folder}/{name}")) }
+
+// The token expires after the page that ends with this customer, and works again for the next run.
+fn run_until(last_customer: Int, command: Str) {
+  Peers.token_expires_after = last_customer
+  expect run_command(command).exit_code == 1
+
+  Peers.token_expires_after = none
+  Peers.has_token_expired = false
+  Peers.sent_on_later_pages = Set()
+  Peers.searches = 0
+}
+
+fn save_1898_of_3200() {
+  fill_shop(3200)
+  run_until(1898, "old {four_windows}")
+  expect exported("old") == Peers.rows[..1898] and saved_account("old").records_reused == 0
+}
+
+test "a resume with a new token reads only the windows that weren't complete" {
+  with_shop(() => {
+    save_1898_of_3200()
+    untouched = contents("old")
+    Peers.token = "renewed"
+    expect run_command("CUSTOMERS_TOKEN=renewed out --resume old") == CommandResult {
+      stdout: "Complete: exported 3,200 records.\n1,600 records were reused from the earlier export.\n",
+    }
+
+    expect exported() == Peers.rows and saved_account().records_reused == 1600
+    expect Peers.sent_on_later_pages.all(id => id > 1600) and contents("old") == untouched
+  })
+}
+
+test "a resume drops deleted customers and takes newer records, where it reads again" {
+  with_shop(() => {
+    save_1898_of_3200()
+    Peers.rows[1649].full_name = "Ann"
+    Peers.rows.retain(row => row.id != 5 and row.id != 1700)
+    expect run_command("out --resume old").exit_code == 0
+    expect exported() == Peers.rows and saved_account().records_reused == 800
+  })
+}
+
+test "a resume that gets less far loses nobody, and can be resumed without the first export" {
+  with_shop(() => {
+    save_1898_of_3200()
+    run_until(1799, "next --resume old")
+    expect exported("next") == Peers.rows[..1898] and saved_account("next").records_reused == 1699
+
+    for name in saved_files { remove_file("old/{name}") }
+    expect run_command("out --resume next").exit_code == 0 and exported() == Peers.rows
+  })
+}
+
+test "two incomplete readings aren't complete, though together they match the count" {
+  with_shop(() => {
+    fill_shop(894)
+    everyone = copy Peers.rows
+    run_until(298, "old")
+
+    Peers.rows = everyone[1..].reversed()
+    run_until(300, "out --resume old")
+    expect exported() == everyone.filter(row => row.id != 299)
+
+    [whole] = saved_account().windows else panic("there should be one window")
+    expect whole.server_count == 893 and whole.distinct_records == 893 and whole.status != :complete
+  })
+}
+
+test "a resume keeps the default end, is still for everyone, and counts the others afresh" {
+  with_shop(() => {
+    fill_shop(500)
+    add_customers(7, none)
+    expect run_command("old").exit_code == 1
+
+    add_customers(1, Clock.now().seconds())
+    _ = tasks.sleep(2s)
+    expect run_command("next --resume old").exit_code == 1 and exported("next") == Peers.rows[..500]
+    expect saved_account("next")
+      is Account { records_reused: 500, records_without_dates: 7, records_outside_dates: 1, .. }
+
+    Peers.rows.retain(row => row.created is not none)
+    expect run_command("out --resume next").exit_code == 0 and exported() == Peers.rows[..500]
+  })
+}
+
+test "a resume of a run with dates is judged on them alone" {
+  with_shop(() => {
+    fill_shop(3)
+    add_customers(1, none)
+    expect run_command("old --since 0001-01-01").exit_code == 0
+    expect run_command("out --resume old").exit_code == 0
+  })
+}
+
+type SearchNumber = Int where 5 <= it <= 30
+
+test "however often a run is interrupted, it loses nobody, and keeps its cap and fields" (
+  first_stop: SearchNumber,
+  later_stops: [SearchNumber; 3],
+) {
+  set_time_limit(120s)
+  with_shop(() => {
+    Peers.held_up_search = first_stop
+    _ = interrupt("run0 {dates} {small} {both_fields}")
+    for at, stop in later_stops {
+      Peers.searches = 0
+      Peers.held_up_search = stop
+      run = interrupt("run{at + 1} --resume run{at} --page-size 2")
+      was_cut_off = Peers.searches == stop
+      expect run.stdout.contains("interrupted") == was_cut_off
+      expect run.exit_code == if was_cut_off { 1 } else { 0 }
+
+      kept = exported("run{at + 1}")
+      expect exported("run{at}").all(row => kept.has(row))
+    }
+
+    expect run_command("out --resume run3").exit_code == 0 and exported() == customers()
+  })
+}
+
+test "a signal before a complete piece is counted again leaves work undone" {
+  with_shop(() => {
+    fill_shop(1600)
+    expect run_command("old {four_windows}").exit_code == 0
+
+    // Customer 800 ends the first window, and the count for the second comes next.
+    _ = Peers.rows.remove(0)
+    Peers.held_up_after = 800
+    run = interrupt("out --resume old")
+    expect run.exit_code == 1 and run.stdout.contains("interrupted") and exported() == Peers.rows
+  })
+}
+
+fn expect_refusal(command: Str, reason: Str) {
+  Peers.searches = 0
+  run = run_command(command)
+  expect run.exit_code == 2 and Peers.searches == 0 and is_nothing_saved()
+  expect run.stderr.contains("can't resume old: ") and run.stderr.contains(reason)
+}
+
+test "an export is refused if a file is missing, cut short, edited or another export's" {
+  with_shop(() => {
+    expect run_command("old {dates} {small} {both_fields}").exit_code == 0
+    expect run_command("other {dates} {small} --passes 1").exit_code == 1
+    for name in saved_files {
+      whole = read_file("old/{name}") else panic("it wasn't saved")
+      swapped = read_file("other/{name}") else panic("it wasn't saved")
+      for damaged in ["{whole.lines()[0]}\n", whole.replace("free", "team"), swapped] {
+        write_file("old/{name}", damaged)
+        expect_refusal("out --resume old", name)
+      }
+
+      remove_file("old/{name}")
+      expect_refusal("out --resume old", name)
+      write_file("old/{name}", whole)
+    }
+  })
+}
+
+test "an export from another address is refused" {
+  with_shop(() => {
+    expect run_command("old {dates} {small} {both_fields}").exit_code == 0
+    other = "{peer_address("shop")}{each("/people", "/customers?shop=2")}"
+    expect_refusal("CUSTOMERS_URL={other} out --resume old", "another CUSTOMERS_URL")
+  })
+}
+
+test "a resume can't save inside the earlier export, or over it" {
+  with_shop(() => {
+    expect run_command("old {dates} {small} {both_fields}").exit_code == 0
+    untouched = contents("old")
+    expect_refusal("old/out --resume old", "inside it")
+    expect run_command("old --resume old").exit_code == 3 and contents("old") == untouched
+  })
+}
+
+test "neither the token nor the address is saved, even with an error" {
+  with_shop(() => {
+    Peers.held_up_search = 6
+    Peers.holdup = :refusal(429, 5)
+    address = peer_address("shop")
+    run = start_command("CUSTOMERS_URL={address}/hidden?key=hidden out {small} --passes 1")
+    wait_for(1m, () => Peers.searches == 6)
+    set_peer("shop", each(:status(401), :status(302), :down, :drop, :stall))
+
+    expect run.wait_for_exit(1h) == 1 and count_files_containing("created") == 1
+    for secret in ["placeholder", "hidden", address.trim_prefix("http://")] {
+      expect count_files_containing(secret) == 0
+    }
+  })
+}
+
+const account_before_resuming = """
+  \{
+    "complete": true,
+    "records": 2,
+    "records_outside_dates": 0,
+    "records_without_dates": 0,
+    "cap": 1000,
+    "windows": [
+      \{
+        "number": 1,
+        "since": "2020-09-13T12:26:41Z",
+        "until": "2020-09-13T13:20:01Z",
+        "filters": [],
+        "server_count": 2,
+        "distinct_records": 2,
+        "was_split": false,
+        "status": "complete"
+      }
+    ]
+  }
+
+  """
+
+fn error_with_no_settings(options: Str, files: [(Str, [u8])] = []) -> Text {
+  var stderr = ""
+  scenarios.run(main, autostart: false, files: files, () => {
+    run = run_command("tuesday --resume monday {options}")
+    expect run.exit_code == 2 and run.stdout == ""
+    stderr = run.stderr
+  })
+
+  stderr
+}
+
+test "dates can't be given with --resume, which is checked before the folder" {
+  (option, date) = each(("--since", "2026-05-01"), ("--until", "2026-06-01"))
+  expect error_with_no_settings("{option} {date}").contains("{option} can't be given")
+}
+
+test "a folder that's missing is refused before the settings are read" {
+  expect error_with_no_settings("").contains("can't resume monday: monday/account.json: no such")
+}
+
+test "an export from before there was resuming is refused before the settings are read" {
+  stderr = error_with_no_settings("", [
+    (
+      "monday/customers.jsonl",
+      "\{\"id\":1,\"created\":1600000001}\n\{\"id\":2,\"created\":1600000002}\n",
+    ),
+    ("monday/account.json", account_before_resuming),
+  ])
+
+  expect stderr.contains("can't resume monday: it has no resume.jsonl")
 }

@@ -2,44 +2,68 @@
 import cli
 import time
 import ./crawl { Passes, Plan }
+import ./saved { Fingerprint, Run }
 import ./search { Limits, TwoOrMore }
-import ./windows { Field, Span, Values, Window }
+import ./windows { Field, Span, Values }
 
 // Exports every customer from a service that caps its search results.
 pub data Options {
   folder: cli.File,            // a new folder, for customers.jsonl and account.json
+  resume: cli.File?,           // go on from the export in this folder, which is left as it is
   since: Boundary?,            // only those created at or after this date or time
   until: Boundary?,            // only those created before it (default: the start of the run)
   split_by: List<SplitBy>,     // divide a crowded instant by NAME:LOW..HIGH or NAME:A,B,C
-  cap: TwoOrMore = 1000,       // the most matches that the service returns for one search
+  cap: TwoOrMore?,             // the most matches that one search returns (default: 1000, or OLD's)
   page_size: TwoOrMore = 100,  // how many records to ask for at a time
   passes: Passes = 5,          // the most times to go over windows that don't match their counts
-} where has_no_repeats(split_by.map(choice => choice.field.name)), "--split-by names a field twice"
+}
+  where has_no_repeats(split_by.map(choice => choice.field.name)), "--split-by names a field twice",
+    resume is none or since is none, "--since can't be given with --resume, which keeps its dates",
+    resume is none or until is none, "--until can't be given with --resume, which keeps its dates",
+    resume is none or split_by.is_empty(), "--split-by can't be given with --resume yet"
 
 pub Options is cli.Cli {
   folder as "FOLDER",
+  resume as "--resume OLD",
   since as "--since TIME",
   until as "--until TIME",
   split_by as "--split-by FIELD"
 }
 
+const default_cap = 1000
+
 // Some systems give this time, the start of the year 1, to a record whose date was never set.
 const earliest_seconds = -62_135_596_800
 
-// The window of the whole export, or none if its dates are out of order. By default it ends before
-// the current second, so that new signups don't keep changing the counts.
-pub fn Options.window(self, now: Moment) -> Window? {
+// A first run's dates, or none if they're out of order. By default they end before the current
+// second, so that new signups don't keep changing the counts.
+pub fn Options.dates(self, now: Moment) -> Span? {
   first = @since?.seconds else earliest_seconds
   end = @until?.seconds else now.seconds()
-  if first < end { Window { span: Span { first, last: end - 1 } } } else { none }
+  if first < end { Span { first, last: end - 1 } } else { none }
 }
 
-pub fn Options.is_for_everyone(self) -> Bool { @since is none and @until is none }
+pub fn Options.first_run(self, dates: Span, address: Str) -> Run {
+  @applied_to(Run {
+    address: Fingerprint.of(address),
+    dates,
+    is_for_everyone: @since is none and @until is none,
+    cap: default_cap,
+    fields: [],
+  })
+}
 
-pub fn Options.plan(self) -> Plan {
+// The run keeps its cap and its fields, unless others were given.
+pub fn Options.applied_to(self, take run: Run) -> Run {
+  if @cap is some(cap) { run.cap = cap }
+  if not @split_by.is_empty() { run.fields = @split_by.map(choice => choice.field) }
+  run
+}
+
+pub fn Options.plan(self, run: Run) -> Plan {
   Plan {
-    fields: @split_by.map(choice => choice.field),
-    limits: Limits { cap: @cap, page_size: @page_size },
+    fields: run.fields,
+    limits: Limits { cap: run.cap, page_size: @page_size },
     passes: @passes,
   }
 }

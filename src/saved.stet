@@ -122,7 +122,10 @@ pub fn read(folder: Path) -> Export {
 }
 
 fn changed(name: Str) -> Refusal {
-  Refusal { reason: "its {name} was cut short, edited or swapped for another export's" }
+  Refusal {
+    reason: "{name} doesn't match its checksum in {state_file}, so a file was cut short, edited or "
+      + "swapped for another export's",
+  }
 }
 
 fn read_files(folder: Path) -> (State, Records) {

@@ -118,7 +118,7 @@ fn read_item(record: json.Node, is_utf8: Bool, axes: [Field], spans: [Span]) -> 
 pub fn read_exported(line: [u8]) -> (Text, Record)? {
   customer = json.parse_with(line, any_valid_json) catch _ { return none }
   created = try whole_number(customer.at("created"))
-  (try read_id(customer.at("id")), Record { json: try line.utf8(), created })
+  (try read_id(customer.at("id")), Record { json: try line.utf8(), created, is_reused: true })
 }
 
 fn position_of(value: json.Node, field: Field) -> Int? {
