@@ -110,7 +110,7 @@ spec fn names_parents(entries: [Entry], start: Int, windows: [Coverage]) -> Bool
 // The entry has this window's own dates, filters, counts and verdict.
 spec fn Entry.describes(self, found: Coverage, fields: [Field], cap: Int) -> Bool {
   @has_dates_of(found.window)
-    and @has_filters_of(found.window, fields)
+    and @has_filters_of(found.window, found.own_fields(fields))
     and @server_count == found.count
     and @distinct_records == found.distinct
     and @was_split == (found.source is :pieces(_))
@@ -160,7 +160,7 @@ fn add_entries(
     piece_of,
     since: timestamp(created.first),
     until: timestamp(created.last + 1),
-    filters: filters(found.window, fields),
+    filters: filters(found.window, found.own_fields(fields)),
     server_count: found.count,
     distinct_records: found.distinct,
     was_split: found.source is :pieces(_),

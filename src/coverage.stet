@@ -21,6 +21,7 @@ pub type Source = pages(Records) | pieces(List<Coverage>)
 // says why a search for this window failed, and the rest is then what came before that. `left_out`
 // has the flaw of each bad record that was seen in this window, and in none of its pieces.
 // `carried` has the customers whom only an earlier reading found, and makes the window a mixture.
+// If an instant was divided by other fields than the run's, it and its pieces have `old_fields`.
 pub type Coverage {
   pub readonly window: Window,
   pub readonly count: Size?,
@@ -29,6 +30,7 @@ pub type Coverage {
   pub readonly error: Text?,
   pub readonly left_out: List<Flaw>,
   pub readonly carried: Records,
+  pub readonly old_fields: List<Field>?,
   pub readonly distinct: Size,
 }
   claim @distinct == @source.gathered(@carried).size
@@ -41,14 +43,15 @@ pub fn Coverage.new(
   take error: Text? = none,
   take left_out: List<Flaw> = [],
   take carried: Records = Records(),
+  take old_fields: List<Field>? = none,
 ) -> Coverage {
   claim result.window == window and result.count == count and result.was_steady == was_steady
   claim identical(result.source, source) and result.error == error and result.left_out == left_out
-  claim identical(result.carried, carried)
+  claim identical(result.carried, carried) and result.old_fields == old_fields
   claim if source is :pages(records) and carried.is_empty() { result.distinct == records.size }
 
   distinct = source.gathered(carried).size
-  Coverage { window, count, source, was_steady, error, left_out, carried, distinct }
+  Coverage { window, count, source, was_steady, error, left_out, carried, old_fields, distinct }
 }
 
 // The same records, against a newer count. If that has changed, they're out of date.
@@ -305,11 +308,23 @@ pub fn Coverage.flaws(self) -> List<Flaw> {
   }
 }
 
+// The fields that the window's filters and pieces are in terms of, in a run that has `fields`.
+pub fn Coverage.own_fields(self, fields: [Field]) -> [Field] {
+  if @old_fields is some(others) { others } else { fields }
+}
+
+pub fn Coverage.has_old_fields(self) -> Bool {
+  @old_fields is not none
+    or (@source is :pieces(pieces) and pieces.any(piece => piece.has_old_fields()))
+}
+
 // Wherever a window was split, its pieces share out its customers.
 pub spec fn Coverage.is_well_divided(self, fields: [Field]) -> Bool {
   match @source {
-    :pieces(pieces) => @window.is_divided_into(pieces.map(piece => piece.window), fields)
-      and every piece in pieces { piece.is_well_divided(fields) }
+    :pieces(pieces) => @window.is_divided_into(
+      pieces.map(piece => piece.window),
+      @own_fields(fields),
+    ) and every piece in pieces { piece.is_well_divided(fields) }
     :pages(_) => true
   }
 }
@@ -324,7 +339,8 @@ pub spec fn Coverage.unsplit_windows_with(self, positions: [Int]) -> Int {
 
 // However deep the splitting goes, no customer falls between two windows, or is in both.
 pub proof fn nobody_falls_between(found: Coverage, fields: [Field], positions: List<Int>) {
-  require found.is_well_divided(fields), windows.has_given_values(positions, fields)
+  require found.is_well_divided(fields), not found.has_old_fields()
+  require windows.has_given_values(positions, fields)
   claim found.unsplit_windows_with(positions)
     == if found.window.contains(positions) { 1 } else { 0 }
 

@@ -76,10 +76,17 @@ pub fn resume(take earlier: Coverage, plan: Plan) -> Coverage {
 
     failure = none
     found = update(found, count, plan)
-    if found.is_complete(plan.limits.cap) { return found }
+    if is_settled(found, plan.limits.cap) { return found }
   }
 
-  if failure is some(reason) { found.failed(reason) } else { found }
+  if failure is some(reason) { return found.failed(reason) }
+  if not found.is_complete(plan.limits.cap) { return found }
+  found.failed("an instant that was divided by other fields couldn't be read again")
+}
+
+// Whether there's nothing to read again in a window, so long as its count stays the same.
+fn is_settled(found: Coverage, cap: Int) -> Bool {
+  found.is_complete(cap) and not found.has_old_fields()
 }
 
 // Reads everything in a window. `seen` are its customers from the first pages of the larger windows
@@ -192,10 +199,10 @@ fn update(take earlier: Coverage, count: Size, plan: Plan) -> Coverage {
 
   cap = plan.limits.cap
   window = copy earlier.window
-  if earlier.count == count and earlier.is_complete(cap) { return earlier }
+  if earlier.count == count and is_settled(earlier, cap) { return earlier }
 
   // An instant is reread as a whole, since customers may have moved between its pieces.
-  if earlier.source is :pieces(_) and not window.is_instant() {
+  if earlier.source is :pieces(_) and not window.is_instant() and earlier.old_fields is none {
     var pieces = List<Coverage>()
     for piece in take earlier.into_pieces() { pieces.push(recheck(piece, plan)) }
     found = Coverage.new(window, count, :pieces(pieces))

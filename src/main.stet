@@ -129,10 +129,13 @@ fn report(exit_code: u8, message: Str) -> u8 {
   io.report(exit_code, "customer-export: {system.unquoted_line(message)}")
 }
 
-fn read_earlier(old_folder: Path, new_folder: Path) -> Export {
-  earlier = saved.read(old_folder)
+// Its cap and its fields carry over, unless others were chosen.
+fn read_earlier(old_folder: Path, chosen: Options) -> Export {
+  var earlier = saved.read(old_folder, chosen.fields())
+  if chosen.cap is some(cap) { earlier.run.cap = cap }
 
   // A new folder that can't be looked at, or that's the old one itself, is refused when it's made.
+  new_folder = chosen.folder.path()
   is_inside = (io.is_within(new_folder, old_folder) and not io.exists(new_folder)) catch _ { false }
   if is_inside {
     fail Refusal { reason: "the new folder is inside it, and would change it" }
@@ -163,10 +166,9 @@ fn main() -> u8 {
 
 // `dates` are only for a run that isn't resumed.
 fn carry_out(chosen: Options, dates: Span, signals: SignalQueue) -> u8 {
-  folder = chosen.folder.path()
   var earlier: Export? = none
   if chosen.resume is some(old_folder) {
-    earlier = read_earlier(old_folder.path(), folder) catch e {
+    earlier = read_earlier(old_folder.path(), chosen) catch e {
       return refuse(old_folder, e.reason)
     }
   }
@@ -181,12 +183,12 @@ fn carry_out(chosen: Options, dates: Span, signals: SignalQueue) -> u8 {
   }
 
   (run, found): (Run, Coverage?) = match take earlier {
-    some(resumed) => (chosen.applied_to(resumed.run), some(resumed.found))
+    some(resumed) => (resumed.run, some(resumed.found))
     none => (chosen.first_run(dates, address), none)
   }
 
   client = web.Client { ..api, timeout: 1m }
-  outcome = export(folder, run, chosen.plan(run), found, client, signals) catch e {
+  outcome = export(chosen.folder.path(), run, chosen.plan(run), found, client, signals) catch e {
     return match e {
       SearchFailed(failed) =>
         report(exit_nothing_saved, "can't search the service: {failed.reason}")

@@ -111,6 +111,7 @@ fn filters(request: PeerRequest) -> List<Text> {
 fn Row.matches(self, filter: Str) -> Bool {
   (name, some(values)) = filter.cut(':') else panic("a filter has no colon")
   if name == "plan" { return @plan is some(plan) and values.split(',').has(plan) }
+  if name == "plna" { return false }
 
   (low, some(high)) = values.cut_text("..") else panic("a range has no dots")
   value = if name == "id" { @id } else { @created else return false }
@@ -772,6 +773,64 @@ test "a signal before a complete piece is counted again leaves work undone" {
     Peers.held_up_after = 800
     run = interrupt("out --resume old")
     expect run.exit_code == 1 and run.stdout.contains("interrupted") and exported() == Peers.rows
+  })
+}
+
+test "a crowded instant loses nobody to a field that nobody has, and a better one finishes it" {
+  with_shop(() => {
+    fill_shop(0)
+    add_customers(1500, 1_600_000_000)
+    expect run_command("old").exit_code == 1 and exported("old") == Peers.rows[..1000]
+
+    expect run_command("next --resume old --split-by plna:free,team").exit_code == 1
+    expect exported("next") == Peers.rows[..1000]
+
+    expect run_command("out --resume next --split-by id:0..9999").exit_code == 0
+    expect exported() == Peers.rows
+  })
+}
+
+fn filtered_windows(folder: Str) -> List<account.Entry> {
+  saved_account(folder).windows.filter(entry => not entry.filters.is_empty())
+}
+
+test "a complete instant is read again if it was divided by other fields, and only then" {
+  with_shop(() => {
+    expect run_command("old {dates} {small} {both_fields}").exit_code == 0
+    expect run_command("same --resume old {both_fields}").exit_code == 0
+    expect saved_account("same").records_reused == 9
+
+    expect run_command("out --resume old --split-by id:0..9").exit_code == 0
+    expect exported() == customers() and saved_account().records_reused == 3
+    expect filtered_windows("out").all(entry => entry.filters[0].starts_with("id:"))
+  })
+}
+
+test "an instant keeps its old fields and its standing until a run reaches it" {
+  with_shop(() => {
+    expect run_command("old {dates} {small} {both_fields}").exit_code == 0
+
+    // These are the counts of the whole search, and of the half that has the instant.
+    Peers.held_up_search = Peers.searches + each(5, 7)
+    Peers.holdup = :refusal(401, 0)
+    expect run_command("next --resume old --split-by id:0..9 --passes 1").exit_code == 1
+    expect exported("next") == customers() and filtered_windows("next") == filtered_windows("old")
+
+    expect run_command("out --resume next").exit_code == 0 and saved_account().records_reused == 3
+    expect run_command("back --resume next {both_fields}").exit_code == 0
+    expect saved_account("back").records_reused == 9
+  })
+}
+
+test "a new cap judges every window, even one that isn't reached, and carries over" {
+  with_shop(() => {
+    save_1898_of_3200()
+    run_until(100, "next --resume old --cap 800")
+    expect exported("next") == Peers.rows[..1898]
+    expect saved_account("next").windows.all(entry => entry.status != :complete)
+
+    expect run_command("out --resume next").exit_code == 0 and exported() == Peers.rows
+    expect saved_account().cap == 800 and saved_account().records_reused == 0
   })
 }
 

@@ -19,8 +19,7 @@ pub data Options {
 }
   where has_no_repeats(split_by.map(choice => choice.field.name)), "--split-by names a field twice",
     resume is none or since is none, "--since can't be given with --resume, which keeps its dates",
-    resume is none or until is none, "--until can't be given with --resume, which keeps its dates",
-    resume is none or split_by.is_empty(), "--split-by can't be given with --resume yet"
+    resume is none or until is none, "--until can't be given with --resume, which keeps its dates"
 
 pub Options is cli.Cli {
   folder as "FOLDER",
@@ -43,21 +42,16 @@ pub fn Options.dates(self, now: Moment) -> Span? {
   if first < end { Span { first, last: end - 1 } } else { none }
 }
 
+pub fn Options.fields(self) -> List<Field> { @split_by.map(choice => choice.field) }
+
 pub fn Options.first_run(self, dates: Span, address: Str) -> Run {
-  @applied_to(Run {
+  Run {
     address: Fingerprint.of(address),
     dates,
     is_for_everyone: @since is none and @until is none,
-    cap: default_cap,
-    fields: [],
-  })
-}
-
-// The run keeps its cap and its fields, unless others were given.
-pub fn Options.applied_to(self, take run: Run) -> Run {
-  if @cap is some(cap) { run.cap = cap }
-  if not @split_by.is_empty() { run.fields = @split_by.map(choice => choice.field) }
-  run
+    cap: @cap else default_cap,
+    fields: @fields(),
+  }
 }
 
 pub fn Options.plan(self, run: Run) -> Plan {

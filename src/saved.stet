@@ -50,6 +50,7 @@ data Reading {
   left_out: List<Flaw>,
   paged: List<Text>,
   carried: List<Text>,
+  old_fields: List<Field>?,
 }
 
 pub fn write(edit tree: TreeWriter, found: Coverage, account: Account, run: Run) {
@@ -91,6 +92,7 @@ fn add_readings(edit readings: List<Reading>, found: Coverage) {
     left_out: found.left_out,
     paged: if found.source is :pages(records) { records.keys() } else { [] },
     carried: found.carried.keys(),
+    old_fields: found.old_fields,
   })
 
   if found.source is :pieces(pieces) {
@@ -103,7 +105,8 @@ pub data Export { run: Run, found: Coverage }
 // Why an export can't be resumed.
 pub data Refusal { reason: Text }
 
-pub fn read(folder: Path) -> Export {
+// Any `new_fields` take the place of the run's own.
+pub fn read(folder: Path, take new_fields: List<Field> = []) -> Export {
   claim if succeeds {
     result.found.window == Window { span: result.run.dates }
       and result.found.is_well_divided(result.run.fields)
@@ -113,8 +116,10 @@ pub fn read(folder: Path) -> Export {
     fail Refusal { reason: "{e.unquoted()}" }
   }
 
-  State { run, windows: readings, .. } = take state
-  var rest = Unplaced.new(readings, records)
+  var run = take state.run
+  var rest = Unplaced.new(take state.windows, records, run.fields)
+  if not new_fields.is_empty() { run.fields = new_fields }
+
   found = rest.rebuild(Window { span: run.dates }, run.fields)
   if not rest.readings.is_empty() or not rest.records.is_empty() { fail changed(state_file) }
 
@@ -164,25 +169,38 @@ fn read_state(folder: Path) -> State {
 
 // The readings and records that aren't yet back in a Coverage. The next reading is the last, and
 // `uses_left` has how many of the readings list each id.
-type Unplaced { readings: List<Reading>, records: Records, uses_left: Map<Text, Int> }
+type Unplaced {
+  readings: List<Reading>,
+  records: Records,
+  uses_left: Map<Text, Int>,
+  saved_fields: List<Field>,
+}
 
-fn Unplaced.new(take readings: List<Reading>, take records: Records) -> Unplaced {
+fn Unplaced.new(
+  take readings: List<Reading>,
+  take records: Records,
+  take saved_fields: List<Field>,
+) -> Unplaced {
   var uses_left = Map<Text, Int>()
   for reading in readings {
     for id in reading.paged + reading.carried { uses_left.increment(id) }
   }
 
   readings.reverse()
-  Unplaced { readings, records, uses_left }
+  Unplaced { readings, records, uses_left, saved_fields }
 }
 
 fn Unplaced.rebuild(edit self, window: Window, fields: [Field]) -> Coverage {
   claim if succeeds { result.window == window and result.is_well_divided(fields) }
 
   reading = @readings.pop() else fail changed(state_file)
+  is_by_fields = not window.fixed.is_empty() or (window.is_instant() and reading.was_split)
+  its_fields = copy (reading.old_fields else @saved_fields)
+  old_fields = if is_by_fields and its_fields != fields { some(its_fields) } else { none }
+
   var source = Source.pages(@hand_out(reading.paged))
   if reading.was_split {
-    smaller = window.pieces(fields)
+    smaller = window.pieces(if old_fields is some(others) { others } else { fields })
     if smaller.is_empty() { fail changed(state_file) }
 
     var pieces = List<Coverage>()
@@ -193,6 +211,7 @@ fn Unplaced.rebuild(edit self, window: Window, fields: [Field]) -> Coverage {
   carried = @hand_out(reading.carried)
   Coverage.new(
     window, reading.count, source, reading.was_steady, reading.error, reading.left_out, carried,
+    old_fields,
   )
 }
 
