@@ -15,7 +15,15 @@ const longest_guessed_wait = 1m
 
 pub type Caller { client: PacedClient, unanswered_in_a_row: Size = 0 }
 
-pub fn Caller.new(take api: web.Client) -> Caller { Caller { client: PacedClient.new(api) } }
+pub fn Caller.new(take api: web.Client, owed_wait: Duration = 0s) -> Caller {
+  if owed_wait > 0s {
+    Log.line("the earlier run's Retry-After is still running: waiting {owed_wait}")
+  }
+
+  Caller { client: PacedClient.new(api, owed_wait) }
+}
+
+pub fn Caller.end_of_wait(self) -> Moment? { @client.end_of_wait() }
 
 // Returns the body of a 200. A rate limit is waited out for as long as it lasts, and doesn't use up
 // any tries, which is why this isn't left to web.Retry.

@@ -102,11 +102,12 @@ fn export(
   // A second client wouldn't know of the waits that the first was given.
   claim PacedClient.new.calls.size <= 1
 
-  var service = Service.new(api, plan.fields), outcome: Outcome? = none
+  var outcome: Outcome? = none
   file_trees.save_tree_with(
     folder,
     system.TreeOptions { max_total_bytes: Size.largest() },
     tree => {
+      var service = Service.new(api, plan.fields, run.owed_wait(Clock.now()))
       (others, found, was_stopped) = until_signal(signals, () => {
         counted = census.count(edit service, run.dates, run.is_for_everyone, plan.passes)
         covered = with Search = edit service { find(run.dates, plan, earlier.take()) }
@@ -114,7 +115,7 @@ fn export(
       })
 
       account = Account.new(found, plan.fields, plan.limits.cap, others)
-      saved.write(edit tree, found, account, run)
+      saved.write(edit tree, found, account, run.with_end_of_wait(service.end_of_wait()))
       outcome = Outcome {
         account,
         was_interrupted: was_stopped and not found.is_complete(plan.limits.cap),

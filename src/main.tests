@@ -834,6 +834,63 @@ test "a new cap judges every window, even one that isn't reached, and carries ov
   })
 }
 
+// The shop fails the test if it's searched during a wait.
+test "a resume first waits out the rest of the wait that a signal cut short" {
+  with_shop(() => {
+    fill_shop(3200)
+    Peers.held_up_after = 1898
+    Peers.holdup = :refusal(429, 6)
+    expect interrupt("old {four_windows}", each(:int, :term)).exit_code == 1
+
+    _ = tasks.sleep(1s)
+    run = run_command("out --resume old")
+    expect run.exit_code == 0 and exported() == Peers.rows and run.stderr.contains("waiting 4.")
+
+    // By now the wait is over.
+    expect run_command("again --resume old").stderr == ""
+  })
+}
+
+test "a wait that came with a run's last answer is still owed, however long it is" {
+  with_shop(() => {
+    Peers.held_up_search = 5
+    Peers.holdup = :refusal(403, each(7200, 400_000_000_000, Int.max_value()))
+    expect run_command("old {small} --passes 1").exit_code == 1
+
+    run = start_command("out --resume old")
+    expect run.wait_for_exit(1h) is none and run.stderr().contains("waiting")
+    run.signal(:int)
+    expect run.wait_for_exit(100ms) == 3 and is_nothing_saved() and Peers.searches == 5
+  })
+}
+
+test "whatever fails, a resume leaves the earlier export alone, and any new one has its customers" {
+  set_time_limit(120s)
+  with_shop(() => {
+    fill_shop(6)
+    run_until(3, "old --since 2020-09-13T12:26:41Z --until 2020-09-13T12:26:47Z {small}")
+    untouched = contents("old")
+    run = simulate(() => run_command("out --resume old"))
+    expect contents("old") == untouched
+    if is_nothing_saved() {
+      expect run.exit_code != 0 and run.exit_code != 1
+      return
+    }
+
+    expect exported().first_items(3) == exported("old")
+    expect run_command("last --resume out").exit_code == 0 and exported("last") == Peers.rows
+  })
+}
+
+test "two runs can resume one export at once" {
+  with_shop(() => {
+    run_until(4, "old {dates} {small} {both_fields}")
+    runs = simulate(only: [], () => tasks.map_index(2, at => run_command("out{at} --resume old")))
+    expect runs.all(run => run.exit_code == 0)
+    expect exported("out0") == customers() and exported("out1") == customers()
+  })
+}
+
 fn expect_refusal(command: Str, reason: Str) {
   Peers.searches = 0
   run = run_command(command)

@@ -10,12 +10,29 @@ import ./search { SearchFailed }
 const max_body = json.max_size
 
 // It can't be copied, since the copy wouldn't hear of the waits that the original was given.
-pub unique type PacedClient { api: web.Client, pub readonly demanded_wait: Duration = 0s }
+pub unique type PacedClient {
+  api: web.Client,
+  pub readonly demanded_wait: Duration,
+  demanded_at: Moment,
+}
   // The library's own retries wouldn't keep to every wait.
   claim @api.retry is none
 
-pub fn PacedClient.new(take api: web.Client) -> PacedClient {
-  PacedClient { api: web.Client { ..api, retry: none } }
+// `owed_wait` is the rest of a wait that the service demanded of an earlier run.
+pub fn PacedClient.new(take api: web.Client, owed_wait: Duration = 0s) -> PacedClient {
+  claim result.demanded_wait == owed_wait
+
+  PacedClient {
+    api: web.Client { ..api, retry: none },
+    demanded_wait: owed_wait,
+    demanded_at: Clock.now(),
+  }
+}
+
+// When the service's last wait is over, or none if it already is.
+pub fn PacedClient.end_of_wait(self) -> Moment? {
+  end = @demanded_at + @demanded_wait
+  if @demanded_wait > 0s and end > Clock.now() { end } else { none }
 }
 
 // Sends a GET after `own_wait`, or after the wait that the service demanded if that's longer.
@@ -62,10 +79,12 @@ pub fn PacedClient.send(edit self, url: Url, own_wait: Duration) -> web.SendResu
   request = web.Request { headers: [("accept-encoding", "gzip")], max_body, truncate_body: true }
   var call = @api.open(url, request, time_limit: @api.timeout else forever) catch sent {
     @demanded_wait = if sent is :response(response) { wait_demanded_by(response) } else { 0s }
+    @demanded_at = Clock.now()
     return sent
   }
 
   @demanded_wait = wait_demanded_by(call.response)
+  @demanded_at = Clock.now()
   read_body(edit call)
 }
 

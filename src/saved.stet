@@ -17,13 +17,24 @@ const account_file = "account.json"
 // This has a State on one line, and that line's checksum on the next.
 const state_file = "resume.jsonl"
 
-// What a run hands on to one that resumes it.
+// What a run hands on to one that resumes it. A wait may end too late to be written as a date, so
+// its end is a Unix time.
 pub data Run {
   address: Fingerprint,
   dates: Span,
   is_for_everyone: Bool,
   cap: TwoOrMore,
   fields: List<Field>,
+  end_of_wait_ms: Int? = none,
+}
+
+pub fn Run.with_end_of_wait(take self, end: Moment?) -> Run {
+  Run { ..self, end_of_wait_ms: end?.micros().ceil_div(1000) }
+}
+
+pub fn Run.owed_wait(self, now: Moment) -> Duration {
+  end = @end_of_wait_ms else return 0s
+  max(Duration.from_ms(end - now.ms()), 0s)
 }
 
 // Enough to know the service's address again, without keeping it.

@@ -11,11 +11,13 @@ pub const any_time = Span { first: Int.min_value(), last: Int.max_value() }
 // `axes` has the creation time, and then the fields that can divide an instant.
 pub type Service { caller: Caller, axes: List<Field> }
 
-pub fn Service.new(take api: web.Client, fields: [Field]) -> Service {
+pub fn Service.new(take api: web.Client, fields: [Field], owed_wait: Duration = 0s) -> Service {
   var axes: List<Field> = [Field { name: "created", values: :numbers(any_time) }]
   axes.extend(fields)
-  Service { caller: Caller.new(api), axes }
+  Service { caller: Caller.new(api, owed_wait), axes }
 }
+
+pub fn Service.end_of_wait(self) -> Moment? { @caller.end_of_wait() }
 
 pub Service is Search {
   fn page(edit self, window: Window, offset: Size, limit: Int) -> Search.page {
