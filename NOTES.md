@@ -13,7 +13,7 @@
    - The customer gets ahead of another in the sort order.
    - The window is an instant that was divided by `--split-by`, and one of those fields of the customer is edited.
    - It's such an instant, and the customer lacks one of those fields, or has a value that wasn't given.
-6. The service isn't asked again before the wait that it demanded is over. That has two limits: a wait is missed if the answer's headers are over 256 KB or can't be read, or if it's a redirect whose body breaks off.
+6. The service isn't asked again before the wait that it demanded is over. That has three limits. A wait is missed if the answer's headers are over 256 KB or can't be read, or if it's a redirect whose body breaks off. And if a signal cuts off the body of an error, its headers are lost, so a resume waits until a minute after the signal, whatever they said.
 7. The export and its account appear together or not at all, and never replace an earlier export.
 8. A bad record costs only itself, and a failed page never costs the pages before it.
 9. An export of everyone, from a service that isn't changing, is called complete only if it has every customer but those created since the run began.

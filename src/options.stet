@@ -13,7 +13,7 @@ pub data Options {
   since: Boundary?,            // only those created at or after this date or time
   until: Boundary?,            // only those created before it (default: the start of the run)
   split_by: List<SplitBy>,     // divide a crowded instant by NAME:LOW..HIGH or NAME:A,B,C
-  cap: TwoOrMore?,             // the most matches that one search returns (default: 1000, or OLD's)
+  cap: TwoOrMore?,             // the most matches that one search returns, by default 1000 or OLD's
   page_size: TwoOrMore = 100,  // how many records to ask for at a time
   passes: Passes = 5,          // the most times to go over windows that don't match their counts
 }

@@ -9,6 +9,9 @@ import ./search { SearchFailed }
 // Records may be large, and the page size is the user's choice. This is the most that json reads.
 const max_body = json.max_size
 
+// If a signal cuts off an error's body, the library gives only its status. It may have had a wait.
+const wait_for_lost_headers = 1m
+
 // It can't be copied, since the copy wouldn't hear of the waits that the original was given.
 pub unique type PacedClient {
   api: web.Client,
@@ -78,7 +81,12 @@ pub fn PacedClient.send(edit self, url: Url, own_wait: Duration) -> web.SendResu
   // those of a 2xx, and `truncate_body` those of an error, as long as we undo the gzip ourselves.
   request = web.Request { headers: [("accept-encoding", "gzip")], max_body, truncate_body: true }
   var call = @api.open(url, request, time_limit: @api.timeout else forever) catch sent {
-    @demanded_wait = if sent is :response(response) { wait_demanded_by(response) } else { 0s }
+    @demanded_wait = match sent {
+      :response(response) => wait_demanded_by(response)
+      :canceled(some(_)) => wait_for_lost_headers
+      else => 0s
+    }
+
     @demanded_at = Clock.now()
     return sent
   }
