@@ -84,6 +84,25 @@ pub fn Coverage.with_records(take self, take records: Records) -> Coverage {
 
 // What's kept of two readings of a window: the later if it's fully read, and otherwise a mixture.
 pub fn combine(earlier: Coverage, take later: Coverage, cap: Int) -> Coverage {
+  claim result.window == later.window and result.count == later.count
+  claim every fields: List<Field> {
+    if later.is_well_divided(fields) { result.is_well_divided(fields) }
+  }
+
+  // Nobody is lost, unless a window that has their creation time was read in full without them.
+  claim every id: Text {
+    if later.has(id) { result.has(id) }
+  }
+
+  claim every id, record in earlier.records() {
+    result.has(id) or later.is_fully_read_at(record.created, cap)
+  }
+
+  // A mixture is never complete.
+  claim if result.is_accounted_for(cap) {
+    every id: Text { result.has(id) == later.has(id) }
+  }
+
   if later.is_fully_read(cap) { return later }
 
   read_later = later.distinct
@@ -99,6 +118,8 @@ pub fn combine(earlier: Coverage, take later: Coverage, cap: Int) -> Coverage {
 }
 
 fn Coverage.records_not_in(self, other: Coverage) -> Records {
+  claim every id, record in @records() { other.has(id) or result.get(id) == record }
+
   others = other.records()
   var rest = Records()
   for id, record in @records() {
@@ -111,14 +132,32 @@ fn Coverage.records_not_in(self, other: Coverage) -> Records {
 // Gives each customer to the smallest window of dates that has it, unless that was fully read. They
 // aren't shared among an instant's pieces, since one who's missing from a piece may be in another.
 fn Coverage.carry(edit self, take missed: Records, cap: Int) {
+  claim @window == old @window and @count == old @count
+  claim every fields: List<Field> {
+    if (old self).is_well_divided(fields) { @is_well_divided(fields) }
+  }
+
+  claim every id: Text {
+    if (old self).has(id) { @has(id) }
+  }
+
+  claim every id, record in missed { @has(id) or (old self).is_fully_read_at(record.created, cap) }
+  claim if @is_accounted_for(cap) {
+    every id: Text { @has(id) == (old self).has(id) }
+  }
+
   if missed.is_empty() or @is_fully_read(cap) { return }
 
   if not @window.is_instant() and edit @source is :pieces(halves) and halves.size == 2 {
     (early, late) = divide(missed, halves[1].window.span.first)
     halves[0].carry(early, cap)
     halves[1].carry(late, cap)
+    prove every id, record in old missed {
+      halves[0].has(id) or halves[1].has(id) or (old self).is_fully_read_at(record.created, cap)
+    }
   } else {
     for id, record in missed { @carried[id] = record }
+    prove every id, _ in missed { @carried.has(id) }
   }
 
   @distinct = @source.gathered(@carried).size
@@ -126,6 +165,10 @@ fn Coverage.carry(edit self, take missed: Records, cap: Int) {
 
 // Those created before this time, and the others.
 fn divide(take records: Records, time: Int) -> (Records, Records) {
+  claim every id, record in records {
+    if record.created < time { result.0.get(id) == record } else { result.1.get(id) == record }
+  }
+
   var early = Records(), late = Records()
   for id, record in records {
     if record.created < time { early[id] = record } else { late[id] = record }
@@ -298,6 +341,19 @@ pub fn Coverage.is_fully_read(self, cap: Int) -> Bool {
     :pages(_) => count < cap
     :pieces(pieces) => pieces.all(piece => piece.is_fully_read(cap))
   }
+}
+
+// Whether the window was fully read, or else the half on this side of its middle, at any depth.
+spec fn Coverage.is_fully_read_at(self, created: Int, cap: Int) -> Bool {
+  @is_fully_read(cap)
+    or (not @window.is_instant()
+      and @source is :pieces(halves)
+      and halves.size == 2
+      and if created < halves[1].window.span.first {
+        halves[0].is_fully_read_at(created, cap)
+      } else {
+        halves[1].is_fully_read_at(created, cap)
+      })
 }
 
 // The flaw of each record that was left out of the window and its pieces.

@@ -89,6 +89,10 @@ fn is_settled(found: Coverage, cap: Int) -> Bool {
   found.is_complete(cap) and not found.has_old_fields()
 }
 
+spec fn was_counted(found: Coverage) -> Bool {
+  found.count is some(number) and search.gave_count(found.window, number)
+}
+
 // Reads everything in a window. `seen` are its customers from the first pages of the larger windows
 // that it's a piece of. A search that fails costs only what was still unread in its own window.
 fn explore(window: Window, plan: Plan, seen: [Frozen<Customer>] = []) -> Coverage {
@@ -96,6 +100,8 @@ fn explore(window: Window, plan: Plan, seen: [Frozen<Customer>] = []) -> Coverag
   claim before Coverage.new(judged, count, _, _) {
     if count is some(number) { search.gave_count(judged, number) }
   }
+
+  claim if result.error is none { was_counted(result) }
 
   found = read_or_split(window, plan, seen) catch search.SearchFailed(e) {
     Coverage.new(window, none, :pages(Records()), error: e.reason)
@@ -109,6 +115,8 @@ fn read_or_split(window: Window, plan: Plan, seen: [Frozen<Customer>]) -> Covera
   claim if succeeds {
     result.window == window and result.is_well_divided(plan.fields)
   }
+
+  claim if succeeds { was_counted(result) }
 
   cap = plan.limits.cap
   pieces = window.pieces(plan.fields)
@@ -144,6 +152,7 @@ fn split(
 ) -> Coverage {
   proved require window.is_divided_into(pieces, plan.fields)
   claim result.window == window and result.is_well_divided(plan.fields)
+  claim result.count == first.count or was_counted(result)
 
   // `cover`'s claim about counts rests on this.
   claim before Coverage.new(judged, given, _, _) {
@@ -187,6 +196,7 @@ fn flaws_in_no_piece(window: Window, first: Page, pieces: [Coverage]) -> List<Fl
 fn recheck(take earlier: Coverage, plan: Plan) -> Coverage {
   proved require earlier.is_well_divided(plan.fields)
   claim result.window == earlier.window and result.is_well_divided(plan.fields)
+  claim before Coverage.recounted(judged, number) { search.gave_count(judged.window, number) }
 
   count = search.count(earlier.window) catch search.SearchFailed(_) { return earlier }
   update(earlier, count, plan)
@@ -196,6 +206,19 @@ fn recheck(take earlier: Coverage, plan: Plan) -> Coverage {
 fn update(take earlier: Coverage, count: Size, plan: Plan) -> Coverage {
   proved require earlier.is_well_divided(plan.fields)
   claim result.window == earlier.window and result.is_well_divided(plan.fields)
+  claim if result.error is none { result.count == count or was_counted(result) }
+
+  // The claims about counts in `cover` and `resume` rest on these.
+  claim before Coverage.recounted(judged, number) {
+    (judged.window == earlier.window and number == count)
+      or search.gave_count(judged.window, number)
+  }
+
+  claim before Coverage.new(judged, given, _, _) {
+    if given is some(number) {
+      (judged == earlier.window and number == count) or search.gave_count(judged, number)
+    }
+  }
 
   cap = plan.limits.cap
   window = copy earlier.window

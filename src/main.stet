@@ -16,7 +16,7 @@ import ./crawl { Plan }
 import ./jsonl
 import ./options { Options }
 import ./pacing { PacedClient }
-import ./saved { Export, Refusal, Run }
+import ./saved { Export, Fingerprint, Refusal, Run }
 import ./search { Search, SearchFailed }
 import ./service { Service }
 import ./windows { Span, Window }
@@ -167,6 +167,17 @@ fn main() -> u8 {
 
 // `dates` are only for a run that isn't resumed.
 fn carry_out(chosen: Options, dates: Span, signals: SignalQueue) -> u8 {
+  claim every export returned done {
+    result == if done.account.complete { 0 } else { 1 }
+  }
+
+  claim if export failed _ { result == 3 }
+
+  // If an earlier export is refused, nothing is searched or saved.
+  claim if saved.read failed _ or Fingerprint.matches returned false {
+    result == 2 and export never called
+  }
+
   var earlier: Export? = none
   if chosen.resume is some(old_folder) {
     earlier = read_earlier(old_folder.path(), chosen) catch e {

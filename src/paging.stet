@@ -13,6 +13,7 @@ import ./windows { Window }
 // be the best records that we get.
 pub fn read(window: Window, take first: Page, limits: Limits) -> Coverage {
   claim before Search.page(asked, _, _) { asked == window }
+  claim result.count is some(count) and (count == first.count or search.gave_count(window, count))
 
   // Each record is one that the service sent, and is kept under the id that it came with.
   claim result.source is :pages(kept)
@@ -40,6 +41,8 @@ pub fn read(window: Window, take first: Page, limits: Limits) -> Coverage {
   var page = first, offset: Size = 0
   var records = Records(), left_out = List<Flaw>(), was_steady = true, error: Text? = none
   loop {
+    invariant page.count == (old first).count or search.gave_count(window, page.count)
+
     // What's kept, together with the page in hand, is what was sent.
     invariant every id, record in records { was_sent(old first, id, record.json) }
     invariant every item in page.items {

@@ -215,7 +215,13 @@ fn Unplaced.rebuild(edit self, window: Window, fields: [Field]) -> Coverage {
     if smaller.is_empty() { fail changed(state_file) }
 
     var pieces = List<Coverage>()
-    for piece in smaller { pieces.push(@rebuild(piece, fields)) }
+    for at, piece in smaller {
+      invariant pieces.map(done => done.window) == smaller[..at]
+      invariant every done in pieces { done.is_well_divided(fields) }
+
+      pieces.push(@rebuild(piece, fields))
+    }
+
     source = :pieces(pieces)
   }
 
