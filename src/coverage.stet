@@ -109,7 +109,8 @@ pub fn combine(earlier: Coverage, take later: Coverage, cap: Int) -> Coverage {
   missed = earlier.records_not_in(later)
   later.carry(missed, cap)
 
-  if later.distinct > read_later {
+  // A reading that missed someone, or was cut short, may have missed the bad records too.
+  if later.distinct > read_later or later.has_error() {
     known = Set.of(later.flaws())
     later.left_out.extend(earlier.flaws().filter(flaw => not known.has(flaw)))
   }
@@ -367,6 +368,10 @@ pub fn Coverage.flaws(self) -> List<Flaw> {
 // The fields that the window's filters and pieces are in terms of, in a run that has `fields`.
 pub fn Coverage.own_fields(self, fields: [Field]) -> [Field] {
   if @old_fields is some(others) { others } else { fields }
+}
+
+fn Coverage.has_error(self) -> Bool {
+  @error is not none or (@source is :pieces(pieces) and pieces.any(piece => piece.has_error()))
 }
 
 pub fn Coverage.has_old_fields(self) -> Bool {

@@ -85,7 +85,9 @@ test "a mixture has the newer records, and isn't complete though it matches its 
 
 test "a mixture still says why a record was left out" {
   earlier = reading("old", dates(0, 9), 2, [1]).with_flaw()
-  expect combine(earlier, reading("new", dates(0, 9), 2, []), cap).left_out == [:no_id]
+  later =
+    each(reading("new", dates(0, 9), 2, []), reading("new", dates(0, 9), 2, [1]).failed("401"))
+  expect combine(earlier, later, cap).left_out == [:no_id]
 }
 
 test "if the later reading is split by dates, each half keeps or replaces its own customers" {

@@ -17,3 +17,14 @@ test "a customer who was read in two windows has one line, with the later record
   write(Coverage.new(early.window, 3, :pieces([early, late])), bytes => file.extend(bytes))
   expect file.utf8() == "a after its edit\nb\nc\n"
 }
+
+test "a record from this run wins over a reused one, whichever window comes first" {
+  fresh = paged([("a", "new")])
+  record = Record { json: "old", created: 0, is_reused: true }
+  reused = Coverage.new(fresh.window, 1, :pages(Map.of_pairs([("a", record)])))
+  var pieces: List<Coverage> = [fresh, reused], file = List<u8>()
+  if each(false, true) { pieces.reverse() }
+
+  write(Coverage.new(fresh.window, 1, :pieces(pieces)), bytes => file.extend(bytes))
+  expect file.utf8() == "new\n"
+}
