@@ -31,7 +31,7 @@
 - A record is bad if it isn't UTF-8, or has no id that's a number or a string with something in it. It's left out, and never repaired or given an id. Its window is incomplete, and says why in its `error` and in the summary. If a crowded instant is divided by a field that the record lacks, such as `id`, and the service never sent it, the instant only says that it doesn't add up.
 - A record from outside its window fails the search, even a bad one. But one with no usable id isn't put outside by that id, or by a field that it lacks. An answer with a byte that isn't UTF-8 outside its records isn't a page.
 - There are up to five passes, two seconds apart. A later one asks for counts again, and rereads only what's changed or incomplete. A service that never holds still for a pass gives an incomplete export.
-- A later reading of a window replaces the earlier if it's complete, or only short of its bad records. Otherwise the customers of both are kept, each with its newer record, as are the reasons for both readings' bad records. Such a mixture is never complete, and its status is `mixed` if nothing else is wrong with it. That holds within a run and between runs.
+- A later reading of a window replaces the earlier if it's complete, or only short of its bad records. Otherwise the customers of both are kept, each with its newer record. Such a mixture is never complete, and its status is `mixed` if nothing else is wrong with it. That holds within a run and between runs.
 - An instant that was divided by fields is reread as a whole, and its count has to be the same before and after.
 - A customer at such an instant whose field is missing, or isn't among the given values, isn't exported unless an earlier reading had them, and the instant is reported as not adding up, unless others came and went meanwhile (see rule 5).
 - The ids 7 and "7" are the same customer. In a range, 7, "7" and 7.0 are the same number.
@@ -43,7 +43,7 @@
 - A 429 is waited out however often it comes. With no Retry-After, the waits go from 1 s doubling to 1 min, and are logged too.
 - A search has a minute to answer. After no answer, a damaged one, a 408 or a 5xx, it's tried six times in all. An answer that isn't a page, as when one with no length is cut short, counts as a refusal.
 - If a search still fails, or is refused, its window's reading ends there for that pass, and isn't split. It keeps the records already read, with its customers from the first pages of the larger windows that it's a piece of. Its entry has the last count that the service gave for it, if any, and the error, and it's never complete. After three searches in a row go unanswered, the rest aren't sent, and the other windows that were read are saved as incomplete.
-- If a window's count can't be had again, it and its pieces keep their records and their standing. But if a resumed run's last try at counting the whole search fails, the first window has that error, and the export is incomplete.
+- If a window that was already read can't be counted again, it and its pieces keep their records and their standing. But if a resumed run's last try at counting the whole search fails, the first window has that error, and the export is incomplete.
 - An instant that was divided by other fields keeps its old filters and its standing until a run reaches it. The export is incomplete until then.
 - A record counts as reused if its line came from the earlier export, even if the service showed it again beside a count, or on the first page of a window that was then split.
 - CUSTOMERS_URL has to be spelled as it was for the earlier export. A new folder inside the earlier export's is a wrong option.

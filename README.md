@@ -7,11 +7,13 @@ Build it with `stet release -o out/customer-export`, and keep the files in out/ 
     export CUSTOMERS_URL=https://shop.example/v1/customers CUSTOMERS_TOKEN=your-token
     out/customer-export everyone --split-by plan:free,team,pro --split-by id:0..99999999
     out/customer-export may --since 2026-05-01 --until 2026-06-01
+    out/customer-export everyone-2 --resume everyone
 
 Each run makes a new folder, which only you can read:
 
 - **customers.jsonl** has one record on each line.
-- **account.json** says whether the export is `complete`, and lists every window with its dates, filters, the server's count, its distinct records, its status and any `error`. It also counts the service's `records_outside_dates`, and its `records_without_dates`, which have no creation time.
+- **account.json** says whether the export is `complete`, and lists every window with its dates, filters, the server's count, its distinct records, its status and any `error`. It also counts the service's `records_outside_dates`, and its `records_without_dates`, which have no creation time. `records_reused` is how many records came from an earlier export, and weren't read again.
+- **resume.jsonl** is for `--resume`. It has the run's options, each window's ids and the files' checksums. It has a salted hash of the service's address, and neither the address nor the token.
 
 A record that has no usable id, or isn't UTF-8, is left out. If a search fails, the records that were already read are still exported. Either way the window is incomplete, and says why.
 
@@ -21,10 +23,22 @@ A record that has no usable id, or isn't UTF-8, is left out. If a search fails, 
 |-|-|
 | 0 | The export is complete for its dates, which by default end as the run starts |
 | 1 | It's saved but incomplete, and the summary says why |
-| 2 | An option or a setting is wrong |
-| 3 | The service couldn't be searched at all, or the folder exists or couldn't be saved |
+| 2 | An option or a setting is wrong, or the export to resume is refused |
+| 3 | The service couldn't be searched at all, the run was stopped during its opening counts, or the folder exists or couldn't be saved |
 
-The records are held in memory until the end, and a run can't be resumed. A million records (290 MB) took 490 MB of memory and about 12,600 searches.
+The records are held in memory until the end. A million records (296 MB) took 490 MB of memory and about 11,600 searches. Resuming that export took 640 MB.
+
+## Stopping and resuming
+
+On Ctrl-C or SIGTERM, a run stops searching at once, and saves what it has. If work was left, the summary says that it was interrupted, and it exits with 1.
+
+`customer-export NEW --resume OLD` goes on from the export in OLD, complete or not, and never changes it. NEW is a whole export, and can be resumed in turn without OLD.
+
+- The dates are the first run's, even a default end, so newer customers aren't added. `--cap` and `--split-by` carry over unless you give them, and `--page-size` and `--passes` don't. New fields replace the whole list, and any instant that was divided by the old ones is read again.
+- A complete window is reused if the service's count for it is unchanged. Any other unsplit window, or divided instant, is read from its start. A window that isn't reached stays as it was.
+- A new reading replaces the old one if it's complete, or only short of its bad records. Otherwise the customers of both are kept, each with its newer record, and the window is incomplete.
+- If OLD's run ended during a Retry-After, the rest of it is waited out first.
+- OLD is refused if a file is missing, unreadable, cut short, edited or another export's, if it came from another CUSTOMERS_URL, or if it was saved before there was `--resume`. That guards against accidents, not forgery.
 
 ## The service
 
@@ -40,23 +54,27 @@ Ranges include both ends, `created` is in whole Unix seconds and never changes, 
 
 Proved, each with where its proof stops:
 
-- **The export.** Every customer in the pages of the account's windows gets exactly one line, with a record that was read for that id. There are as many lines as the account's `records`, and if it's complete, that's the count for the whole search. Finding a record's id in the JSON, and putting a line's bytes in the file, are only tested.
-- **The verdict.** The account says `complete` exactly when every window, split or not, has as many distinct records as its count, wasn't marked as shifted, has no error or bad record, and was split if it reached the cap, and when a run for everyone counted nobody with no creation time or from before the year 1. A saved export exits with 0 if so, and with 1 if not. Each count is one that a search for that window returned, and paging a window keeps every id that its searches returned and no other, even if a later page fails. Pages that include a failed one, or a bad record, are never judged complete. Turning a search into a request, reading the answer's count and its good and bad records, and telling from the options whether a run is for everyone, are only tested.
+- **The export.** Every customer whom the account's windows read, or kept from an earlier reading, gets exactly one line, with a record that a window has for that id. There are as many lines as the account's `records`, and if it's complete, that's the count for the whole search. Finding a record's id in the JSON, and putting a line's bytes in the file, are only tested.
+- **The verdict.** The account says `complete` exactly when every window, split or not, has as many distinct records as its count, wasn't marked as shifted, has no error, bad record or customer kept from an earlier reading, and was split if it reached the cap, and when a run for everyone counted nobody with no creation time or from before the year 1. A saved export exits with 0 if so, and with 1 if not. Each count that isn't from OLD is one that a search for that window returned, and a resumed export is complete only if it matches a count for the whole search from this run. Paging a window keeps every id that its searches returned and no other, even if a later page fails. Pages that include a failed one, or a bad record, are never judged complete. Turning a search into a request, reading the answer's count and its good and bad records, and telling from the options whether a run is for everyone, are only tested.
 - **The account.** It lists every window that the crawl kept, in order, with its own dates, filters, count and distinct records, the window that it's a piece of, and whether it's complete. The wording of a filter, the reason that's given for an incomplete window, and writing account.json are only tested.
-- **Splitting.** At any depth and after any pass, a window's pieces don't overlap or reach outside it. Each customer in the dates is in exactly one unsplit window, provided that its `--split-by` values are among those given. Any window can be split but a single point with no field left. Choosing to split, the default dates, and getting the dates, fields and cap from the command line, are only tested.
+- **Splitting.** At any depth and after any pass, a window's pieces don't overlap or reach outside it. Each customer in the dates is in exactly one unsplit window, provided that its `--split-by` values are among those given, and that no instant is still divided by an earlier run's fields. Any window can be split but a single point with no field left. Choosing to split, the default dates, and getting the dates, fields and cap from the command line, are only tested.
 - **Paging.** If a window's pages are judged complete, they have every customer who was in it throughout and changed places with nobody in the sort order, however others came and went. That supposes that the service's pages and counts are true. Noticing moves and edits, and carrying this through split windows and later passes, are only tested.
+- **Two readings.** Combining two readings of a window keeps everyone in the later one, and everyone in the earlier unless the window, or the piece of its dates with their creation time, was fully read. A mixture is never complete. Judging what's fully read, dropping deleted customers, keeping the newer record, and that a whole resume loses nobody, are only tested.
+- **Refusals.** If reading OLD fails, or its address is found not to match, nothing is searched or saved, and the exit code is 2. Noticing damage, and that an export reads back as it was saved, are only tested.
 - **Customers with no creation time.** Given three true counts, the rule below never overstates their number under signups alone or deletions alone, and is exact if nothing changed. Asking for those counts is only tested.
 - **Answers.** A 2xx keeps the status and the whole body that the HTTP library gave, unless the body breaks off or can't be unzipped, and only a 200's body is passed on to be read as a page. Telling from the headers whether it's zipped is only tested.
-- **Waits.** Every request goes through one function, which first pauses for the wait in the last answer's headers, whatever its status. Getting those headers when the body is damaged, reading Retry-After, and that the pause lasts that long, are only tested. NOTES.md lists the answers whose wait is missed.
-- **Files.** The program only touches files through the library's save of a whole folder, which it never allows to replace another. That both files then appear or neither is only tested.
+- **Waits.** Every request goes through one function, which first pauses for the wait in the last answer's headers, whatever its status. Getting those headers when the body is damaged, reading Retry-After, handing a wait on to a resume, and that the pause lasts that long, are only tested. NOTES.md lists the answers whose wait is missed.
+- **Files.** The program only changes files through the library's save of a whole folder, which it never allows to replace another. That its files then all appear or none does is only tested.
 
-Also only tested: that a quiet service is exported in full but for its bad records, that a failed piece keeps its customers from the first pages of larger windows, the choice between two readings, retries, the waits after a 429 that names none, the count of those outside the dates, and the printed summary. The tests include generated customers that change between searches, and simulated network and disk faults.
+Also only tested: that a quiet service is exported in full but for its bad records, that a failed piece keeps its customers from the first pages of larger windows, which windows a resume reuses, that it ends as an undisturbed run would, stopping at a signal, that no secret is saved, retries, the waits after a 429 that names none, the count of those outside the dates, and the printed summary. The tests include generated customers that change between searches, and simulated network and disk faults.
 
 Checked at run time: each record that's exported is inside the window that was asked for, and no record has a line break.
 
 ## What counts can't reveal
 
 An export isn't a snapshot, and may have a customer who was deleted or edited after being read.
+
+Between runs, an unchanged count is all that a resume asks of a complete window. It can't reveal an edit, so a reused record may be out of date. Nor can it reveal deletions that were matched by as many additions, such as an import with old dates, anywhere in that window or its pieces. The export then keeps the deleted customers, lacks the added ones, and is still called complete. For current records, start a new export.
 
 A customer with no creation time is in no window, so is never exported. Any such customer makes a run with neither `--since` nor `--until` incomplete, and so does one dated before the year 1, which the account gives as `records_before_year_1`. A run with either option is judged on its dates alone.
 
