@@ -62,6 +62,9 @@ fn find(dates: Span, plan: Plan, take earlier: Coverage?) -> Coverage {
   claim is_crawl_of(result, dates, plan)
   claim before crawl.cover(_, used) { used == plan }
   claim before crawl.resume(_, used) { used == plan }
+  claim crawl.cover.calls.size + crawl.resume.calls.size <= 1
+  claim any crawl.cover returned found { identical(result, found) }
+    or any crawl.resume returned found { identical(result, found) }
 
   match take earlier {
     some(found) => crawl.resume(found, plan)

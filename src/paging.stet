@@ -18,6 +18,7 @@ pub fn read(window: Window, take first: Page, limits: Limits) -> Coverage {
   // Each record is one that the service sent, and is kept under the id that it came with.
   claim result.source is :pages(kept)
     and every id, record in kept { was_sent(first, id, record.json) }
+  claim result.carried.is_empty()
 
   // Nobody whom the service sent is dropped, even if a later page fails.
   claim every sent: Customer {
