@@ -1,8 +1,7 @@
 # Notes
 
 ## Open questions
-- Is an instant "divided by other fields" if `--split-by` only adds a field to the list? For now it is: any change to the list has every divided instant read again.
-- If an unsplit window is read again in halves, and only one half is read in full, do that half's deleted customers go? For now they do, since a creation time never changes. In a divided instant nobody goes until all of it is read in full, since a field can change.
+- What should become of a message that repeats the token or the address? Rule 14 outranks showing it whole, so for now those parts become `***`, on standard error too. That takes reading the token as text, which only src/secrets.stet may do.
 
 ## Rules that must always hold
 1. No record appears twice in the export.
@@ -22,6 +21,8 @@
 12. If the service's customers and the options don't change, then however often a run is stopped and resumed, a last resume that runs undisturbed gives every customer that one undisturbed run would, and the same verdict.
 13. A resumed export is complete only against a count for the whole search that the service gave in that run. Rules 5 and 9 take the first run and its resumes as one long run.
 14. Neither the token nor the service's address appears in what's saved.
+15. A service's message never changes which searches are sent, the waits, the customers exported, the verdict or the exit code.
+16. Whatever the service sends, an error takes one line, with no control characters.
 
 ## Other rules
 - The service is the one in README.md. The user names the fields that divide an instant, with their values, and the program doesn't guess.
@@ -32,6 +33,7 @@
 - A record from outside its window fails the search, even a bad one. But one with no usable id isn't put outside by that id, or by a field that it lacks. An answer with a byte that isn't UTF-8 outside its records isn't a page.
 - There are up to five passes, two seconds apart. A later one asks for counts again, and rereads only what's changed or incomplete. A service that never holds still for a pass gives an incomplete export.
 - A later reading of a window replaces the earlier if it's complete, or only short of its bad records. Otherwise the customers of both are kept, each with its newer record. Such a mixture is never complete, and its status is `mixed` if nothing else is wrong with it. That holds within a run and between runs.
+- If an unsplit window is read again in halves, a half that's read in full drops its deleted customers, even if the other isn't. In a divided instant nobody goes until all of it is read in full.
 - An instant that was divided by fields is reread as a whole, and its count has to be the same before and after.
 - A customer at such an instant whose field is missing, or isn't among the given values, isn't exported unless an earlier reading had them, and the instant is reported as not adding up, unless others came and went meanwhile (see rule 5).
 - The ids 7 and "7" are the same customer. In a range, 7, "7" and 7.0 are the same number.
@@ -43,8 +45,12 @@
 - A 429 is waited out however often it comes. With no Retry-After, the waits go from 1 s doubling to 1 min, and are logged too.
 - A search has a minute to answer. After no answer, a damaged one, a 408 or a 5xx, it's tried six times in all. An answer that isn't a page, as when one with no length is cut short, counts as a refusal.
 - If a search still fails, or is refused, its window's reading ends there for that pass, and isn't split. It keeps the records already read, with its customers from the first pages of the larger windows that it's a piece of. Its entry has the last count that the service gave for it, if any, and the error, and it's never complete. After three searches in a row go unanswered, the rest aren't sent, and the other windows that were read are saved as incomplete.
+- If a search's last try is answered with a status of 400 or more, its error ends with the service's message, as README.md describes. If that try gets no answer, an earlier try's message isn't used.
+- A body is tried as JSON whatever its Content-Type, and of a repeated name the last counts. An error's body has no message if it's over 16 MiB, which is all that the HTTP library reads, or unzips to more. One that's sent with no length is taken to be whole.
+- In a message, white space is Unicode's, and the marks that change the direction of text count as control characters.
+- Before a message is cut, `***` replaces the token, the address, and the address's host, path and query. It also replaces a path segment, a query parameter or its value, if that has six or more bytes, though a segment of lowercase letters, such as `customers`, has to follow a slash. They're found in either case, and percent-encoded, percent-decoded or JSON-escaped, but not in any other disguise.
 - If a window that was already read can't be counted again, it and its pieces keep their records and their standing. But if a resumed run's last try at counting the whole search fails, the first window has that error, and the export is incomplete.
-- An instant that was divided by other fields keeps its old filters and its standing until a run reaches it. The export is incomplete until then.
+- An instant that was divided by other fields keeps its old filters and its standing until a run reaches it. The export is incomplete until then. Any change to the `--split-by` list counts as other fields, even an added one.
 - A record counts as reused if its line came from the earlier export, even if the service showed it again beside a count, or on the first page of a window that was then split.
 - CUSTOMERS_URL has to be spelled as it was for the earlier export. A new folder inside the earlier export's is a wrong option.
 - A signal leaves work undone if it cuts off any search or a later pass. One that comes while the export is being saved is ignored.
