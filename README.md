@@ -37,7 +37,7 @@ On Ctrl-C or SIGTERM, a run stops searching at once, and saves what it has. If w
 - The dates are the first run's, even a default end, so newer customers aren't added. `--cap` and `--split-by` carry over unless you give them, and `--page-size` and `--passes` don't. New fields replace the whole list, and any instant that was divided by the old ones is read again.
 - A complete window is reused if the service's count for it is unchanged. Any other unsplit window, or divided instant, is read from its start. A window that isn't reached stays as it was.
 - A new reading replaces the old one if it's complete, or only short of its bad records. Otherwise the customers of both are kept, each with its newer record, and the window is incomplete.
-- If OLD's run ended during a Retry-After, the rest of it is waited out first.
+- If OLD's run ended during a Retry-After, the rest of it is waited out first. If a signal cut off the body of an error, its headers were lost, so a resume waits until a minute after the signal, whatever they said.
 - OLD is refused if a file is missing, unreadable, cut short, edited or another export's, if it came from another CUSTOMERS_URL, or if it was saved before there was `--resume`. That guards against accidents, not forgery.
 
 ## The service
