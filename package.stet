@@ -5,3 +5,4 @@ limits src/main.stet
   may connect to $CUSTOMERS_URL with CUSTOMERS_TOKEN
   may read $--resume
   may edit $1
+  only src/secrets may use web.Auth.any_secrets
