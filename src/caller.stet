@@ -1,7 +1,9 @@
 // Calls the service, waiting out its rate limits and retrying when it's in trouble.
 import web
+import ./messages
 import ./pacing { PacedClient }
 import ./search { SearchFailed }
+import ./secrets { Secrets }
 
 // The waits between the tries of a call that gets no answer, or a server error.
 const retry_waits = [1s, 2s, 4s, 8s, 16s]
@@ -13,14 +15,14 @@ const calls_in_an_outage = 3
 const first_guessed_wait = 1s
 const longest_guessed_wait = 1m
 
-pub type Caller { client: PacedClient, unanswered_in_a_row: Size = 0 }
+pub type Caller { client: PacedClient, secrets: Secrets, unanswered_in_a_row: Size = 0 }
 
 pub fn Caller.new(take api: web.Client, owed_wait: Duration = 0s) -> Caller {
   if owed_wait > 0s {
     Log.line("the earlier run's Retry-After is still running: waiting {owed_wait}")
   }
 
-  Caller { client: PacedClient.new(api, owed_wait) }
+  Caller { secrets: Secrets.of(api), client: PacedClient.new(api, owed_wait) }
 }
 
 pub fn Caller.end_of_wait(self) -> Moment? { @client.end_of_wait() }
@@ -53,18 +55,18 @@ pub fn Caller.get(edit self, url: Url) -> List<u8> {
 
     if not is_passing_trouble(sent) {
       @unanswered_in_a_row = 0
-      return whole_body(sent)
+      return @whole_body(sent)
     } else if retries < retry_waits.size {
       own_wait = retry_waits[retries]
       retries += 1
     } else {
       @unanswered_in_a_row += 1
-      fail SearchFailed { reason: sent.describe() }
+      fail @failure(sent)
     }
   }
 }
 
-fn whole_body(take sent: web.SendResult) -> List<u8> {
+fn Caller.whole_body(self, take sent: web.SendResult) -> List<u8> {
   if sent is :response(response) and response.status == 200 {
     if response.truncated {
       fail SearchFailed { reason: "the service's answer is too large" }
@@ -73,7 +75,12 @@ fn whole_body(take sent: web.SendResult) -> List<u8> {
     return response.body
   }
 
-  fail SearchFailed { reason: if sent is :canceled(_) { search.stopped } else { sent.describe() } }
+  fail @failure(sent)
+}
+
+fn Caller.failure(self, sent: web.SendResult) -> SearchFailed {
+  if sent is :canceled(_) { return SearchFailed { reason: search.stopped } }
+  SearchFailed { reason: messages.describe(sent, @secrets, messages.default_length) }
 }
 
 fn is_passing_trouble(sent: web.SendResult) -> Bool {

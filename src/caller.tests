@@ -100,3 +100,27 @@ test "after three calls in a row go unanswered, no more are sent" {
   recovering = unanswered + unanswered + [ok()] + unanswered + [ok()]
   expect call(recovering, calls: 5).bodies == [none, none, "ok", none, "ok"]
 }
+
+table Trouble | status: u16 {
+  refused     | 422
+  late        | 408
+  limited     | 429
+  busy        | 503
+}
+
+data Reply { trouble: Trouble?, wait_seconds: u8, message: Text }
+
+fn Reply.sent(self, has_message: Bool) -> web.SendResult {
+  trouble = @trouble else return ok()
+  wait = "{@wait_seconds}"
+  web.reply(trouble.status, if has_message { @message } else { "" }, headers: [
+    ("content-type", "text/plain"),
+    ("retry-after", wait),
+  ])
+}
+
+test "messages change no answer, try or wait" (replies: List<Reply>) {
+  recovery = List.filled(4, ok())
+  expect call(replies.map(reply => reply.sent(has_message: true)) + recovery, calls: 4)
+    == call(replies.map(reply => reply.sent(has_message: false)) + recovery, calls: 4)
+}

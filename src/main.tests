@@ -16,7 +16,8 @@ data Row is json.Json { id: Int, created: Int?, plan: Text? = none, full_name: T
 
 // With `is_rate_limited`, every fifth search is told to wait. So is the search with the number
 // `refused_search`, by a 403 that gives the end of the wait as a date. After the page that ends
-// with the customer `token_expires_after`, the next `searches_while_expired` get a 401. The
+// with the customer `token_expires_after`, the next `searches_while_expired` get a 401, or with
+// `is_busy` a numbered 503. If there's a `refusal`, it answers any search beyond the cap. The
 // customers in `sent_as` are searched by their rows, but sent as those bytes. `turnover` has
 // how many sign up after each search, or if it's negative, how many of the first are deleted. The
 // search after the page that ends with `held_up_after`, or the one with the number
@@ -32,6 +33,9 @@ shared type Shop {
   refused_search: Int? = none,
   token_expires_after: Int? = none,
   searches_while_expired: Size = Size.largest(),
+  is_busy: Bool = false,
+  busy_answers: Int = 0,
+  refusal: FakeResponse? = none,
   held_up_after: Int? = none,
   held_up_search: Int? = none,
   holdup: Holdup = :slow_answer,
@@ -68,11 +72,16 @@ Shop is Peers {
 
     if @has_token_expired and @searches_while_expired > 0 {
       @searches_while_expired -= 1
-      return FakeResponse { status: 401 }
+      if not @is_busy { return FakeResponse { status: 401 } }
+
+      @busy_answers += 1
+      return refusal(503, "Busy {@busy_answers}", "text/plain")
     }
 
     offset = request.query.get("offset")?.to_int() else panic("no offset")
     limit = request.query.get("limit")?.to_int() else panic("no limit")
+    if offset + limit > @cap and @refusal is some(answer) { return answer }
+
     expect offset + limit <= @cap
     asked = filters(request)
     matches = @rows.filter(row => asked.all(filter => row.matches(filter)))
@@ -90,6 +99,10 @@ Shop is Peers {
     @turn_over(request.at)
     FakeResponse { status: @page_status, binary_body: page }
   }
+}
+
+fn refusal(status: Int, body: [u8], content_type: Str = "application/json") -> FakeResponse {
+  FakeResponse { status, headers: [("content-type", "{content_type}")], binary_body: copy body }
 }
 
 fn Shop.turn_over(edit self, now: Moment) {
@@ -1003,4 +1016,74 @@ test "an export from before there was resuming is refused before the settings ar
   ])
 
   expect stderr.contains("can't resume monday: it has no resume.jsonl")
+}
+
+const too_deep = `{"error": "too_deep", "message": "Only the first 500 results are available"}`
+
+fn refuse_beyond_500(take answer: FakeResponse) {
+  fill_shop(900)
+  Peers.cap = 500
+  Peers.refusal = answer
+}
+
+// The run's one window failed with this error, after it had read `count` customers.
+fn expect_failure(run: CommandResult, count: Size, error: Str) {
+  expect run.exit_code == 1 and exported() == Peers.rows[..count]
+  expect saved_account().windows is [whole] and whole.error == error
+  expect run.stdout.lines() is [_, line] and line.ends_with("({count} of 900): {error}")
+}
+
+test "a refusal's message is in the account and the summary" {
+  with_shop(() => {
+    (content_type, body, error): (Str, Text, Text) = each(
+      ("application/json", `{"message": 7, "error": "Too\u0007\n deep"}`, "answered 422: Too deep"),
+      ("application/json", `{"message": " ", "error": "Too deep"}`, "answered 422"),
+      ("application/json", `{"detail": "Too deep"}`, "answered 422"),
+      ("text/plain; charset=utf-8", "\tToo\r\ndeep\n", "answered 422: Too deep"),
+      ("text/plain", "é".repeat(201), "answered 422: {"é".repeat(200)}..."),
+      ("text/html", "<h1>Too deep</h1>", "answered 422"),
+    )
+    refuse_beyond_500(refusal(422, body, content_type))
+    expect_failure(run_command("out"), 496, error)
+  })
+}
+
+test "a refusal of the opening counts has its message on standard error" {
+  with_shop(() => {
+    Peers.cap = 0
+    Peers.refusal = refusal(401, `{"error": {"code": 7, "message": "Your session has expired"}}`)
+    expect run_command("out") == CommandResult {
+      exit_code: 3,
+      stderr: "customer-export: can't search the service: answered 401: Your session has expired\n",
+    }
+
+    expect is_nothing_saved()
+  })
+}
+
+test "after several tries, the message is the last answer's" {
+  with_shop(() => {
+    fill_shop(900)
+    Peers.token_expires_after = 298
+    Peers.is_busy = true
+    expect_failure(run_command("out --passes 1"), 298, "answered 503: Busy 6")
+    expect Peers.busy_answers == 6
+  })
+}
+
+test "a message that repeats the token or the address is saved without them" {
+  with_shop(() => {
+    address = "{peer_address("shop")}/customers?key=sesame"
+    echo = "No customers for Bearer placeholder at {address}&offset=495, with the key sesame"
+    refuse_beyond_500(refusal(403, echo, "text/plain"))
+    run = run_command("CUSTOMERS_URL={address} out")
+    expect_failure(
+      run,
+      496,
+      "answered 403: No customers for Bearer *** at ***&offset=495, with the key ***",
+    )
+    for secret in ["placeholder", "sesame", peer_address("shop").trim_prefix("http://")] {
+      expect count_files_containing(secret) == 0
+    }
+  })
 }

@@ -126,7 +126,7 @@ fn next_piece(edit call: web.Call) -> List<u8>? {
   if call.next(edit piece) { piece } else { none }
 }
 
-fn is_zipped(response: web.Response) -> Bool {
+pub fn is_zipped(response: web.Response) -> Bool {
   response.header("content-encoding")?.lower_ascii() is some("gzip" | "x-gzip")
 }
 

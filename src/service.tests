@@ -147,3 +147,24 @@ test "a byte that isn't UTF-8 fails the search, unless it's in a record from the
   )
   expect answer_to(window([], 0, 9), body.bytes.replace("?", [0xE9])) is :failed(_)
 }
+
+test "whatever the service sends, an error has no line break or control character" (text: Text) {
+  noise = "{text}\r\n\u{1b}\u{7f}\u{85}\u{2028}{text}"
+  quoted = json.encode(noise)
+  bodies: List<Text> = [
+    noise,
+    "\{\"message\": {quoted}}",
+    "\{\"total_count\": {quoted}, {quoted}: 1, {quoted}: 2}",
+    page_of("\{\"id\": {quoted}, \"created\": {quoted}}"),
+    page_of("\{{quoted}: {noise}}"),
+  ]
+
+  for status in [200, 202, 302, 422] {
+    for body in bodies {
+      reply = web.reply(u16(status), body, headers: [("content-type", "text/plain")])
+      var http = web.FakeHttp { replies: [reply] }, service = new_service()
+      answer = with Http = edit http { service.page(window([], 0, 9), 0, 10) }
+      expect answer is :failed(reason) and not reason.chars.any(char => char.is_unsafe_to_print())
+    }
+  }
+}
