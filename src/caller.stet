@@ -1,6 +1,6 @@
 // Calls the service, waiting out its rate limits and retrying when it's in trouble.
 import web
-import ./messages
+import ./messages { MessageLength }
 import ./pacing { PacedClient }
 import ./search { SearchFailed }
 import ./secrets { Secrets }
@@ -15,14 +15,23 @@ const calls_in_an_outage = 3
 const first_guessed_wait = 1s
 const longest_guessed_wait = 1m
 
-pub type Caller { client: PacedClient, secrets: Secrets, unanswered_in_a_row: Size = 0 }
+pub type Caller {
+  client: PacedClient,
+  secrets: Secrets,
+  message_length: MessageLength,
+  unanswered_in_a_row: Size = 0,
+}
 
-pub fn Caller.new(take api: web.Client, owed_wait: Duration = 0s) -> Caller {
+pub fn Caller.new(
+  take api: web.Client,
+  owed_wait: Duration = 0s,
+  message_length: MessageLength = messages.default_length,
+) -> Caller {
   if owed_wait > 0s {
     Log.line("the earlier run's Retry-After is still running: waiting {owed_wait}")
   }
 
-  Caller { secrets: Secrets.of(api), client: PacedClient.new(api, owed_wait) }
+  Caller { secrets: Secrets.of(api), message_length, client: PacedClient.new(api, owed_wait) }
 }
 
 pub fn Caller.end_of_wait(self) -> Moment? { @client.end_of_wait() }
@@ -80,7 +89,7 @@ fn Caller.whole_body(self, take sent: web.SendResult) -> List<u8> {
 
 fn Caller.failure(self, sent: web.SendResult) -> SearchFailed {
   if sent is :canceled(_) { return SearchFailed { reason: search.stopped } }
-  SearchFailed { reason: messages.describe(sent, @secrets, messages.default_length) }
+  SearchFailed { reason: messages.describe(sent, @secrets, @message_length) }
 }
 
 fn is_passing_trouble(sent: web.SendResult) -> Bool {

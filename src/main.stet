@@ -14,6 +14,7 @@ import ./census
 import ./coverage { Coverage }
 import ./crawl { Plan }
 import ./jsonl
+import ./messages { MessageLength }
 import ./options { Options }
 import ./pacing { PacedClient }
 import ./saved { Export, Fingerprint, Refusal, Run }
@@ -80,6 +81,7 @@ fn export(
   plan: Plan,
   take earlier: Coverage?,
   api: web.Client,
+  message_length: MessageLength,
   signals: SignalQueue,
 ) -> Outcome {
   proved require is_crawl_of(earlier, run.dates, plan)
@@ -110,7 +112,7 @@ fn export(
     folder,
     system.TreeOptions { max_total_bytes: Size.largest() },
     tree => {
-      var service = Service.new(api, plan.fields, run.owed_wait(Clock.now()))
+      var service = Service.new(api, plan.fields, run.owed_wait(Clock.now()), message_length)
       (others, found, was_stopped) = until_signal(signals, () => {
         counted = census.count(edit service, run.dates, run.is_for_everyone, plan.passes)
         covered = with Search = edit service { find(run.dates, plan, earlier.take()) }
@@ -203,7 +205,15 @@ fn carry_out(chosen: Options, dates: Span, signals: SignalQueue) -> u8 {
   }
 
   client = web.Client { ..api, timeout: 1m }
-  outcome = export(chosen.folder.path(), run, chosen.plan(run), found, client, signals) catch e {
+  outcome = export(
+    chosen.folder.path(),
+    run,
+    chosen.plan(run),
+    found,
+    client,
+    chosen.message_length,
+    signals,
+  ) catch e {
     return match e {
       SearchFailed(failed) =>
         report(exit_nothing_saved, "can't search the service: {failed.reason}")

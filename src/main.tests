@@ -1,5 +1,6 @@
 // These tests run the real main against a fake service, on a simulated network, disk and clock.
 import codec
+import gzip
 import json
 import tasks
 import time
@@ -1030,7 +1031,7 @@ fn refuse_beyond_500(take answer: FakeResponse) {
 fn expect_failure(run: CommandResult, count: Size, error: Str) {
   expect run.exit_code == 1 and exported() == Peers.rows[..count]
   expect saved_account().windows is [whole] and whole.error == error
-  expect run.stdout.lines() is [_, line] and line.ends_with("({count} of 900): {error}")
+  expect run.stdout.ends_with("({count} of 900): {error}\n")
 }
 
 test "a refusal's message is in the account and the summary" {
@@ -1085,5 +1086,69 @@ test "a message that repeats the token or the address is saved without them" {
     for secret in ["placeholder", "sesame", peer_address("shop").trim_prefix("http://")] {
       expect count_files_containing(secret) == 0
     }
+  })
+}
+
+test "--message-length cuts the message, and a resume with the cap that it names has everyone" {
+  with_shop(() => {
+    whole = "answered 422: Only the first 500 results are available"
+    (options, is_zipped, error) = each(
+      ("", false, whole),
+      ("", true, whole),
+      ("--message-length 40", false, whole),
+      ("--message-length 14", false, "answered 422: Only the first..."),
+      ("--message-length 0", false, "answered 422"),
+    )
+
+    var answer = refusal(422, too_deep)
+    if is_zipped {
+      answer.headers.push(("content-encoding", "gzip"))
+      answer.binary_body = gzip.compress(too_deep)
+    }
+
+    refuse_beyond_500(answer)
+    expect_failure(run_command("out {options}"), 496, error)
+
+    expect run_command("all --resume out --cap 500").exit_code == 0
+      and exported("all") == Peers.rows
+    expect saved_account("all").windows.all(entry => entry.error is none)
+  })
+}
+
+test "--message-length doesn't carry over to a resume" {
+  with_shop(() => {
+    refuse_beyond_500(refusal(422, too_deep))
+    expect run_command("old --message-length {each(0, 14)}").exit_code == 1
+    run = run_command("out --resume old")
+    expect_failure(run, 496, "answered 422: Only the first 500 results are available")
+  })
+}
+
+test "--message-length doesn't change an error that an earlier run saved" {
+  with_shop(() => {
+    fill_shop(1600)
+    Peers.cap = 500
+    Peers.refusal = refusal(422, too_deep)
+    expect run_command("old {four_windows} --passes 1").exit_code == 1
+
+    // This is the count for the half that has both failed windows, which so stay as they were.
+    Peers.held_up_search = Peers.searches + 6
+    Peers.holdup = :refusal(401, 0)
+    run = run_command("out --resume old --passes 1 --message-length {each(0, 14)}")
+    expect saved_account().windows == saved_account("old").windows
+    expect run.stdout.count(": Only the first 500 results are available\n") == 2
+  })
+}
+
+test "--message-length is a whole number from 0 up, and can be given with --resume" {
+  scenarios.run(main, autostart: false, () => {
+    (command, complaint) = each(
+      ("monday --message-length -1", "--message-length"),
+      ("monday --message-length 1.5", "--message-length"),
+      ("monday --message-length 0", "CUSTOMERS_URL"),
+      ("tuesday --message-length 500 --resume monday", "monday"),
+    )
+    run = run_command(command)
+    expect run.exit_code == 2 and run.stdout == "" and run.stderr.contains(complaint)
   })
 }

@@ -2,6 +2,7 @@
 import cli
 import time
 import ./crawl { Passes, Plan }
+import ./messages { MessageLength }
 import ./saved { Fingerprint, Run }
 import ./search { Limits, TwoOrMore }
 import ./windows { Field, Span, Values }
@@ -16,6 +17,8 @@ pub data Options {
   cap: TwoOrMore?,             // the most matches that one search returns, by default 1000 or OLD's
   page_size: TwoOrMore = 100,  // how many records to ask for at a time
   passes: Passes = 5,          // the most times to go over windows that don't match their counts
+  // the most characters of the service's message to show in an error, or 0 for none
+  message_length: MessageLength = messages.default_length,
 }
   where has_no_repeats(split_by.map(choice => choice.field.name)), "--split-by names a field twice",
     resume is none or since is none, "--since can't be given with --resume, which keeps its dates",

@@ -3,6 +3,7 @@ import json
 import web
 import ./caller { Caller }
 import ./coverage { Record }
+import ./messages { MessageLength }
 import ./search { BadRecord, Customer, Flaw, Item, Page, Search, SearchFailed }
 import ./windows { Field, Span, Window }
 
@@ -11,10 +12,15 @@ pub const any_time = Span { first: Int.min_value(), last: Int.max_value() }
 // `axes` has the creation time, and then the fields that can divide an instant.
 pub type Service { caller: Caller, axes: List<Field> }
 
-pub fn Service.new(take api: web.Client, fields: [Field], owed_wait: Duration = 0s) -> Service {
+pub fn Service.new(
+  take api: web.Client,
+  fields: [Field],
+  owed_wait: Duration = 0s,
+  message_length: MessageLength = messages.default_length,
+) -> Service {
   var axes: List<Field> = [Field { name: "created", values: :numbers(any_time) }]
   axes.extend(fields)
-  Service { caller: Caller.new(api, owed_wait), axes }
+  Service { caller: Caller.new(api, owed_wait, message_length), axes }
 }
 
 pub fn Service.end_of_wait(self) -> Moment? { @caller.end_of_wait() }
