@@ -18,6 +18,13 @@ const any_valid_json = json.Options { allow_duplicates: true, keep_deeper_raw: t
 
 pub fn describe(sent: web.SendResult, secrets: Secrets, length: MessageLength) -> Text
     uses nothing {
+  // A message adds no line break or control character, and no more than it has room for.
+  claim if is_printable(sent.describe()) { is_printable(result) }
+  claim result.char_count() <= sent.describe().char_count() + ": ".size + length + "...".size
+  claim if length == 0 or not (sent is :response(response) and response.status >= 400) {
+    result == sent.describe()
+  }
+
   if length > 0 and sent is :response(response) and message_in(response) is some(message) {
     // Closing up white space can break a secret or complete one, so they're hidden on both sides.
     line = secrets.hide_in(one_line(secrets.hide_in(message)))
@@ -25,6 +32,10 @@ pub fn describe(sent: web.SendResult, secrets: Secrets, length: MessageLength) -
   }
 
   sent.describe()
+}
+
+spec fn is_printable(text: [u8]) -> Bool {
+  every code in utf8_chars(text) { code is not 0..=0x1F | 0x7F..=0x9F | 0x2028 | 0x2029 }
 }
 
 fn message_in(response: web.Response) -> Text? {
@@ -56,8 +67,12 @@ fn is_plain_text(response: web.Response) -> Bool {
 
 // Each run of white space and control characters becomes one space, and the ends are trimmed.
 fn one_line(text: Str) -> Text {
+  claim is_printable(result)
+
   var line = "", is_after_gap = false
   for char in text.chars {
+    invariant is_printable(line)
+
     is_gap = char.is_space() or char.is_unsafe_to_print()
     if not is_gap {
       if is_after_gap and not line.is_empty() { line.push_char(' ') }
@@ -71,8 +86,14 @@ fn one_line(text: Str) -> Text {
 }
 
 fn shortened(line: Str, length: MessageLength) -> Text {
+  claim if is_printable(line) { is_printable(result) }
+  claim result.char_count() <= length + "...".size
+
   var start = "", count = 0
   for char in line.chars {
+    invariant start.char_count() == count <= length
+    invariant if is_printable(line) { is_printable(start) and is_printable(_rest) }
+
     if count == length { return "{start}..." }
     start.push_char(char)
     count += 1

@@ -25,15 +25,36 @@ pub fn Secrets.new(secrets: [Text]) -> Secrets {
 }
 
 pub fn Secrets.hide_in(self, take text: Text) -> Text {
-  for spelling in @spellings { text = without(text, spelling) }
+  claim adds_only_stars(old text, result)
+
+  for spelling in @spellings {
+    invariant adds_only_stars(old text, text)
+
+    text = without(text, spelling)
+  }
+
   text
 }
 
+pub spec fn adds_only_stars(text: [u8], hidden: [u8]) -> Bool {
+  every code in utf8_chars(hidden) { code == '*' or utf8_chars(text).has(code) }
+}
+
 fn without(text: Str, spelling: Str) -> Text {
+  claim adds_only_stars(text, result)
+
   var kept = "", at = 0
   for between in text.lower_ascii().split_text(spelling) {
+    invariant adds_only_stars(text, kept)
+
     if at > 0 { kept.add(stand_in) }
-    kept.add(text[at..at + between.size])
+    piece = text[at..at + between.size]
+    prove adds_only_stars(text, piece) by {
+      utf8_chars_cut(text, at + between.size)
+      utf8_chars_cut(text[..at + between.size], at)
+    }
+
+    kept.add(piece)
     at += between.size + spelling.size
   }
 
