@@ -27,11 +27,7 @@ pub fn Secrets.new(secrets: [Text]) -> Secrets {
 pub fn Secrets.hide_in(self, take text: Text) -> Text {
   claim adds_only_stars(old text, result)
 
-  for spelling in @spellings {
-    invariant adds_only_stars(old text, text)
-
-    text = without(text, spelling)
-  }
+  for spelling in @spellings { text = without(text, spelling) }
 
   text
 }
