@@ -28,13 +28,22 @@ A record that has no usable id, or isn't UTF-8, is left out. If a search fails, 
 
 The records are held in memory until the end. A million records (296 MB) took 490 MB of memory and about 11,600 searches. Resuming that export took 640 MB.
 
+## When the service refuses
+
+If a search fails on a status of 400 or more, its error ends with the service's message, as in `answered 422: Only the first 500 results are available`. That's in the account and the summary, or on standard error if the opening counts fail. After several tries, the last answer counts.
+
+- The message is the first string among a JSON object's `message`, its `error`, and the `message` inside its `error`. Failing that, it's the whole body, if that's `text/plain`. A body that's damaged, over 16 MiB or not UTF-8 has none.
+- Each run of white space and control characters becomes one space, and the ends are trimmed.
+- If it repeats the token, or the address or a part that could give it away, that becomes `***`. NOTES.md says which parts.
+- It's then cut to 200 characters (Unicode code points), followed by `...` if it was longer. `--message-length N` changes the 200, and 0 leaves messages out. That doesn't change the errors that an earlier run saved.
+
 ## Stopping and resuming
 
 On Ctrl-C or SIGTERM, a run stops searching at once, and saves what it has. If work was left, the summary says that it was interrupted, and it exits with 1.
 
 `customer-export NEW --resume OLD` goes on from the export in OLD, complete or not, and never changes it. NEW is a whole export, and can be resumed in turn without OLD.
 
-- The dates are the first run's, even a default end, so newer customers aren't added. `--cap` and `--split-by` carry over unless you give them, and `--page-size` and `--passes` don't. New fields replace the whole list, and any instant that was divided by the old ones is read again.
+- The dates are the first run's, even a default end, so newer customers aren't added. `--cap` and `--split-by` carry over unless you give them, and `--page-size`, `--passes` and `--message-length` don't. New fields replace the whole list, and any instant that was divided by the old ones is read again.
 - A complete window is reused if the service's count for it is unchanged. Any other unsplit window, or divided instant, is read from its start. A window that isn't reached stays as it was.
 - A new reading replaces the old one if it's complete, or only short of its bad records. Otherwise the customers of both are kept, each with its newer record, and the window is incomplete.
 - If OLD's run ended during a Retry-After, the rest of it is waited out first. If a signal cut off the body of an error, its headers were lost, so a resume waits until a minute after the signal, whatever they said.
@@ -63,10 +72,11 @@ Proved, each with where its proof stops:
 - **Refusals.** If reading OLD fails, or its address is found not to match, nothing is searched or saved, and the exit code is 2. Noticing damage, and that an export reads back as it was saved, are only tested.
 - **Customers with no creation time.** Given three true counts, the rule below never overstates their number under signups alone or deletions alone, and is exact if nothing changed. Asking for those counts is only tested.
 - **Answers.** A 2xx keeps the status and the whole body that the HTTP library gave, unless the body breaks off or can't be unzipped, and only a 200's body is passed on to be read as a page. Telling from the headers whether it's zipped is only tested.
+- **Messages.** The service's message adds no line break or control character to the HTTP library's wording of an error, and no more characters than the length allows, besides `: ` and `...`. It adds nothing if the length is 0, or the status is below 400. Finding and showing the message, removing marks of text direction, hiding the token and the address, getting the length from the command line, and that the rest of an error takes one line, are only tested.
 - **Waits.** Every request goes through one function, which first pauses for the wait in the last answer's headers, whatever its status. Getting those headers when the body is damaged, reading Retry-After, handing a wait on to a resume, and that the pause lasts that long, are only tested. NOTES.md lists the answers whose wait is missed.
 - **Files.** The program only changes files through the library's save of a whole folder, which it never allows to replace another. That its files then all appear or none does is only tested.
 
-Also only tested: that a quiet service is exported in full but for its bad records, that a failed piece keeps its customers from the first pages of larger windows, which windows a resume reuses, that it ends as an undisturbed run would, stopping at a signal, that no secret is saved, retries, the waits after a 429 that names none, the count of those outside the dates, and the printed summary. The tests include generated customers that change between searches, and simulated network and disk faults.
+Also only tested: that a quiet service is exported in full but for its bad records, that a failed piece keeps its customers from the first pages of larger windows, which windows a resume reuses, that it ends as an undisturbed run would, stopping at a signal, that no secret is saved, that a message changes nothing but an error's wording, retries, the waits after a 429 that names none, the count of those outside the dates, and the printed summary. The tests include generated customers that change between searches, and simulated network and disk faults.
 
 Checked at run time: each record that's exported is inside the window that was asked for, and no record has a line break.
 
