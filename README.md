@@ -61,20 +61,27 @@ Ranges include both ends, `created` is in whole Unix seconds and never changes, 
 
 ## What's proved, and what's tested
 
-Proved, each with where its proof stops:
+The proofs start from options and pages that have already been read, and end before the bytes are written. So for every rule below, these are only tested: reading the command line and its defaults, turning a search into a request, finding the count, the ids and the bad records in an answer, and writing the files.
 
-- **The export.** Every customer whom the account's windows read, or kept from an earlier reading, gets exactly one line, with a record that a window has for that id. There are as many lines as the account's `records`, and if it's complete, that's the count for the whole search. Finding a record's id in the JSON, and putting a line's bytes in the file, are only tested.
-- **The verdict.** The account says `complete` exactly when every window, split or not, has as many distinct records as its count, wasn't marked as shifted, has no error, bad record or customer kept from an earlier reading, and was split if it reached the cap, and when a run for everyone counted nobody with no creation time or from before the year 1. A saved export exits with 0 if so, and with 1 if not. Each count that isn't from OLD is one that a search for that window returned, and a resumed export is complete only if it matches a count for the whole search from this run. Paging a window keeps every id that its searches returned and no other, even if a later page fails. Pages that include a failed one, or a bad record, are never judged complete. Turning a search into a request, reading the answer's count and its good and bad records, and telling from the options whether a run is for everyone, are only tested.
-- **The account.** It lists every window that the crawl kept, in order, with its own dates, filters, count and distinct records, the window that it's a piece of, and whether it's complete. The wording of a filter, the reason that's given for an incomplete window, and writing account.json are only tested.
-- **Splitting.** At any depth and after any pass, a window's pieces don't overlap or reach outside it. Each customer in the dates is in exactly one unsplit window, provided that its `--split-by` values are among those given, and that no instant is still divided by an earlier run's fields. Any window can be split but a single point with no field left. Choosing to split, the default dates, and getting the dates, fields and cap from the command line, are only tested.
-- **Paging.** If a window's pages are judged complete, they have every customer who was in it throughout and changed places with nobody in the sort order, however others came and went. That supposes that the service's pages and counts are true. Noticing moves and edits, and carrying this through split windows and later passes, are only tested.
-- **Two readings.** Combining two readings of a window keeps everyone in the later one, and everyone in the earlier unless the window, or the piece of its dates with their creation time, was fully read. A mixture is never complete. Judging what's fully read, dropping deleted customers, keeping the newer record, and that a whole resume loses nobody, are only tested.
-- **Refusals.** If reading OLD fails, or its address is found not to match, nothing is searched or saved, and the exit code is 2. Noticing damage, and that an export reads back as it was saved, are only tested.
-- **Customers with no creation time.** Given three true counts, the rule below never overstates their number under signups alone or deletions alone, and is exact if nothing changed. Asking for those counts is only tested.
-- **Answers.** A 2xx keeps the status and the whole body that the HTTP library gave, unless the body breaks off or can't be unzipped, and only a 200's body is passed on to be read as a page. Telling from the headers whether it's zipped is only tested.
-- **Messages.** The service's message adds no line break or control character to the HTTP library's wording of an error, and no more characters than the length allows, besides `: ` and `...`. It adds nothing if the length is 0, or the status is below 400. Finding and showing the message, removing marks of text direction, hiding the token and the address, getting the length from the command line, and that the rest of an error takes one line, are only tested.
-- **Waits.** Every request goes through one function, which first pauses for the wait in the last answer's headers, whatever its status. Getting those headers when the body is damaged, reading Retry-After, handing a wait on to a resume, and that the pause lasts that long, are only tested. NOTES.md lists the answers whose wait is missed.
-- **Files.** The program only changes files through the library's save of a whole folder, which it never allows to replace another. That its files then all appear or none does is only tested.
+Proved, each with where else its proof stops:
+
+- **The export.** Each customer whom the windows hold when the searching ends gets exactly one line, with a record that's held for that id. There are as many lines as the account's `records`. In a complete export, that's the count for the whole search. It isn't proved that everyone who was read is still held at the end, and bug 1 in REVIEWS.md is a case where some aren't.
+- **The verdict.** A saved export exits with 0 if its account says `complete`, and with 1 if not. It says so exactly when all of these hold:
+  - Every window, split or not, has as many distinct records as its count.
+  - Every window that reached the cap was split.
+  - No window is marked as having shifted while it was read, or has an error, a bad record, or a customer whom only an earlier reading found.
+  - If the run is for everyone, it counted nobody with no creation time, or from before the year 1.
+- **Counts.** A window's count is one that the service gave for that window, unless it's from OLD. A resumed export is complete only if it matches a count for the whole search from this run.
+- **The account.** It lists every window that the run ends with, in order. Each has its own dates, filters, count and distinct records, the window that it's a piece of, and whether it's complete. The wording of a filter, and the reason that's given for an incomplete window, are only tested.
+- **Splitting.** A window's pieces never overlap or reach outside it. Each customer in the dates is in exactly one unsplit window, provided that you gave its `--split-by` values, and that no instant is still divided by an earlier run's fields. A window can be split until it's down to one second and one value of each field. Choosing when to split is only tested.
+- **Paging.** One reading of a window's pages keeps every id on them and no other, even if a later page fails. It's never judged complete after a failed page or a bad record. If it is judged complete, it has every customer who was there throughout and changed places with nobody in the sort order, however others came and went. That supposes that the service's pages and counts are true. Noticing moves and edits, and carrying these rules through splits and later passes, are only tested.
+- **Two readings.** When two readings of a window are combined, everyone in the later one is kept, and a mixture of the two is never complete. Someone in the earlier one is dropped only if the window, or a piece of it, was read again in full. Where it's split by dates, that's the piece with their creation time. Where it's halved by a `--split-by` field, the proof allows a piece that they aren't in, so they can be lost (bug 1 again). Judging what's read in full, dropping deleted customers, keeping the newer record, and that a whole resume loses nobody, are only tested.
+- **Refusing to resume.** If reading OLD fails, or its address is found not to match, nothing is searched or saved, and the exit code is 2. Noticing damage, and that an export reads back as it was saved, are only tested.
+- **Customers with no creation time.** Their number is worked out from three counts, as the next section says. If those are true, it's exact when nothing changed, and never too high under signups alone or deletions alone. Asking for those counts is only tested.
+- **Answers.** Only the body of a 200 is read as a page. A 2xx keeps the status and the whole body that the HTTP library gave, unless the body breaks off or can't be unzipped. Telling from the headers whether it's zipped is only tested.
+- **Messages.** The service's message adds no line break or control character to an error, and no more characters than `--message-length` allows, besides `: ` and `...`. It adds nothing if that's 0, or the status is below 400. Finding and showing the message, removing marks of text direction, and that the rest of an error takes one line, are only tested. So is hiding the token and the address, which misses some encodings (bug 2 in REVIEWS.md).
+- **Waits.** Every request first pauses for the wait that was found in the last answer's headers, whatever its status. Getting those headers when the body is damaged, reading Retry-After, handing a wait on to a resume, and that the pause lasts that long, are only tested. NOTES.md lists the answers whose wait is missed.
+- **Files.** The program changes files only by saving a whole new folder, which it never allows to replace another. That the folder's files all appear, or none does, is only tested.
 
 Also only tested: that a quiet service is exported in full but for its bad records, that a failed piece keeps its customers from the first pages of larger windows, which windows a resume reuses, that it ends as an undisturbed run would, stopping at a signal, that no secret is saved, that a message changes nothing but an error's wording, retries, the waits after a 429 that names none, the count of those outside the dates, and the printed summary. The tests include generated customers that change between searches, and simulated network and disk faults.
 
