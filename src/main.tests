@@ -17,7 +17,7 @@ data Row is json.Json { id: Int, created: Int?, plan: Text? = none, full_name: T
 
 // With `is_rate_limited`, every fifth search is told to wait. So is the search with the number
 // `refused_search`, by a 403 that gives the end of the wait as a date. After the page that ends
-// with the customer `token_expires_after`, the next `searches_while_expired` get a 401, or with
+// with the customer `token_expires_after`, the next `searches_while_expired` get `expiry`, or with
 // `is_busy` a numbered 503. If there's a `refusal`, it answers any search beyond the cap. The
 // customers in `sent_as` are searched by their rows, but sent as those bytes. `turnover` has
 // how many sign up after each search, or if it's negative, how many of the first are deleted. The
@@ -34,6 +34,7 @@ shared type Shop {
   refused_search: Int? = none,
   token_expires_after: Int? = none,
   searches_while_expired: Size = Size.largest(),
+  expiry: FakeResponse = FakeResponse { status: 401 },
   is_busy: Bool = false,
   busy_answers: Int = 0,
   refusal: FakeResponse? = none,
@@ -73,7 +74,7 @@ Shop is Peers {
 
     if @has_token_expired and @searches_while_expired > 0 {
       @searches_while_expired -= 1
-      if not @is_busy { return FakeResponse { status: 401 } }
+      if not @is_busy { return @expiry }
 
       @busy_answers += 1
       return refusal(503, "Busy {@busy_answers}", "text/plain")
@@ -1150,5 +1151,37 @@ test "--message-length is a whole number from 0 up, and can be given with --resu
     )
     run = run_command(command)
     expect run.exit_code == 2 and run.stdout == "" and run.stderr.contains(complaint)
+  })
+}
+
+const odd_token = "Zk9x/Qm4+7Lw2pA=="
+
+// Gives the shop 300 customers, and has it repeat this key when it refuses all but the first 100.
+fn refuse_key_after_100(key: Str) {
+  fill_shop(300)
+  Peers.token = odd_token
+  Peers.token_expires_after = 100
+  Peers.expiry = refusal(401, "Bad key {key} given", "text/plain")
+}
+
+test "a key is hidden though it's only partly escaped, or lacks its closing signs" {
+  with_shop(() => {
+    refuse_key_after_100(
+      each(
+        "Zk9x/Qm4%2B7Lw2pA%3D%3D",
+        `Zk9x/Qm4+7Lw2pA\u003d\u003d`,
+        "Zk9x/Qm4+7Lw2pA",
+        `%5ak9x\/Qm4\u002B7Lw2pA%3d=`,
+        "se/same%2B42",
+      )
+    )
+
+    address = "{peer_address("shop")}/customers?key=se%2Fsame%2B42"
+    run = run_command("CUSTOMERS_URL={address} CUSTOMERS_TOKEN={odd_token} out --passes 1")
+    error = "answered 401: Bad key *** given"
+    expect run.exit_code == 1 and exported() == Peers.rows[..100]
+    expect saved_account().windows.map(entry => entry.error) == [error]
+    expect run.stdout.ends_with(": {error}\n")
+    expect count_files_containing("7Lw2pA") == 0 and count_files_containing("same%2B42") == 0
   })
 }
