@@ -1,3 +1,6 @@
+import codec
+import system { FakeEnv }
+
 fn hidden(text: Str) -> Text {
   site = web.site("https://shop.example:8443/v1/k3y-in-path/customers?v=2&key=open%2Bsesame")
   Secrets.of(web.Client { site }).hide_in(text)
@@ -42,4 +45,51 @@ fn starred(take text: Text) -> Text {
 test "a secret is hidden among any text, and the rest is kept" (around: List<Text>) {
   expect Secrets.new(["Zoë-17"]).hide_in(around.join("Zoë-17"))
     == around.map(text => starred(text)).join("***")
+}
+
+// Some of these could be taken for the start of an escape, or the rest of one.
+const alphabet: List<Text> = ["Z", "k", "2", "5", "u", "n", "/", "+", "=", "%", `\`, `"`, "é", "🔑"]
+
+type Letter = Int where 0 <= it <= 13
+type Escape = plain | percent | json_short | json_hex
+data Spelled { letter: Letter, escape: Escape, is_upper_hex: Bool }
+type SpelledKey = List<Spelled> where it.size >= 6
+
+fn Spelled.char(self) -> Str { alphabet[@letter] }
+
+fn Spelled.text(self) -> Text {
+  match @escape {
+    :plain => @char()
+    :percent => @char().bytes.map(byte => "%{@hex([byte])}").join("")
+    :json_short => if @char() is "/" | `\` | `"` { "\\{@char()}" } else { @char() }
+    :json_hex => @char().to_utf16().map(unit => "\\u{@hex(unit.be_bytes())}").join("")
+  }
+}
+
+fn Spelled.hex(self, bytes: [u8]) -> Text {
+  if @is_upper_hex { codec.hex(bytes).upper_ascii() } else { codec.hex(bytes) }
+}
+
+fn secrets_of(address: Str, token: Str) -> Secrets {
+  with Env = FakeEnv { vars: Map.of_pairs([("URL", "{address}"), ("TOKEN", "{token}")]) } {
+    Secrets.of(web.from_env(url: "URL", bearer: "TOKEN"))
+  }
+}
+
+test "a token is hidden whichever characters are escaped, with or without its closing signs" (
+  key: SpelledKey,
+) {
+  token = key.map(one => one.char()).join("")
+  secrets = secrets_of("https://shop.example", token + each("", "=", "=="))
+  spelling = key.map(one => one.text()).join("")
+  expect secrets.hide_in("<{spelling}> <{spelling}>") == "<***> <***>"
+}
+
+test "a key in the address is hidden whichever characters are escaped" (key: SpelledKey) {
+  encoded = key.map(one => one.char()).join("").percent_encode()
+  secrets = secrets_of("https://shop.example/{each("v1/", "?key=")}{encoded}-", "placeholder")
+  expect secrets.hide_in("<{key.map(one => one.text()).join("")}->") == "<***>"
+
+  // The address's own escapes may be escaped in turn.
+  expect secrets.hide_in("<{encoded.percent_encode()}%2d>") == "<***>"
 }
