@@ -1,8 +1,5 @@
 # Notes
 
-## Open questions
-- What should become of a message that repeats the token or the address? Rule 14 outranks showing it whole, so for now those parts become `***`, on standard error too. That takes reading the token as text, which only src/secrets.stet may do.
-
 ## Rules that must always hold
 1. No record appears twice in the export.
 2. A window that reaches the cap is split further, or reported as incomplete.
@@ -20,7 +17,7 @@
 11. Resuming loses no customer that the earlier export had, unless a window that held that customer was read again in full without them. It never changes the earlier export.
 12. If the service's customers and the options don't change, then however often a run is stopped and resumed, a last resume that runs undisturbed gives every customer that one undisturbed run would, and the same verdict.
 13. A resumed export is complete only against a count for the whole search that the service gave in that run. Rules 5 and 9 take the first run and its resumes as one long run.
-14. Neither the token nor the service's address appears in what's saved.
+14. Neither the token nor the service's address appears in what's saved, in any mixture of plain, percent-encoded and JSON-escaped characters.
 15. A service's message never changes which searches are sent, the waits, the customers exported, the verdict or the exit code.
 16. Whatever the service sends, an error takes one line, with no control characters.
 
@@ -48,7 +45,7 @@
 - If a search's last try is answered with a status of 400 or more, its error ends with the service's message, as README.md describes. If that try gets no answer, an earlier try's message isn't used.
 - A body is tried as JSON whatever its Content-Type, and of a repeated name the last counts. An error's body has no message if it's over 16 MiB, which is all that the HTTP library reads, or unzips to more. One that's sent with no length is taken to be whole.
 - In a message, white space is Unicode's, and the marks that change the direction of text count as control characters.
-- Before a message is cut, `***` replaces the token, the address, and the address's host, path and query. It also replaces a path segment, a query parameter or its value, if that has six or more bytes, though a segment of lowercase letters, such as `customers`, has to follow a slash. They're found with ASCII letters in either case, and percent-encoded, percent-decoded or JSON-escaped, but not in any other disguise.
+- Before a message is cut, and on standard error too, `***` replaces the token, the address, and the address's host, path and query. It also replaces a path segment, a query parameter or its value, if that has six or more bytes, though a segment of lowercase letters, such as `customers`, has to follow a slash. Besides the spellings in README.md, they're found with ASCII letters in either case, and with `+` and a space for each other.
 - If a window that was already read can't be counted again, it and its pieces keep their records and their standing. But if a resumed run's last try at counting the whole search fails, the first window has that error, and the export is incomplete.
 - An instant that was divided by other fields keeps its old filters and its standing until a run reaches it. The export is incomplete until then. Any change to the `--split-by` list counts as other fields, even an added one.
 - A record counts as reused if its line came from the earlier export, even if the service showed it again beside a count, or on the first page of a window that was then split.

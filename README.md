@@ -34,7 +34,7 @@ If a search fails on a status of 400 or more, its error ends with the service's 
 
 - The message is the first string among a JSON object's `message`, its `error`, and the `message` inside its `error`. Failing that, it's the whole body, if that's `text/plain`. A body that's damaged, over 16 MiB or not UTF-8 has none.
 - Each run of white space and control characters becomes one space, and the ends are trimmed.
-- If it repeats the token, or the address or a part that could give it away, that becomes `***`. NOTES.md says which parts.
+- If it repeats the token, or the address or a part that could give it away, that becomes `***`. NOTES.md says which parts. They're found whichever of their characters are percent-encoded or JSON-escaped, in any mixture, and the token is found without its closing `=` signs too. Other disguises aren't found, such as base64, escaping twice over, or only a part of the token.
 - It's then cut to 200 characters (Unicode code points), followed by `...` if it was longer. `--message-length N` changes the 200, and 0 leaves messages out. That doesn't change the errors that an earlier run saved.
 
 ## Stopping and resuming
@@ -79,7 +79,7 @@ Proved, each with where else its proof stops:
 - **Refusing to resume.** If reading OLD fails, or its address is found not to match, nothing is searched or saved, and the exit code is 2. Noticing damage, and that an export reads back as it was saved, are only tested.
 - **Customers with no creation time.** Their number is worked out from three counts, as the next section says. If those are true, it's exact when nothing changed, and never too high under signups alone or deletions alone. Asking for those counts is only tested.
 - **Answers.** Only the body of a 200 is read as a page. A 2xx keeps the status and the whole body that the HTTP library gave, unless the body breaks off or can't be unzipped. Telling from the headers whether it's zipped is only tested.
-- **Messages.** The service's message adds no line break or control character to an error, and no more characters than `--message-length` allows, besides `: ` and `...`. It adds nothing if that's 0, or the status is below 400. Finding and showing the message, removing marks of text direction, and that the rest of an error takes one line, are only tested. So is hiding the token and the address, which misses some encodings (bug 2 in REVIEWS.md).
+- **Messages.** The service's message adds no line break or control character to an error, and no more characters than `--message-length` allows, besides `: ` and `...`. It adds nothing if that's 0, or the status is below 400. Finding and showing the message, removing marks of text direction, and that the rest of an error takes one line, are only tested. So is hiding the token and the address.
 - **Waits.** Every request first pauses for the wait that was found in the last answer's headers, whatever its status. Getting those headers when the body is damaged, reading Retry-After, handing a wait on to a resume, and that the pause lasts that long, are only tested. NOTES.md lists the answers whose wait is missed.
 - **Files.** The program changes files only by saving a whole new folder, which it never allows to replace another. That the folder's files all appear, or none does, is only tested.
 

@@ -1,14 +1,14 @@
 // Keeps the token and the service's address out of what the service says, since that gets saved.
-import json
 import web
+import ./escapes
 
 const stand_in = "***"
 
 // A shorter piece of the address, such as the 2 of `?version=2`, would spoil ordinary text.
 const shortest_key_bytes = 6
 
-// `spellings` are in lower case. The longest come first, since one may be part of another.
-pub type Secrets { spellings: List<Text> }
+// The longest come first, since one may be part of another.
+pub type Secrets { texts: List<Text> }
 
 pub fn Secrets.of(api: web.Client) -> Secrets {
   var tokens = List<Text>()
@@ -16,18 +16,18 @@ pub fn Secrets.of(api: web.Client) -> Secrets {
     tokens = auth.any_secrets().headers.map(((_, value)) => "{value.trim_prefix("Bearer ")}")
   }
 
-  Secrets.new(tokens + telling_parts(api.site))
+  Secrets.new(tokens.flat_map(token => with_less_padding(token)) + telling_parts(api.site))
 }
 
 pub fn Secrets.new(secrets: [Text]) -> Secrets {
-  spellings = Set.of(secrets.flat_map(secret => spellings_of(secret)))
-  Secrets { spellings: spellings.keys().sorted_by(spelling => -spelling.size) }
+  texts = Set.of(secrets.filter(secret => not secret.is_blank())).keys()
+  Secrets { texts: texts.sorted_by(text => -(text.percent_decode()?.size else text.size)) }
 }
 
 pub fn Secrets.hide_in(self, take text: Text) -> Text {
   claim adds_only_stars(old text, result)
 
-  for spelling in @spellings { text = without(text, spelling) }
+  for secret in @texts { text = without(text, secret) }
 
   text
 }
@@ -36,25 +36,35 @@ pub spec fn adds_only_stars(text: [u8], hidden: [u8]) -> Bool {
   every code in utf8_chars(hidden) { code == '*' or utf8_chars(text).has(code) }
 }
 
-fn without(text: Str, spelling: Str) -> Text {
+fn without(text: Str, secret: Str) -> Text {
   claim adds_only_stars(text, result)
 
   var kept = "", at = 0
-  for between in text.lower_ascii().split_text(spelling) {
+  for (start, end) in escapes.find_all(text, secret) {
     invariant adds_only_stars(text, kept)
 
-    if at > 0 { kept.add(stand_in) }
-    piece = text[at..at + between.size]
-    prove adds_only_stars(text, piece) by {
-      utf8_chars_cut(text, at + between.size)
-      utf8_chars_cut(text[..at + between.size], at)
-    }
-
-    kept.add(piece)
-    at += between.size + spelling.size
+    kept.add(part_of(text, at, start))
+    kept.add(stand_in)
+    at = end
   }
 
+  kept.add(part_of(text, at, text.size))
   kept
+}
+
+fn part_of(text: Str, start: Int, end: Int) -> Str {
+  claim adds_only_stars(text, result)
+
+  part = text[start..end]
+  proof utf8_chars_cut(text, end)
+  proof utf8_chars_cut(text[..end], start)
+  part
+}
+
+// The token with all of its closing `=` signs, with some and with none, since anyone can add them.
+fn with_less_padding(token: Str) -> List<Text> {
+  padding = token.size - token.trim_end_chars("=").size
+  List.filled_by(padding + 1, dropped => "{token[..token.size - dropped]}")
 }
 
 // A service seldom repeats its whole address, and a key may be anywhere in the path or the query.
@@ -88,14 +98,3 @@ fn telling_parts(site: web.Site) -> List<Text> {
 }
 
 fn could_be_key(piece: Str) -> Bool { piece.size >= shortest_key_bytes }
-
-fn spellings_of(secret: Str) -> List<Text> {
-  quoted = json.encode("{secret}")
-  escaped = quoted[1..quoted.size - 1]
-  var spellings: List<Text> = [secret, secret.percent_encode(), escaped, escaped.replace("/", `\/`)]
-  for plus_is_space in [false, true] {
-    if secret.percent_decode(plus_is_space) is some(decoded) { spellings.push(decoded) }
-  }
-
-  spellings.filter(spelling => not spelling.is_blank()).map(spelling => spelling.lower_ascii())
-}

@@ -34,7 +34,21 @@ test "a secret is hidden in any case, and however it's escaped" {
 }
 
 test "a secret that has another inside it is hidden whole" {
-  expect Secrets.new(["shop", "12-shop-34"]).hide_in("12-shop-34") == "***"
+  expect Secrets.new([each("shop", "%73%68%6F%70"), "12-shop-34"]).hide_in("12-shop-34") == "***"
+}
+
+test "a plus sign and a space stand for each other" {
+  expect Secrets.new(["a+b%20c+d"]).hide_in("<a b+c%2Bd>") == "<***>"
+}
+
+test "a secret is found after what looks like the start of an escape, or has a broken one" {
+  expect Secrets.new(["41-key", "new-key"]).hide_in(`%41-key \new-key`) == `%*** \***`
+  expect Secrets.new(["5%off%FF%2Fnow"]).hide_in("5%25off%ff/now") == "***"
+}
+
+test "what's only like a secret is kept, however many ways there are to read it" {
+  text = "{"%25".repeat(200)}y \\ud83d\\u0041 %C3 %"
+  expect Secrets.new(["{"%25".repeat(100)}x"]).hide_in(text) == text
 }
 
 fn starred(take text: Text) -> Text {

@@ -10,6 +10,7 @@ from pathlib import Path
 
 LARGEST = 16 << 20
 CENSUS_SEARCHES = 4
+ESCAPES = r"%70\u0068/"  # These begin the token, the address and its path.
 PAGE = b'{"total_count": 1, "items": [{"id": 1, "created": 1600000000}]}'
 
 
@@ -33,6 +34,7 @@ REFUSALS = {
     "largest JSON": (*whole(b'{"a":[' + b"0," * (LARGEST // 2 - 11) + b'0],"error":"No"}'), ": No"),
     "too large": (*whole(b"x" * (LARGEST + 1)), ""),
     "too large, zipped": (*zipped(b"x" * (LARGEST + 1)), ""),
+    "full of escapes": (*whole(ESCAPES.encode() * (LARGEST // 10)), f": {ESCAPES * 20}..."),
     "full of the token": (*whole(b"placeholder " * (LARGEST // 12)), f": {'*** ' * 50}..."),
 }
 
