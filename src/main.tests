@@ -1185,3 +1185,21 @@ test "a key is hidden though it's only partly escaped, or lacks its closing sign
     expect count_files_containing("7Lw2pA") == 0 and count_files_containing("same%2B42") == 0
   })
 }
+
+test "a resume doesn't save a token that an earlier export's error has" {
+  with_shop(() => {
+    // The first run has another token, so it saves this one, as an older version could its own.
+    refuse_key_after_100("Zk9x/Qm4%2B7Lw2pA%3D%3D")
+    fill_shop(1600)
+    Peers.token = "placeholder"
+    run_until(800, "old {four_windows} --passes 1")
+    expect read_file("old/account.json")?.contains("7Lw2pA") == true
+
+    // This is the count for the half that has the first failed window, which so isn't reached.
+    Peers.token = odd_token
+    Peers.held_up_search = 6
+    _ = interrupt("CUSTOMERS_TOKEN={odd_token} out --resume old")
+    expect contents("out").all(text => text?.contains("7Lw2pA") == false)
+    expect saved_account().windows.any(entry => entry.error == "answered 401: Bad key *** given")
+  })
+}
