@@ -66,6 +66,23 @@ pub fn Coverage.recounted(take self, count: Size) -> Coverage {
 // The same records, after a search for the window has failed.
 pub fn Coverage.failed(take self, reason: Str) -> Coverage { Coverage { ..self, error: reason } }
 
+// Changes the wording of each error in the window and its pieces.
+pub fn Coverage.reword_errors(edit self, reworded: fn(Str) -> Text) {
+  claim @window == old @window
+  claim every fields: List<Field> {
+    if (old self).is_well_divided(fields) { @is_well_divided(fields) }
+  }
+
+  if not @has_error() { return }
+
+  if @error is some(reason) { @error = reworded(reason) }
+  if edit @source is :pieces(pieces) {
+    for edit piece in pieces { piece.reword_errors(reworded) }
+  }
+
+  @distinct = @source.gathered(@carried).size
+}
+
 // Adds records that were read elsewhere to a window that wasn't split. Its own take precedence.
 pub fn Coverage.with_records(take self, take records: Records) -> Coverage {
   claim if @source is :pages(_) {

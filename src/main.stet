@@ -19,6 +19,7 @@ import ./options { Options }
 import ./pacing { PacedClient }
 import ./saved { Export, Fingerprint, Refusal, Run }
 import ./search { Search, SearchFailed }
+import ./secrets { Secrets }
 import ./service { Service }
 import ./windows { Span, Window }
 
@@ -150,6 +151,11 @@ fn read_earlier(old_folder: Path, chosen: Options) -> Export {
   earlier
 }
 
+fn without_secrets(take found: Coverage, secrets: Secrets) -> Coverage {
+  found.reword_errors(reason => messages.hide_again(reason, secrets))
+  found
+}
+
 fn refuse(old_folder: cli.File, reason: Str) -> u8 {
   report(exit_bad_setting, "can't resume {old_folder.text()}: {reason}")
 }
@@ -200,7 +206,7 @@ fn carry_out(chosen: Options, dates: Span, signals: SignalQueue) -> u8 {
   }
 
   (run, found): (Run, Coverage?) = match take earlier {
-    some(resumed) => (resumed.run, some(resumed.found))
+    some(resumed) => (resumed.run, some(without_secrets(resumed.found, Secrets.of(api))))
     none => (chosen.first_run(dates, address), none)
   }
 

@@ -34,6 +34,15 @@ pub fn describe(sent: web.SendResult, secrets: Secrets, length: MessageLength) -
   sent.describe()
 }
 
+// An older version may have missed a secret in the message of an error that it saved.
+pub fn hide_again(error: Str, secrets: Secrets) -> Text {
+  if error.starts_with("answered ") and error.cut_text(": ") is (status, some(message)) {
+    "{status}: {secrets.hide_in(message)}"
+  } else {
+    error
+  }
+}
+
 spec fn is_printable(text: [u8]) -> Bool {
   every code in utf8_chars(text) { code is not 0..=0x1F | 0x7F..=0x9F | 0x2028 | 0x2029 }
 }
