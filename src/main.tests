@@ -13,7 +13,13 @@ import server/scenarios {
 
 with scenarios
 
-data Row is json.Json { id: Int, created: Int?, plan: Text? = none, full_name: Text? = none }
+data Row is json.Json {
+  id: Int,
+  created: Int?,
+  plan: Text? = none,
+  score: F64? = none,
+  full_name: Text? = none,
+}
 
 // With `is_rate_limited`, every fifth search is told to wait. So is the search with the number
 // `refused_search`, by a 403 that gives the end of the wait as a date. After the page that ends
@@ -129,8 +135,13 @@ fn Row.matches(self, filter: Str) -> Bool {
   if name == "plna" { return false }
 
   (low, some(high)) = values.cut_text("..") else panic("a range has no dots")
+  (some(first), some(last)) = (low.to_int(), high.to_int()) else return false
+  if name == "score" {
+    return @score is some(score) and F64(first) <= score <= F64(last)
+  }
+
   value = if name == "id" { @id } else { @created else return false }
-  low.to_int() is some(first) and high.to_int() is some(last) and first <= value <= last
+  first <= value <= last
 }
 
 // Three customers signed up in the first seconds of 2026, and six were imported at 00:00:05.
@@ -1201,5 +1212,54 @@ test "a resume doesn't save a token that an earlier export's error has" {
     _ = interrupt("CUSTOMERS_TOKEN={odd_token} out --resume old")
     expect contents("out").all(text => text?.contains("7Lw2pA") == false)
     expect saved_account().windows.any(entry => entry.error == "answered 401: Bad key *** given")
+  })
+}
+
+// Gives the shop the usual cap, and customers with these ids, all created at one instant.
+fn import_ids(first: Int, last: Int) {
+  Peers.cap = 1000
+  Peers.rows =
+    List.filled_by(last - first + 1, at => Row { id: first + at, created: 1_600_000_000 })
+}
+
+// There are 3,000, and each one's score is its id modulo 100, but for customer 5's.
+fn import_scores(odd_score: F64) {
+  import_ids(1, 3000)
+  for edit row in Peers.rows {
+    row.score = if row.id == 5 { odd_score } else { F64(row.id % 100) }
+  }
+}
+
+test "a fraction in a range costs only its own customer, as a value outside the range does" {
+  set_time_limit(120s)
+  with_shop(() => {
+    import_scores(each(7.5, 50.5, 500.0))
+    run = run_command("out --split-by score:0..100")
+    expect run.exit_code == 1 and exported() == Peers.rows.filter(row => row.id != 5)
+    expect saved_account().windows.all(entry => entry.status != :failed)
+    expect run.stdout.contains("its pieces don't add up")
+  })
+}
+
+test "a customer with a fraction is kept if an earlier reading had them" {
+  set_time_limit(120s)
+  with_shop(() => {
+    import_scores(each(7.5, 50.5))
+    expect run_command("old").exit_code == 1 and exported("old") == Peers.rows[..1000]
+    expect run_command("out --resume old --split-by score:0..100").exit_code == 1
+    expect exported() == Peers.rows
+  })
+}
+
+test "a range's ends are whole numbers, though a list may have a fraction" {
+  scenarios.run(main, autostart: false, () => {
+    (command, complaint) = each(
+      ("monday --split-by score:0..7.5", "--split-by"),
+      ("monday --split-by score:0.5..100", "--split-by"),
+      ("monday --split-by score:7,7.5,8", "CUSTOMERS_URL"),
+      ("tuesday --resume monday --cap 1", "--cap"),
+    )
+    run = run_command(command)
+    expect run.exit_code == 2 and run.stdout == "" and run.stderr.contains(complaint)
   })
 }
