@@ -1251,6 +1251,28 @@ test "a customer with a fraction is kept if an earlier reading had them" {
   })
 }
 
+type Halves = Int where -5 <= it <= 7
+type Scores = List<Halves> where 4 <= it.size <= 16
+
+test "a crowded instant has just those whose value was given, whatever the others have" (
+  scores: Scores,
+  page_size: PageSize,
+) {
+  set_time_limit(120s)
+  with_shop(() => {
+    import_ids(1, scores.size)
+    for at, halves in scores { Peers.rows[at].score = F64(halves) / 2.0 }
+    fields = "--split-by score:-2..3 --split-by id:1..16"
+    one_second = "--since 2020-09-13T12:26:40Z --until 2020-09-13T12:26:41Z"
+    run = run_command("out {one_second} {fields} --cap 4 --page-size {page_size} --passes 1")
+
+    given = Peers.rows.filter(row => scores[row.id - 1] is -4 | -2 | 0 | 2 | 4 | 6)
+    expect exported() == given and saved_account().windows.all(entry => entry.status != :failed)
+    expect run.exit_code == if given.size == scores.size { 0 } else { 1 }
+    expect run.stdout.contains("its pieces don't add up") == (given.size < scores.size)
+  })
+}
+
 test "a range's ends are whole numbers, though a list may have a fraction" {
   scenarios.run(main, autostart: false, () => {
     (command, complaint) = each(

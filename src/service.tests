@@ -97,6 +97,37 @@ test "a number is in a range by its value, however it's written" (number: Int, s
   }
 }
 
+// The ways to write a number that's between `below` and the next, and may be very near to either.
+fn fractions_above(below: Int) -> List<Text> {
+  (sign, whole) = if below < 0 { ("-", -(below + 1)) } else { ("", below) }
+  ["5", "50", "{"0".repeat(400)}1", "9".repeat(400)].flat_map(digits => [
+    "{sign}{whole}.{digits}",
+    "\"{sign}{whole}.{digits}\"",
+    "{sign}{"{whole}{digits}".trim_start_chars("0")}e-{digits.size}",
+    "{sign}0.0{whole}{digits}E+{"{whole}".size + 1}",
+  ])
+}
+
+test "a field's fraction fails the search just if it's outside the range" (below: Int, span: Span) {
+  next = below.checked_add(1) else below
+  searched = each(
+    span,
+    Span { first: below, last: next },
+    Span { first: below, last: below },
+    Span { first: next, last: next },
+  )
+
+  for written in fractions_above(below) {
+    item = `{"id": 1, "created": 7, "plan": "free", "score": ` + written + "}"
+    answer = answer_to(Window { fixed: [7, 0], span: searched }, page_of(item))
+    if searched.first <= below < searched.last {
+      expect answer is :found(Page { items: [only], .. }) and only.as_customer() is none
+    } else {
+      expect answer is :failed(reason) and reason.contains("isn't what was searched for")
+    }
+  }
+}
+
 test "what isn't a whole number is in no range" {
   written = each("0.5", `"0.5"`, `""`, `"one"`, "null", "true", "[1]", "1e30")
   expect answer_to(window([], 0, 9), page_of(`{"id": 1, "created": ` + written + "}")) is :failed(_)
