@@ -33,6 +33,7 @@
 - If an unsplit window is read again in halves, a half that's read in full drops its deleted customers, even if the other isn't. In a divided instant nobody goes until all of it is read in full.
 - An instant that was divided by fields is reread as a whole, and its count has to be the same before and after.
 - A customer at such an instant whose field is missing, or isn't among the given values, isn't exported unless an earlier reading had them, and the instant is reported as not adding up, unless others came and went meanwhile (see rule 5).
+- A fraction, such as 7.5 or "7.5", isn't among a range's values. If it's inside the range that was searched, it fails no search, and a window that's left with it says so in its `error`. Its record isn't a bad one, so that window isn't read in full. A fraction in `created` does fail the search.
 - The ids 7 and "7" are the same customer. In a range, 7, "7" and 7.0 are the same number.
 - A record that repeats a name is exported with both values. If that's its id or a field that's searched, the last one counts.
 - Dates are in UTC. `--since` is included, and is the year 1 by default. `--until` isn't included.

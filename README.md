@@ -17,7 +17,7 @@ Each run makes a new folder, which only you can read:
 
 A record that has no usable id, or isn't UTF-8, is left out. If a search fails, the records that were already read are still exported. Either way the window is incomplete, and says why.
 
-`--split-by` is needed if a thousand customers were created in one second, as in an import. Give a range of whole numbers or a list of values, covering everyone at that instant. The fields are tried in order, and those that never change work best. `--help` has the other options.
+`--split-by` is needed if a thousand customers were created in one second, as in an import. Give a range of whole numbers or a list of values, covering everyone at that instant. A fraction isn't among a range's values, so its customer is only exported if an earlier reading had them, and the export is incomplete. The fields are tried in order, and those that never change work best. `--help` has the other options.
 
 | Exit code | Meaning |
 |-|-|

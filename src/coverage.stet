@@ -19,7 +19,7 @@ pub type Source = pages(Records) | pieces(List<Coverage>)
 // `count` is the server's, and is none if it gave none. `was_steady` is false if the records were
 // seen to shift while they were read, in which case a matching count may be a coincidence. `error`
 // says why a search for this window failed, and the rest is then what came before that. `left_out`
-// has the flaw of each bad record that was seen in this window, and in none of its pieces.
+// has the flaw of each record that was left out of this window, and is in none of its pieces.
 // `carried` has the customers whom only an earlier reading found, and makes the window a mixture.
 // If an instant was divided by other fields than the run's, it and its pieces have `old_fields`.
 pub type Coverage {
@@ -129,7 +129,7 @@ pub fn combine(earlier: Coverage, take later: Coverage, cap: Int) -> Coverage {
   // A reading that missed someone, or was cut short, may have missed the bad records too.
   if later.distinct > read_later or later.has_error() {
     known = Set.of(later.flaws())
-    later.left_out.extend(earlier.flaws().filter(flaw => not known.has(flaw)))
+    later.left_out.extend(earlier.bad_records().filter(flaw => not known.has(flaw)))
   }
 
   later
@@ -331,7 +331,9 @@ pub fn Coverage.status(self, cap: Int) -> Status {
     :pages(_) => :complete
     :pieces(pieces) => {
       for piece in pieces {
-        if piece.status(cap) is not :complete { return :incomplete_pieces }
+        if piece.status(cap) is not :complete {
+          return if @hides_a_shortfall() { :does_not_add_up } else { :incomplete_pieces }
+        }
       }
 
       if not @was_steady {
@@ -347,13 +349,18 @@ pub fn Coverage.status(self, cap: Int) -> Status {
   }
 }
 
+// Whether an instant lacks a customer, though its pieces only blame the records that they left out.
+fn Coverage.hides_a_shortfall(self) -> Bool {
+  @window.is_instant() and @was_steady and not @has_error() and @flaws().has(:fraction)
+}
+
 pub fn Coverage.is_complete(self, cap: Int) -> Bool { @status(cap) is :complete }
 
 // Whether the window is complete but for its bad records, so that no other reading could add to it.
 pub fn Coverage.is_fully_read(self, cap: Int) -> Bool {
   count = @count else return false
   if @error is not none or not @was_steady or not @carried.is_empty() { return false }
-  if @distinct + @flaws().size != count { return false }
+  if @distinct + @bad_records().size != count { return false }
 
   match @source {
     :pages(_) => count < cap
@@ -381,6 +388,9 @@ pub fn Coverage.flaws(self) -> List<Flaw> {
     :pieces(pieces) => @left_out + pieces.flat_map(piece => piece.flaws())
   }
 }
+
+// The flaws of those that no reading could export. A customer with a fraction isn't one.
+fn Coverage.bad_records(self) -> List<Flaw> { @flaws().filter(flaw => flaw is not :fraction) }
 
 // The fields that the window's filters and pieces are in terms of, in a run that has `fields`.
 pub fn Coverage.own_fields(self, fields: [Field]) -> [Field] {

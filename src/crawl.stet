@@ -124,7 +124,7 @@ fn read_or_split(window: Window, plan: Plan, seen: [Frozen<Customer>]) -> Covera
 
   // A server that reported a crowd everywhere, and showed nobody, would have us split without end.
   can_split = not pieces.is_empty()
-  shows_someone = first.items.any(item => item.is_in(window))
+  shows_someone = first.items.any(item => item.is_in(window) or item.flaw() == :fraction)
   if can_split and shows_someone and first.count >= cap {
     return split(window, first, pieces, plan, seen)
   }

@@ -1273,6 +1273,18 @@ test "a crowded instant has just those whose value was given, whatever the other
   })
 }
 
+test "a crowd is split though all that the cap lets through have fractions" {
+  with_shop(() => {
+    import_ids(1, 6)
+    for edit row in Peers.rows {
+      row.score = if row.id <= 4 { 0.5 } else { 2.0 }
+    }
+
+    expect run_command("out {small} --split-by score:0..3 --passes 1").exit_code == 1
+    expect exported() == Peers.rows[4..]
+  })
+}
+
 test "a range's ends are whole numbers, though a list may have a fraction" {
   scenarios.run(main, autostart: false, () => {
     (command, complaint) = each(

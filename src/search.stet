@@ -3,10 +3,12 @@ import ./windows { Positions, Window }
 
 pub data Customer { id: Text, json: Text, positions: Positions }
 
-// Why a record can't be exported.
+// Why a record on a page isn't kept. One that only has a fraction is still a customer's, so it may
+// be exported from another reading.
 pub table Flaw | explanation: Str {
   no_id        | "a record had no usable id, and was left out"
   not_utf8     | "a record wasn't UTF-8, and was left out"
+  fraction     | "a record had a fraction, and a --split-by range only has whole numbers"
 }
 
 // `likeness` is only for knowing the record again where two pages meet.

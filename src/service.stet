@@ -1,4 +1,5 @@
 // The service's search API over HTTP, as README.md describes it.
+import decimal
 import json
 import web
 import ./caller { Caller }
@@ -104,6 +105,7 @@ fn read_item(record: json.Node, is_utf8: Bool, axes: [Field], spans: [Span]) -> 
   positions = axes.map(field => position_of(record.at(field.name), field))
 
   // If the service ignored a filter, splitting would go on and on without thinning the crowd.
+  var has_fraction = false
   for axis, span in spans {
     if positions[axis] is some(position) and span.has(position) { continue }
 
@@ -111,14 +113,16 @@ fn read_item(record: json.Node, is_utf8: Bool, axes: [Field], spans: [Span]) -> 
     value = record.at(axes[axis].name)
     if id is none and (axes[axis].name == "id" or not value.has_value()) { continue }
 
-    fail value.error("isn't what was searched for")
+    // The service is right to send a fraction that's inside a field's range.
+    has_fraction = axis > 0 and axes[axis].values is :numbers(_) and is_fraction_in(value, span)
+    if not has_fraction { fail value.error("isn't what was searched for") }
   }
 
-  if is_utf8 and id is some(usable) {
+  if is_utf8 and not has_fraction and id is some(usable) {
     return :customer(Customer { id: usable, json: record.json(), positions })
   }
 
-  flaw: Flaw = if is_utf8 { :no_id } else { :not_utf8 }
+  flaw: Flaw = if not is_utf8 { :not_utf8 } else if id is none { :no_id } else { :fraction }
   :bad(BadRecord { flaw, likeness: record.json(), positions })
 }
 
@@ -143,6 +147,18 @@ fn position_of(value: json.Node, field: Field) -> Int? {
 fn whole_number(value: json.Node) -> Int? {
   if value.as_text() is some(digits) { return digits.to_int() }
   value.decimal(Int.min_value(), Int.max_value(), places: 0) catch _ { none }
+}
+
+// This goes by the digits, since a float could round a number into the span.
+fn is_fraction_in(value: json.Node, span: Span) -> Bool {
+  :number(text) | :text(text) = value.value() else return false
+  number = decimal.split(text) else return false
+  (digits, scale) = number.significant()
+  if scale >= 0 { return false }
+
+  whole = "0{digits[..max(digits.size + scale, 0)]}".to_int() else return false
+  below = if number.is_negative { -whole - 1 } else { whole }
+  span.first <= below < span.last
 }
 
 fn read_id(id: json.Node) -> Text? {
