@@ -28,7 +28,8 @@ data Row is json.Json {
 // customers in `sent_as` are searched by their rows, but sent as those bytes. `turnover` has
 // how many sign up after each search, or if it's negative, how many of the first are deleted. The
 // search after the page that ends with `held_up_after`, or the one with the number
-// `held_up_search`, gets `holdup` as its answer.
+// `held_up_search`, gets `holdup` as its answer. `twists` has what happens at a search, by its last
+// filter.
 shared type Shop {
   rows: List<Row> = [],
   sent_as: Map<Int, List<u8>> = Map(),
@@ -47,6 +48,7 @@ shared type Shop {
   held_up_after: Int? = none,
   held_up_search: Int? = none,
   holdup: Holdup = :slow_answer,
+  twists: Map<Text, Twist> = Map(),
   has_token_expired: Bool = false,
   blocked_until: Moment = Moment.epoch(),
   searches: Int = 0,
@@ -54,6 +56,8 @@ shared type Shop {
 }
 
 type Holdup = slow_answer | refusal(status: Int, wait_seconds: Int)
+
+type Twist = delete_first(before_offset: Int) | refuse | expire_token | hold_up
 
 Shop is Peers {
   fn respond(edit self, request: PeerRequest) -> FakeResponse {
@@ -72,6 +76,20 @@ Shop is Peers {
       return FakeResponse { status: 403, headers: [("retry-after", until)] }
     }
 
+    offset = request.query.get("offset")?.to_int() else panic("no offset")
+    asked = filters(request)
+    if asked.last() is some(filter) and @twists.get(filter) is some(twist) {
+      match twist {
+        :delete_first(before_offset) => if offset == before_offset {
+          _ = @rows.remove(0)
+          _ = @twists.swap_remove(filter)
+        }
+        :refuse => return @expiry
+        :expire_token => @has_token_expired = true
+        :hold_up => @held_up_search = @searches
+      }
+    }
+
     if @held_up_search == @searches {
       :refusal(status, seconds) = @holdup else return FakeResponse { delay_ms: 50_000 }
       @blocked_until = request.at + Duration.from_seconds(seconds)
@@ -86,12 +104,10 @@ Shop is Peers {
       return refusal(503, "Busy {@busy_answers}", "text/plain")
     }
 
-    offset = request.query.get("offset")?.to_int() else panic("no offset")
     limit = request.query.get("limit")?.to_int() else panic("no limit")
     if offset + limit > @cap and @refusal is some(answer) { return answer }
 
     expect offset + limit <= @cap
-    asked = filters(request)
     matches = @rows.filter(row => asked.all(filter => row.matches(filter)))
     items = matches[min(offset, matches.size)..].first_items(limit)
     if items.last() is some(last) and @token_expires_after == last.id { @has_token_expired = true }
@@ -1295,5 +1311,39 @@ test "a range's ends are whole numbers, though a list may have a fraction" {
     )
     run = run_command(command)
     expect run.exit_code == 2 and run.stdout == "" and run.stderr.contains(complaint)
+  })
+}
+
+// The export has everyone up to `last` who still exists, and a resume has just those who do.
+fn expect_survivors_up_to(last: Int, run: CommandResult) {
+  kept = Set.of(exported("old").map(row => row.id))
+  expect run.exit_code == 1
+    and Peers.rows.count(row => row.id <= last and not kept.has(row.id)) == 0
+
+  Peers.twists = Map()
+  Peers.has_token_expired = false
+  expect run_command("out --resume old").exit_code == 0
+  expect exported() == Peers.rows and Peers.rows.size == 1599
+}
+
+test "those on a shifted range's pages are kept if its first half is refused" {
+  with_shop(() => {
+    import_ids(1, 1600)
+    Peers.twists["id:1..800"] = :delete_first(99)
+    Peers.twists["id:1..400"] = :refuse
+    expect_survivors_up_to(1600, run_command("old --split-by id:1..1600 --passes 1"))
+  })
+}
+
+test "those on a shifted range's pages are kept if the run ends at its second half" {
+  with_shop(() => {
+    import_ids(2_000_000_001, 2_000_001_600)
+    ending = each(Twist.expire_token, :hold_up)
+    Peers.twists["id:2000000001..2000000800"] = :delete_first(99)
+    Peers.twists["id:2000000401..2000000800"] = ending
+
+    command = "old --split-by id:2000000001..2000001600 --passes 1"
+    run = if ending is :hold_up { interrupt(command) } else { run_command(command) }
+    expect_survivors_up_to(2_000_000_800, run)
   })
 }
