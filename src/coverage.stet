@@ -368,10 +368,10 @@ pub fn Coverage.is_fully_read(self, cap: Int) -> Bool {
   }
 }
 
-// Whether the window was fully read, or else the half on this side of its middle, at any depth.
+// Whether the window was fully read, or else the half of its dates that has this time, at any depth.
 spec fn Coverage.is_fully_read_at(self, created: Int, cap: Int) -> Bool {
   @is_fully_read(cap)
-    or (not @window.is_instant()
+    or (@window.span_on(0).first < @window.span_on(0).last
       and @source is :pieces(halves)
       and halves.size == 2
       and if created < halves[1].window.span.first {

@@ -1,3 +1,4 @@
+import random
 import ./account { Account }
 import ./census { Census }
 import ./fake_store { Change, FakeStore, Row, all_time, created_at, is_match }
@@ -297,6 +298,45 @@ test "whoever was there all along is in a complete export" (
   if found.is_complete(cap) {
     exported = ids(found)
     expect rows.all(row => departed.has(row.id) or exported.has(row.id))
+  }
+}
+
+fn random_row(edit rng: random.Rng, id: Int) -> Row {
+  Row { id: "{id}", positions: [7, rng.below(2), rng.below(4)] }
+}
+
+// Changes come in bursts, since it takes several at once for a reading to seem whole.
+fn busy_instant(edit rng: random.Rng) -> FakeStore {
+  rows = List.filled_by(4 + rng.below(8), id => random_row(edit rng, id))
+  var changes = List<(Int, Change)>(), moment = 1
+  for number in 0..2 + rng.below(6) {
+    if rng.below(2) == 0 { moment += 1 + rng.below(3) }
+    who = rng.below(rows.size)
+    change: Change = match rng.below(8) {
+      0 => :delete("{who}")
+      1 => :insert(who, random_row(edit rng, rows.size + number))
+      2 => :move_to_front("{who}")
+      3..=5 => :update(random_row(edit rng, who))
+      else => :fail_search
+    }
+
+    changes.push((moment, change))
+  }
+
+  FakeStore { cap, rows, changes }
+}
+
+test "until a divided instant is read in full, it keeps every customer who was sent" (seed: u64) {
+  set_time_limit(120s)
+  var rng = random.new(seed)
+  instant = Window { span: Span { first: 7, last: 7 } }
+  for _ in 0..200 {
+    var store = busy_instant(edit rng)
+    found = with Search = edit store { cover(instant, Plan { ..plan, passes: 1 }) }
+    if found.is_fully_read(cap) { continue }
+
+    kept = ids(found)
+    expect store.rows.filter(row => store.sent_ids.has(row.id) and not kept.has(row.id)) == []
   }
 }
 

@@ -38,7 +38,8 @@ pub FakeStore is Search {
 
     matches = @rows.filter(row => is_match(row, window))
     shown = matches[min(offset, matches.size)..].first_items(min(limit, @largest_page))
-    for row in shown { @sent_ids.add(row.id) }
+    is_only_a_count = offset == 0 and limit == 1
+    if not is_only_a_count { @sent_ids.extend(shown.map(row => row.id)) }
     :found(Page { count: matches.size, items: shown.map(row => row.item()) })
   }
 }
