@@ -11,7 +11,7 @@
    - It's such an instant, and the customer lacks one of those fields, or has a value that wasn't given.
 6. The service isn't asked again before the wait that it demanded is over. That has three limits. A wait is missed if the answer's headers are over 256 KB or can't be read, or if it's a redirect whose body breaks off. And if a signal cuts off the body of an error, its headers are lost, so a resume waits until a minute after the signal, whatever they said.
 7. The export and its account appear together or not at all, and never replace an earlier export.
-8. A bad record costs only itself, and a failed page never costs the pages before it.
+8. A bad record costs only itself, and a failed page never costs the pages before it. A customer who was exported earlier or read in a window's pages, and still exists, isn't lost to a failed search or another's record.
 9. An export of everyone, from a service that isn't changing, is called complete only if it has every customer but those created since the run began.
 10. Signups alone during a run, or deletions alone, aren't taken for customers with no creation time.
 11. Resuming loses no customer that the earlier export had, unless a window that held that customer was read again in full without them. It never changes the earlier export.
@@ -30,7 +30,7 @@
 - A record from outside its window fails the search, even a bad one. But one with no usable id isn't put outside by that id, or by a field that it lacks. An answer with a byte that isn't UTF-8 outside its records isn't a page.
 - There are up to five passes, two seconds apart. A later one asks for counts again, and rereads only what's changed or incomplete. A service that never holds still for a pass gives an incomplete export.
 - A later reading of a window replaces the earlier if it's complete, or only short of its bad records. Otherwise the customers of both are kept, each with its newer record. Such a mixture is never complete, and its status is `mixed` if nothing else is wrong with it. That holds within a run and between runs.
-- If an unsplit window is read again in halves, a half that's read in full drops its deleted customers, even if the other isn't. In a divided instant nobody goes until all of it is read in full.
+- If an unsplit window is read again in halves, a half that's read in full drops its deleted customers, even if the other isn't. In a divided instant nobody goes until all of it is read in full, not even someone who was only on the first page of a window that was split, so long as their values were given.
 - An instant that was divided by fields is reread as a whole, and its count has to be the same before and after.
 - A customer at such an instant whose field is missing, or isn't among the given values, isn't exported unless an earlier reading had them, and the instant is reported as not adding up, unless others came and went meanwhile (see rule 5).
 - A fraction, such as 7.5 or "7.5", isn't among a range's values. If it's inside the range that was searched, it fails no search, and a window that's left with it says so in its `error`. Its record isn't a bad one, so that window isn't read in full. A fraction in `created` does fail the search.

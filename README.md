@@ -65,7 +65,7 @@ The proofs start from options and pages that have already been read, and end bef
 
 Proved, each with where else its proof stops:
 
-- **The export.** Each customer whom the windows hold when the searching ends gets exactly one line, with a record that's held for that id. There are as many lines as the account's `records`. In a complete export, that's the count for the whole search. It isn't proved that everyone who was read is still held at the end, and bug 1 in REVIEWS.md is a case where some aren't.
+- **The export.** Each customer whom the windows hold when the searching ends gets exactly one line, with a record that's held for that id. There are as many lines as the account's `records`. In a complete export, that's the count for the whole search. That everyone who was read is still held at the end is only tested.
 - **The verdict.** A saved export exits with 0 if its account says `complete`, and with 1 if not. It says so exactly when all of these hold:
   - Every window, split or not, has as many distinct records as its count.
   - Every window that reached the cap was split.
@@ -75,7 +75,7 @@ Proved, each with where else its proof stops:
 - **The account.** It lists every window that the run ends with, in order. Each has its own dates, filters, count and distinct records, the window that it's a piece of, and whether it's complete. The wording of a filter, and the reason that's given for an incomplete window, are only tested.
 - **Splitting.** A window's pieces never overlap or reach outside it. Each customer in the dates is in exactly one unsplit window, provided that you gave its `--split-by` values, and that no instant is still divided by an earlier run's fields. A window can be split until it's down to one second and one value of each field. Choosing when to split is only tested.
 - **Paging.** One reading of a window's pages keeps every id on them and no other, even if a later page fails. It's never judged complete after a failed page or a bad record. If it is judged complete, it has every customer who was there throughout and changed places with nobody in the sort order, however others came and went. That supposes that the service's pages and counts are true. Noticing moves and edits, and carrying these rules through splits and later passes, are only tested.
-- **Two readings.** When two readings of a window are combined, everyone in the later one is kept, and a mixture of the two is never complete. Someone in the earlier one is dropped only if the window, or a piece of it, was read again in full. Where it's split by dates, that's the piece with their creation time. Where it's halved by a `--split-by` field, the proof allows a piece that they aren't in, so they can be lost (bug 1 again). Judging what's read in full, dropping deleted customers, keeping the newer record, and that a whole resume loses nobody, are only tested.
+- **Two readings.** When two readings of a window are combined, everyone in the later one is kept, and a mixture of the two is never complete. Someone in the earlier one is dropped only if the window, or the piece of its dates that has their creation time, was read again in full. Judging what's read in full, dropping deleted customers, keeping the newer record, that an instant keeps those who moved between its pieces, and that a whole resume loses nobody, are only tested.
 - **Refusing to resume.** If reading OLD fails, or its address is found not to match, nothing is searched or saved, and the exit code is 2. Noticing damage, and that an export reads back as it was saved, are only tested.
 - **Customers with no creation time.** Their number is worked out from three counts, as the next section says. If those are true, it's exact when nothing changed, and never too high under signups alone or deletions alone. Asking for those counts is only tested.
 - **Answers.** Only the body of a 200 is read as a page. A 2xx keeps the status and the whole body that the HTTP library gave, unless the body breaks off or can't be unzipped. Telling from the headers whether it's zipped is only tested.

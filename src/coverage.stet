@@ -22,6 +22,8 @@ pub type Source = pages(Records) | pieces(List<Coverage>)
 // has the flaw of each record that was left out of this window, and is in none of its pieces.
 // `carried` has the customers whom only an earlier reading found, and makes the window a mixture.
 // If an instant was divided by other fields than the run's, it and its pieces have `old_fields`.
+// A piece of an instant can't tell a customer who was deleted from one who moved to another piece,
+// so it has those whom it was sent, and then didn't find, in `set_aside`. That's never saved.
 pub type Coverage {
   pub readonly window: Window,
   pub readonly count: Size?,
@@ -32,6 +34,7 @@ pub type Coverage {
   pub readonly carried: Records,
   pub readonly old_fields: List<Field>?,
   pub readonly distinct: Size,
+  set_aside: Records = Records(),
 }
   claim @distinct == @source.gathered(@carried).size
 
@@ -99,6 +102,39 @@ pub fn Coverage.with_records(take self, take records: Records) -> Coverage {
   Coverage { ..self, source, distinct }
 }
 
+// Notes those of these customers whom a piece of an instant doesn't have.
+pub fn Coverage.setting_aside(take self, take sent: Records) -> Coverage {
+  held = @records()
+  sent.retain((id, _) => not held.has(id))
+  Coverage { ..self, set_aside: sent }
+}
+
+// An instant keeps everyone whom its pieces set aside, unless all of it was read in full.
+pub fn Coverage.keeping_set_aside(take self, cap: Int) -> Coverage {
+  claim result.window == @window and result.count == @count
+  claim every fields: List<Field> {
+    if @is_well_divided(fields) { result.is_well_divided(fields) }
+  }
+
+  var missed = Records()
+  @add_set_aside(edit missed)
+  if missed.is_empty() { return self }
+
+  held = @records()
+  missed.retain((id, _) => not held.has(id))
+  @carry(missed, cap)
+  self
+}
+
+// A split window set aside those on its own pages, which are newer than what its pieces were given.
+fn Coverage.add_set_aside(self, edit all: Records) {
+  if @source is :pieces(pieces) {
+    for piece in pieces { piece.add_set_aside(edit all) }
+  }
+
+  for id, record in @set_aside { all[id] = record }
+}
+
 // What's kept of two readings of a window: the later if it's fully read, and otherwise a mixture.
 pub fn combine(earlier: Coverage, take later: Coverage, cap: Int) -> Coverage {
   claim result.window == later.window and result.count == later.count
@@ -120,7 +156,10 @@ pub fn combine(earlier: Coverage, take later: Coverage, cap: Int) -> Coverage {
     every id: Text { result.has(id) == later.has(id) }
   }
 
-  if later.is_fully_read(cap) { return later }
+  if later.is_fully_read(cap) {
+    if later.window.is_piece_of_instant() { later.set_aside = earlier.records_not_in(later) }
+    return later
+  }
 
   read_later = later.distinct
   missed = earlier.records_not_in(later)
@@ -166,7 +205,7 @@ fn Coverage.carry(edit self, take missed: Records, cap: Int) {
 
   if missed.is_empty() or @is_fully_read(cap) { return }
 
-  if not @window.is_instant() and edit @source is :pieces(halves) and halves.size == 2 {
+  if @window.is_halved_by_dates() and edit @source is :pieces(halves) and halves.size == 2 {
     (early, late) = divide(missed, halves[1].window.span.first)
     halves[0].carry(early, cap)
     halves[1].carry(late, cap)
@@ -368,7 +407,8 @@ pub fn Coverage.is_fully_read(self, cap: Int) -> Bool {
   }
 }
 
-// Whether the window was fully read, or else the half of its dates that has this time, at any depth.
+// Whether the window was fully read, or else the half of its dates that has this time, at any
+// depth.
 spec fn Coverage.is_fully_read_at(self, created: Int, cap: Int) -> Bool {
   @is_fully_read(cap)
     or (@window.span_on(0).first < @window.span_on(0).last

@@ -107,8 +107,19 @@ fn explore(window: Window, plan: Plan, seen: [Frozen<Customer>] = []) -> Coverag
     Coverage.new(window, none, :pages(Records()), error: e.reason)
   }
 
-  if found.error is none { return found }
-  found.with_records(Map.of(seen, customer => (copy customer.id, Record.of(customer))))
+  if found.source is :pieces(_) {
+    if window.is_instant() { found.keeping_set_aside(plan.limits.cap) } else { found }
+  } else if found.error is not none {
+    found.with_records(records_of(seen))
+  } else if window.is_piece_of_instant() {
+    found.setting_aside(records_of(seen))
+  } else {
+    found
+  }
+}
+
+fn records_of(customers: [Frozen<Customer>]) -> Records {
+  Map.of(customers, customer => (copy customer.id, Record.of(customer)))
 }
 
 fn read_or_split(window: Window, plan: Plan, seen: [Frozen<Customer>]) -> Coverage {

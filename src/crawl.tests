@@ -301,6 +301,16 @@ test "whoever was there all along is in a complete export" (
   }
 }
 
+test "a customer who moves to a piece whose search fails is kept from an earlier first page" {
+  rows = imported([(0, 0), (0, 0), (0, 0), (1, 0), (1, 0)])
+  moved = Row { id: "0", positions: [7, 1, 0] }
+
+  // Search 0 counts the instant, 1 counts both plans, 2 reads free and 3 reads team.
+  var store = FakeStore { cap, rows, changes: [(2, :update(moved)), (3, :fail_search)] }
+  found = with Search = edit store { explore(Window { span: Span { first: 7, last: 7 } }, plan) }
+  expect ids(found) == ["0", "1", "2"]
+}
+
 fn random_row(edit rng: random.Rng, id: Int) -> Row {
   Row { id: "{id}", positions: [7, rng.below(2), rng.below(4)] }
 }

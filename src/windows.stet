@@ -43,6 +43,10 @@ pub spec fn Window.span_on(self, axis: Int) -> Span {
 
 pub fn Window.is_instant(self) -> Bool { @fixed.is_empty() and @span.first == @span.last }
 
+pub fn Window.is_piece_of_instant(self) -> Bool { not @fixed.is_empty() }
+
+pub fn Window.is_halved_by_dates(self) -> Bool { @fixed.is_empty() and @span.first < @span.last }
+
 pub spec fn Window.contains(self, positions: [Int]) -> Bool {
   positions.size > @fixed.size
     and positions[..@fixed.size] == @fixed
