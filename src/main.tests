@@ -1347,3 +1347,25 @@ test "those on a shifted range's pages are kept if the run ends at its second ha
     expect_survivors_up_to(2_000_000_800, run)
   })
 }
+
+test "a range that misses a customer keeps them and says so, though a null id is taken for 0" {
+  with_shop(() => {
+    import_ids(0, 1200)
+    spoil(0, `"id":null`)
+    Peers.rows.insert(1, Row { id: 5000, created: 1_600_000_000 })
+    expect run_command("old --passes 1").exit_code == 1
+    expect exported("old").size == 999 and exported("old").last()?.id == 5000
+
+    run = run_command("out --resume old --split-by id:0..2000")
+    expect run.exit_code == 1 and exported().size == 1201 and exported().last()?.id == 5000
+    expect run.stdout.contains(
+      "12:26:41Z): its pieces don't add up to the server's count (1201 of 1202)"
+    )
+
+    // A range that has everyone is only short of the bad record, so it drops a deleted customer.
+    _ = Peers.rows.pop()
+    wider = run_command("all --resume out --split-by id:0..9999")
+    expect exported("all") == Peers.rows[2..] + [Peers.rows[1]]
+    expect not wider.stdout.contains("add up") and wider.stdout.count("no usable id") == 1
+  })
+}
