@@ -433,3 +433,46 @@ test "a resume loses nobody who's still a customer, whatever moves or fails" (
   kept = ids(found)
   expect store.rows.all(row => kept.has(row.id) or not had.has(row.id))
 }
+
+// Those with the plan 2 are in no piece of their instant. The scores tell the rest apart.
+type AnyPlan = Int where 0 <= it <= 2
+type FieldAxis = Int where 1 <= it <= 2
+type BadFlaw = Flaw where it is not :fraction
+data Member { plan: AnyPlan, flaw: BadFlaw?, blank_axis: FieldAxis? }
+type Members = List<Member> where cap <= it.size <= 10
+
+// The earlier export has everyone, and a customer who has since been deleted.
+fn resume_instant(members: [Member]) -> Coverage {
+  rows = List.filled_by(members.size, at => Row {
+    id: "{at}",
+    positions: [7, members[at].plan, at % 4],
+    flaw: members[at].flaw,
+    blank_axis: members[at].blank_axis.map(axis => Size(axis)),
+  })
+
+  var store = FakeStore { cap: 99, rows: rows + [Row { id: "deleted", positions: [7, 0, 0] }] }
+  roomy = Plan { ..plan, limits: Limits { cap: 99, page_size: 99 } }
+  earlier = with Search = edit store { explore(Window { span: Span { first: 7, last: 7 } }, roomy) }
+  resume_store(earlier, rows)
+}
+
+test "no bad record stands in for a customer whom an instant's pieces lack" (members: Members) {
+  found = resume_instant(members)
+  kept = ids(found)
+  for at, member in members { expect kept.has("{at}") == (member.flaw is none) }
+
+  summary = Account.new(found, plan.fields, cap, Census {}).summary()
+  if members.all(one => one.plan < 2) {
+    expect not kept.has("deleted") and not summary.contains("don't add up")
+  } else if members.any(one => one.flaw is none and one.plan == 2) {
+    expect summary.contains("don't add up") or members.all(one => one.flaw is none)
+  }
+}
+
+test "a bad record in no piece counts beside another that's in one" {
+  var members = List.filled(6, Member { plan: 0, flaw: none, blank_axis: none })
+  members[0] = Member { plan: 2, flaw: :no_id, blank_axis: 1 }
+  members[5] = Member { plan: 1, flaw: :no_id, blank_axis: each(none, some(FieldAxis(2))) }
+  found = resume_instant(members)
+  expect ids(found) == ["1", "2", "3", "4"] and found.flaws() == [:no_id, :no_id]
+}

@@ -2,8 +2,9 @@
 import ./search { BadRecord, Customer, Flaw, Item, Page, Search }
 import ./windows { Span, Window }
 
-// `positions` are the creation time and then the other fields.
-pub data Row { id: Text, positions: List<Int>, flaw: Flaw? = none }
+// `positions` are the creation time and then the other fields. A bad record may show nothing on its
+// `blank_axis`, though it's searched by its position there.
+pub data Row { id: Text, positions: List<Int>, flaw: Flaw? = none, blank_axis: Size? = none }
 
 pub type Change =
   | delete(id: Text)
@@ -46,8 +47,9 @@ pub FakeStore is Search {
 
 fn Row.item(self) -> Item {
   text = "record {@id}"
-  positions = @positions.map(position => some(position))
+  var positions = @positions.map(position => some(position))
   flaw = @flaw else return :customer(Customer { id: @id, json: text, positions })
+  if @blank_axis is some(axis) { positions[axis] = none }
   :bad(BadRecord { flaw, likeness: text, positions })
 }
 
