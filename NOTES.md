@@ -1,5 +1,8 @@
 # Notes
 
+## Open questions
+- Should a reading that's only short of its bad records still drop the customers whom it didn't find? A bad record may have no id, so one that's seen twice can't be told from two that are alike. If it moves or is mended while its window is read, it can so stand in for a customer whom that reading missed, which is a limit of rules 8 and 11. Closing that would keep deleted customers for as long as their window has a bad record, so for now such a reading still drops them.
+
 ## Rules that must always hold
 1. No record appears twice in the export.
 2. A window that reaches the cap is split further, or reported as incomplete.
@@ -11,7 +14,7 @@
    - It's such an instant, and the customer lacks one of those fields, or has a value that wasn't given.
 6. The service isn't asked again before the wait that it demanded is over. That has three limits. A wait is missed if the answer's headers are over 256 KB or can't be read, or if it's a redirect whose body breaks off. And if a signal cuts off the body of an error, its headers are lost, so a resume waits until a minute after the signal, whatever they said.
 7. The export and its account appear together or not at all, and never replace an earlier export.
-8. A bad record costs only itself, and a failed page never costs the pages before it. A customer who was exported earlier or read in a window's pages, and still exists, isn't lost to a failed search or another's record.
+8. A bad record costs only itself, and a failed page never costs the pages before it. A customer who was exported earlier or read in a window's pages, and still exists, isn't lost to a failed search or another's record, but for the open question's case.
 9. An export of everyone, from a service that isn't changing, is called complete only if it has every customer but those created since the run began.
 10. Signups alone during a run, or deletions alone, aren't taken for customers with no creation time.
 11. Resuming loses no customer that the earlier export had, unless a window that held that customer was read again in full without them. It never changes the earlier export.
@@ -27,6 +30,7 @@
 - A window with exactly as many records as the cap has reached it. If it can't be split, it's incomplete, and the records that could be read are still exported.
 - A window that shifts or misses its count is split too, unless it all came on one page, or it's only short of its bad records.
 - A record is bad if it isn't UTF-8, or has no id that's a number or a string with something in it. It's left out, and never repaired or given an id. Its window is incomplete, and says why in its `error` and in the summary. If a crowded instant is divided by a field that the record lacks, such as `id`, and the service never sent it, the instant only says that it doesn't add up.
+- If an instant's pieces are short of a customer as well as a bad record, it isn't read in full. Its status is `does_not_add_up`, unless its count changed or one of its searches failed. A bad record that seems to be in no piece is taken to be the same as one that the service put in a piece, if that has the same flaw and doesn't show that it belongs there.
 - A record from outside its window fails the search, even a bad one. But one with no usable id isn't put outside by that id, or by a field that it lacks. An answer with a byte that isn't UTF-8 outside its records isn't a page.
 - There are up to five passes, two seconds apart. A later one asks for counts again, and rereads only what's changed or incomplete. A service that never holds still for a pass gives an incomplete export.
 - A later reading of a window replaces the earlier if it's complete, or only short of its bad records. Otherwise the customers of both are kept, each with its newer record. Such a mixture is never complete, and its status is `mixed` if nothing else is wrong with it. That holds within a run and between runs.

@@ -93,6 +93,8 @@ An export isn't a snapshot, and may have a customer who was deleted or edited af
 
 Between runs, an unchanged count is all that a resume asks of a complete window. It can't reveal an edit, so a reused record may be out of date. Nor can it reveal deletions that were matched by as many additions, such as an import with old dates, anywhere in that window or its pieces. The export then keeps the deleted customers, lacks the added ones, and is still called complete. For current records, start a new export.
 
+A bad record that moves or is mended while its window is read can be counted twice. If that reading also misses a customer whom an earlier one had, the customer is taken to have been deleted. Such an export is never called complete.
+
 A customer with no creation time is in no window, so is never exported. Any such customer makes a run with neither `--since` nor `--until` incomplete, and so does one dated before the year 1, which the account gives as `records_before_year_1`. A run with either option is judged on its dates alone.
 
 The number with no creation time is found as the run starts. It's the count with no filter, less the larger of the counts over all times just before and just after it. If those two differ, the counting is done again, up to `--passes` times in all, and the last try decides. That rule has a limit: each signup or deletion during the last try can hide one customer with no creation time, so a service that never holds still can hide a few. It takes both a signup and a deletion in that try to report one who isn't there.

@@ -1,5 +1,5 @@
 // What was found in each window, and whether that's all of it.
-import ./search { Customer, Flaw }
+import ./search { Customer, Flaw, Item }
 import ./windows { Field, Window }
 
 // A record is reused if it came from an earlier export, and not from the service.
@@ -23,7 +23,9 @@ pub type Source = pages(Records) | pieces(List<Coverage>)
 // `carried` has the customers whom only an earlier reading found, and makes the window a mixture.
 // If an instant was divided by other fields than the run's, it and its pieces have `old_fields`.
 // A piece of an instant can't tell a customer who was deleted from one who moved to another piece,
-// so it has those whom it was sent, and then didn't find, in `set_aside`. That's never saved.
+// so it has those whom it was sent, and then didn't find, in `set_aside`. `strays` are the
+// records of `left_out` that the service put in this window, though they don't show that they're in
+// it. Those two are only for finishing the instant, and aren't saved.
 pub type Coverage {
   pub readonly window: Window,
   pub readonly count: Size?,
@@ -35,6 +37,7 @@ pub type Coverage {
   pub readonly old_fields: List<Field>?,
   pub readonly distinct: Size,
   set_aside: Records = Records(),
+  strays: List<Item>,
 }
   claim @distinct == @source.gathered(@carried).size
 
@@ -47,6 +50,7 @@ pub fn Coverage.new(
   take left_out: List<Flaw> = [],
   take carried: Records = Records(),
   take old_fields: List<Field>? = none,
+  take strays: List<Item> = [],
 ) -> Coverage {
   claim result.window == window and result.count == count and result.was_steady == was_steady
   claim identical(result.source, source) and result.error == error and result.left_out == left_out
@@ -54,7 +58,18 @@ pub fn Coverage.new(
   claim if source is :pages(records) and carried.is_empty() { result.distinct == records.size }
 
   distinct = source.gathered(carried).size
-  Coverage { window, count, source, was_steady, error, left_out, carried, old_fields, distinct }
+  Coverage {
+    window,
+    count,
+    source,
+    was_steady,
+    error,
+    left_out,
+    carried,
+    old_fields,
+    distinct,
+    strays,
+  }
 }
 
 // The same records, against a newer count. If that has changed, they're out of date.
@@ -371,7 +386,11 @@ pub fn Coverage.status(self, cap: Int) -> Status {
     :pieces(pieces) => {
       for piece in pieces {
         if piece.status(cap) is not :complete {
-          return if @hides_a_shortfall() { :does_not_add_up } else { :incomplete_pieces }
+          return if @hides_a_shortfall(pieces, count) {
+            :does_not_add_up
+          } else {
+            :incomplete_pieces
+          }
         }
       }
 
@@ -388,9 +407,13 @@ pub fn Coverage.status(self, cap: Int) -> Status {
   }
 }
 
-// Whether an instant lacks a customer, though its pieces only blame the records that they left out.
-fn Coverage.hides_a_shortfall(self) -> Bool {
-  @window.is_instant() and @was_steady and not @has_error() and @flaws().has(:fraction)
+// Whether an instant's pieces lack a customer, which the records that they left out would hide.
+fn Coverage.hides_a_shortfall(self, pieces: [Coverage], count: Size) -> Bool {
+  @window.is_instant()
+    and @was_steady
+    and not @has_error()
+    and not @flaws().is_empty()
+    and pieces.sum(piece => piece.distinct) + @bad_records().size < count
 }
 
 pub fn Coverage.is_complete(self, cap: Int) -> Bool { @status(cap) is :complete }
@@ -431,6 +454,13 @@ pub fn Coverage.flaws(self) -> List<Flaw> {
 
 // The flaws of those that no reading could export. A customer with a fraction isn't one.
 fn Coverage.bad_records(self) -> List<Flaw> { @flaws().filter(flaw => flaw is not :fraction) }
+
+pub fn Coverage.all_strays(self) -> List<Item> {
+  match @source {
+    :pages(_) => @strays
+    :pieces(pieces) => pieces.flat_map(piece => piece.all_strays())
+  }
+}
 
 // The fields that the window's filters and pieces are in terms of, in a run that has `fields`.
 pub fn Coverage.own_fields(self, fields: [Field]) -> [Field] {

@@ -2,7 +2,7 @@
 import tasks
 import ./coverage { Coverage, Record, Records }
 import ./paging
-import ./search { Customer, Flaw, Limits, Page, Search }
+import ./search { Customer, Flaw, Item, Limits, Page, Search }
 import ./windows { Field, Window }
 
 pub type Passes = Int where it >= 1
@@ -197,7 +197,19 @@ fn split(
 fn flaws_in_no_piece(window: Window, first: Page, pieces: [Coverage]) -> List<Flaw> {
   if pieces.sum(piece => piece.distinct + piece.flaws().size) >= first.count { return [] }
 
-  first.items.filter_map(item => {
+  // A service may put one in a piece all the same, as by taking its id for 0. If it were counted
+  // here too, it would stand in for a customer whom the pieces lack.
+  var flaws = unplaced_flaws(first.items, window, pieces)
+  for flaw in unplaced_flaws(pieces.flat_map(piece => piece.all_strays()), window, pieces) {
+    if flaws.find(flaw) is some(at) { _ = flaws.remove(at) }
+  }
+
+  flaws
+}
+
+// The flaws of the bad records that, going by their fields, are in the window and in no piece.
+fn unplaced_flaws(items: [Item], window: Window, pieces: [Coverage]) -> List<Flaw> {
+  items.filter_map(item => {
     is_in_a_piece = pieces.any(piece => item.is_in(piece.window))
     if item.is_in(window) and not is_in_a_piece { item.flaw() } else { none }
   })

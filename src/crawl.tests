@@ -463,7 +463,10 @@ test "no bad record stands in for a customer whom an instant's pieces lack" (mem
 
   summary = Account.new(found, plan.fields, cap, Census {}).summary()
   if members.all(one => one.plan < 2) {
-    expect not kept.has("deleted") and not summary.contains("don't add up")
+    // A crowd that shows only bad records, none of them known to be in it, isn't split.
+    was_not_split =
+      members.count(one => one.flaw is not none) >= cap and summary.contains("it reaches the cap")
+    expect was_not_split or (not kept.has("deleted") and not summary.contains("don't add up"))
   } else if members.any(one => one.flaw is none and one.plan == 2) {
     expect summary.contains("don't add up") or members.all(one => one.flaw is none)
   }

@@ -41,6 +41,7 @@ pub fn read(window: Window, take first: Page, limits: Limits) -> Coverage {
 
   var page = first, offset: Size = 0
   var records = Records(), left_out = List<Flaw>(), was_steady = true, error: Text? = none
+  var strays = List<Item>()
   loop {
     invariant page.count == (old first).count or search.gave_count(window, page.count)
 
@@ -86,6 +87,7 @@ pub fn read(window: Window, take first: Page, limits: Limits) -> Coverage {
     keep(edit records, page.items)
     overlap = if was_steady and offset > 0 { 1 } else { 0 }
     left_out.extend(page.items[overlap..].filter_map(item => item.flaw()))
+    strays.extend(page.items[overlap..].filter(item => item is :bad(_) and not item.is_in(window)))
 
     end = offset + page.items.size
 
@@ -112,7 +114,7 @@ pub fn read(window: Window, take first: Page, limits: Limits) -> Coverage {
     page = next
   }
 
-  Coverage.new(window, page.count, :pages(records), was_steady, error, left_out)
+  Coverage.new(window, page.count, :pages(records), was_steady, error, left_out, strays: strays)
 }
 
 fn keep(edit records: Records, items: [Item]) {
