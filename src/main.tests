@@ -43,7 +43,7 @@ shared type Shop {
   searches_while_expired: Size = Size.largest(),
   expiry: FakeResponse = FakeResponse { status: 401 },
   is_busy: Bool = false,
-  busy_answers: Int = 0,
+  numbered_answers: Int = 0,
   refusal: FakeResponse? = none,
   held_up_after: Int? = none,
   held_up_search: Int? = none,
@@ -57,7 +57,7 @@ shared type Shop {
 
 type Holdup = slow_answer | refusal(status: Int, wait_seconds: Int)
 
-type Twist = delete_first(before_offset: Int) | refuse | expire_token | hold_up
+type Twist = delete_first(before_offset: Int) | refuse | refuse_with_number | expire_token | hold_up
 
 Shop is Peers {
   fn respond(edit self, request: PeerRequest) -> FakeResponse {
@@ -85,6 +85,10 @@ Shop is Peers {
           _ = @twists.swap_remove(filter)
         }
         :refuse => return @expiry
+        :refuse_with_number => {
+          @numbered_answers += 1
+          return refusal(401, "No {@numbered_answers}", "text/plain")
+        }
         :expire_token => @has_token_expired = true
         :hold_up => @held_up_search = @searches
       }
@@ -100,8 +104,8 @@ Shop is Peers {
       @searches_while_expired -= 1
       if not @is_busy { return @expiry }
 
-      @busy_answers += 1
-      return refusal(503, "Busy {@busy_answers}", "text/plain")
+      @numbered_answers += 1
+      return refusal(503, "Busy {@numbered_answers}", "text/plain")
     }
 
     limit = request.query.get("limit")?.to_int() else panic("no limit")
@@ -1096,7 +1100,7 @@ test "after several tries, the message is the last answer's" {
     Peers.token_expires_after = 298
     Peers.is_busy = true
     expect_failure(run_command("out --passes 1"), 298, "answered 503: Busy 6")
-    expect Peers.busy_answers == 6
+    expect Peers.numbered_answers == 6
   })
 }
 
@@ -1367,5 +1371,48 @@ test "a range that misses a customer keeps them and says so, though a null id is
     wider = run_command("all --resume out --split-by id:0..9999")
     expect exported("all") == Peers.rows[2..] + [Peers.rows[1]]
     expect not wider.stdout.contains("add up") and wider.stdout.count("no usable id") == 1
+  })
+}
+
+const early_half = "created:1600000001..1600001600"
+const late_half = "created:1600001601..1600003200"
+
+fn errors(folder: Str) -> List<Text> {
+  saved_account(folder).windows.filter_map(entry => entry.error)
+}
+
+test "a window that's refused again has the latest reason, unless a signal cuts its search off" {
+  with_shop(() => {
+    fill_shop(3200)
+    Peers.twists[late_half] = :refuse_with_number
+    expect run_command("a {four_windows}").exit_code == 1 and exported("a").size == 1600
+    expect errors("a") == ["answered 401: No 5"]
+
+    Peers.twists[late_half] = :refuse
+    Peers.expiry = refusal(403, "Archived", "text/plain")
+    run = run_command("b --resume a --passes 1")
+    expect run.exit_code == 1 and exported("b").size == 1600
+    expect errors("b") == ["answered 403: Archived"]
+    expect run.stdout.ends_with(": its search failed: answered 403: Archived\n")
+
+    Peers.twists[late_half] = :hold_up
+    expect interrupt("c --resume b").exit_code == 1 and errors("c") == ["answered 403: Archived"]
+
+    Peers.twists = Map()
+    expect run_command("d --resume b").exit_code == 0 and exported("d") == Peers.rows
+    expect errors("d").is_empty()
+  })
+}
+
+test "a window that reaches a lower cap, and isn't reached, is said not to be split yet" {
+  with_shop(() => {
+    fill_shop(3200)
+    expect run_command("d {four_windows}").exit_code == 0
+
+    for half in [early_half, late_half] { Peers.twists[half] = :refuse }
+    run = run_command("e --resume d --cap 500 --passes 1")
+    expect run.exit_code == 1 and exported("e") == Peers.rows and errors("e").is_empty()
+    expect saved_account("e").windows.count(entry => entry.status is :capped) == 4
+    expect run.stdout.count("): it reaches the cap, and hasn't been split yet (800 of 800)\n") == 4
   })
 }
