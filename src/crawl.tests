@@ -479,3 +479,84 @@ test "a bad record in no piece counts beside another that's in one" {
   found = resume_instant(members)
   expect ids(found) == ["1", "2", "3", "4"] and found.flaws() == [:no_id, :no_id]
 }
+
+// Some searches are refused, each in its own words. From `end` on, none gets as far as an answer.
+data Trouble { refused: List<SearchNumber>, end: SearchNumber, is_signal: Bool }
+
+fn Trouble.store(self, rows: [Row], run: Int) -> FakeStore {
+  ending = if @is_signal {
+    search.stopped
+  } else {
+    "not tried, because the service had stopped answering"
+  }
+
+  refusals = @refused.map(moment => (Int(moment), Change.fail_with("No {run}.{moment}")))
+  endings = List.filled_by(100, later => (@end + later, Change.fail_with(ending)))
+  FakeStore { cap, rows: copy rows, changes: refusals + endings }
+}
+
+fn errors_of(found: Coverage) -> List<(Window, Text)> {
+  var errors = List<(Window, Text)>()
+  if found.error is some(reason) { errors.push((found.window, reason)) }
+  if found.source is :pieces(pieces) { errors.extend(pieces.flat_map(piece => errors_of(piece))) }
+  errors
+}
+
+test "a window that's still failing has its latest refusal, or else the error that it had" (
+  drawn: List<Drawn>,
+  first: Trouble,
+  later: [Trouble; 4],
+) {
+  rows = rows_of(drawn)
+  one_pass = Plan { ..plan, passes: 1 }
+  var found = with Search = first.store(rows, 0) { cover(all_time(), one_pass) }
+  for at, trouble in later {
+    had = errors_of(found)
+    var store = trouble.store(rows, at + 1)
+    found = with Search = edit store {
+      if at % 2 == 0 { resume(found, one_pass) } else { recheck(found, one_pass) }
+    }
+
+    for (window, error) in errors_of(found) {
+      (_, earlier) = had.first_where(one => one.0 == window) else continue
+      latest = trouble.refused
+        .filter(moment => moment < trouble.end and store.history.get(moment)?.asked == window)
+        .max()
+      expect error == if latest is some(moment) { "No {at + 1}.{moment}" } else { earlier }
+    }
+  }
+}
+
+test "a resume's last refusal of its count isn't lost to a signal in a later pass" {
+  rows = created_at([0, 1, 2, 3])
+  earlier = crawl_store(rows, each(List<(Int, Change)>(), stop_at(0)))
+  trouble = Trouble { refused: [0, 1], end: 2, is_signal: true }
+  found = with Search = trouble.store(rows, 1) { resume(earlier, plan) }
+  expect found.error == "No 1.1"
+}
+
+test "the summary says that a window can't be split just if a resume doesn't split it" (
+  drawn: List<Drawn>,
+  stop: SearchNumber,
+) {
+  rows = rows_of(drawn)
+  var store = FakeStore { cap: 9, rows }
+  earlier = with Search = edit store {
+    cover(all_time(), Plan { ..plan, limits: Limits { cap: 9, page_size: 3 } })
+  }
+
+  cut_off = resume_store(earlier, rows, stop_at(stop))
+  account = Account.new(cut_off, plan.fields, cap, Census {})
+  finished = Account.new(resume_store(cut_off, rows), plan.fields, cap, Census {})
+  for entry in account.windows.filter(one => one.status is :capped) {
+    was_split = finished.windows.any(
+      other => (other.since, other.until, other.filters)
+          == (entry.since, entry.until, entry.filters)
+        and other.was_split
+    )
+
+    [line] = account.summary().lines().filter(one => one.starts_with("Window {entry.number} "))
+      else panic("not one line")
+    expect line.contains(if was_split { "hasn't been split yet" } else { "can't be split" })
+  }
+}

@@ -13,6 +13,7 @@ pub type Change =
   | move(id: Text, index: Size)
   | update(Row)
   | fail_search
+  | fail_with(reason: Text)
 
 // A search, and all of the service's customers at that moment.
 pub data Snapshot { asked: Window, rows: List<Row> }
@@ -36,6 +37,7 @@ pub FakeStore is Search {
     for change in due { @apply(change) }
     @history.push(Snapshot { asked: window, rows: @rows })
     if due.has(:fail_search) { return :failed("no answer") }
+    if due.last() is some(:fail_with(reason)) { return :failed(reason) }
 
     matches = @rows.filter(row => is_match(row, window))
     shown = matches[min(offset, matches.size)..].first_items(min(limit, @largest_page))
@@ -65,7 +67,7 @@ fn FakeStore.apply(edit self, change: Change) {
     :update(updated) => for edit row in @rows {
       if row.id == updated.id { row = updated }
     }
-    :fail_search => {}
+    :fail_search | :fail_with(_) => {}
   }
 }
 
