@@ -52,7 +52,8 @@
 - In a message, white space is Unicode's, and the marks that change the direction of text count as control characters.
 - Before a message is cut, and on standard error too, `***` replaces the token, the address, and the address's host, path and query. It also replaces a path segment, a query parameter or its value, if that has six or more bytes, though a segment of lowercase letters, such as `customers`, has to follow a slash. Besides the spellings in README.md, they're found with ASCII letters in either case, and with `+` and a space for each other.
 - A resume hides its own token and address in the messages that the earlier export saved, too.
-- If a window that was already read can't be counted again, it and its pieces keep their records and their standing. But if a resumed run's last try at counting the whole search fails, the first window has that error, and the export is incomplete.
+- If a window's search had failed, and fails again in a later pass or a resume, its error is the latest failure. A search that's cut off by a signal, or not sent because the service had stopped answering, leaves the error as it was, even if the pages before it were answered.
+- If a window that had no failure can't be counted again, it and its pieces keep their records and their standing. But if a resumed run's last try at counting the whole search fails, the first window has that error, and the export is incomplete.
 - An instant that was divided by other fields keeps its old filters and its standing until a run reaches it. The export is incomplete until then. Any change to the `--split-by` list counts as other fields, even an added one.
 - A record counts as reused if its line came from the earlier export, even if the service showed it again beside a count, or on the first page of a window that was then split.
 - CUSTOMERS_URL has to be spelled as it was for the earlier export. A new folder inside the earlier export's is a wrong option.

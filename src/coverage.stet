@@ -82,18 +82,38 @@ pub fn Coverage.recounted(take self, count: Size) -> Coverage {
 }
 
 // The same records, after a search for the window has failed.
-pub fn Coverage.failed(take self, reason: Str) -> Coverage { Coverage { ..self, error: reason } }
+pub fn Coverage.failed(take self, reason: Str) -> Coverage {
+  error = search.latest_error(@error, reason)
+  Coverage { ..self, error }
+}
+
+// The same, after it couldn't be counted again. If it had no failure, it keeps its standing.
+pub fn Coverage.not_recounted(take self, reason: Str) -> Coverage {
+  if @error is none { self } else { @failed(reason) }
+}
+
+// The error of the window and of each piece, but for pieces that are in terms of other fields.
+pub fn Coverage.errors(self) -> List<(Window, Text)> {
+  var errors = List<(Window, Text)>()
+  if @error is some(reason) { errors.push((@window, reason)) }
+  if @source is :pieces(pieces) and @old_fields is none {
+    for piece in pieces { errors.append(piece.errors()) }
+  }
+
+  errors
+}
 
 // Changes the wording of each error in the window and its pieces.
-pub fn Coverage.reword_errors(edit self, reworded: fn(Str) -> Text) {
-  claim @window == old @window
+pub fn Coverage.reword_errors(edit self, reworded: fn(Window, Str) -> Text) {
+  claim @window == old @window and @count == old @count
+  claim (@error is none) == (old @error is none)
   claim every fields: List<Field> {
     if (old self).is_well_divided(fields) { @is_well_divided(fields) }
   }
 
   if not @has_error() { return }
 
-  if @error is some(reason) { @error = reworded(reason) }
+  if @error is some(reason) { @error = reworded(@window, reason) }
   if edit @source is :pieces(pieces) {
     for edit piece in pieces { piece.reword_errors(reworded) }
   }

@@ -70,7 +70,8 @@ pub fn resume(take earlier: Coverage, plan: Plan) -> Coverage {
     if pass > 0 and tasks.sleep(pause_between_passes) is not :woke { break }
 
     count = search.count(found.window) catch e {
-      failure = e.reason
+      failure = search.latest_error(failure, e.reason)
+      found = found.not_recounted(e.reason)
       continue
     }
 
@@ -215,13 +216,16 @@ fn unplaced_flaws(items: [Item], window: Window, pieces: [Coverage]) -> List<Fla
   })
 }
 
-// A window whose count can't be had again stays as it was.
+// A window whose count can't be had again keeps its records and its pieces.
 fn recheck(take earlier: Coverage, plan: Plan) -> Coverage {
   proved require earlier.is_well_divided(plan.fields)
   claim result.window == earlier.window and result.is_well_divided(plan.fields)
   claim before Coverage.recounted(judged, number) { search.gave_count(judged.window, number) }
 
-  count = search.count(earlier.window) catch search.SearchFailed(_) { return earlier }
+  count = search.count(earlier.window) catch search.SearchFailed(e) {
+    return earlier.not_recounted(e.reason)
+  }
+
   update(earlier, count, plan)
 }
 
@@ -261,12 +265,14 @@ fn update(take earlier: Coverage, count: Size, plan: Plan) -> Coverage {
     }
   }
 
-  later = explore(window, plan)
+  var later = explore(window, plan)
 
   // If even its first page failed, there's no second reading.
   if later.count is none and later.error is some(reason) {
     return earlier.recounted(count).failed(reason)
   }
 
+  errors = Map.of_pairs(earlier.errors())
+  later.reword_errors((failed, reason) => search.latest_error(errors.get(failed), reason))
   coverage.combine(earlier, later, cap)
 }

@@ -484,11 +484,7 @@ test "a bad record in no piece counts beside another that's in one" {
 data Trouble { refused: List<SearchNumber>, end: SearchNumber, is_signal: Bool }
 
 fn Trouble.store(self, rows: [Row], run: Int) -> FakeStore {
-  ending = if @is_signal {
-    search.stopped
-  } else {
-    "not tried, because the service had stopped answering"
-  }
+  ending = if @is_signal { search.stopped } else { search.not_tried }
 
   refusals = @refused.map(moment => (Int(moment), Change.fail_with("No {run}.{moment}")))
   endings = List.filled_by(100, later => (@end + later, Change.fail_with(ending)))

@@ -60,6 +60,15 @@ pub data SearchFailed { reason: Text }
 // The reason for a search that a signal cut off, or kept from being sent.
 pub const stopped = "the run was stopped"
 
+// The reason for a search that isn't sent during an outage.
+pub const not_tried = "not tried, because the service had stopped answering"
+
+// A window's error after another of its searches ends for this reason. One that was cut off, or
+// never sent, says nothing new about the window.
+pub fn latest_error(earlier: Text?, reason: Str) -> Text {
+  if earlier is some(error) and (reason == stopped or reason == not_tried) { error } else { reason }
+}
+
 // Asks for as many records from `offset` on as the limits allow.
 pub fn page_at(window: Window, offset: Size, limits: Limits) -> Page {
   require offset < limits.cap
