@@ -27,7 +27,7 @@
 ## Other rules
 - The service is the one in README.md. The user names the fields that divide an instant, with their values, and the program doesn't guess.
 - By default, a run covers those created before it began, by the clock of the machine that runs it. If that's slow, the newest customers count as outside the dates.
-- A window with exactly as many records as the cap has reached it. If it can't be split, it's incomplete, and the records that could be read are still exported.
+- A window with exactly as many records as the cap has reached it. If it can't be split, it's incomplete, and the records that could be read are still exported. If it could be split, as when a resume lowers the cap or adds a field and doesn't reach it, it's `capped` too, but the summary says that it hasn't been split yet.
 - A window that shifts or misses its count is split too, unless it all came on one page, or it's only short of its bad records.
 - A record is bad if it isn't UTF-8, or has no id that's a number or a string with something in it. It's left out, and never repaired or given an id. Its window is incomplete, and says why in its `error` and in the summary. If a crowded instant is divided by a field that the record lacks, such as `id`, and the service never sent it, the instant only says that it doesn't add up.
 - If an instant's pieces are short of a customer as well as a bad record, it isn't read in full. Its status is `does_not_add_up`, unless its count changed or one of its searches failed. A bad record that seems to be in no piece is taken to be the same as one that the service put in a piece, if that has the same flaw and doesn't show that it belongs there.

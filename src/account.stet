@@ -20,7 +20,7 @@ pub data Account {
 }
 
 // The window has those created from `since` up to, but not including, `until`. `error` says why
-// records were left out of it, and why its search failed.
+// records were left out of it, and why its search failed. `can_be_split` is only for the summary.
 pub data Entry {
   number: Size,
   piece_of: Size?,
@@ -32,9 +32,11 @@ pub data Entry {
   was_split: Bool,
   status: Status,
   error: Text?,
+  can_be_split: Bool = false,
 }
 
 pub Account is Json
+pub Entry is Json { skip can_be_split }
 
 pub fn Account.new(whole: Coverage, fields: [Field], cap: Int, others: Census) -> Account {
   claim result.complete
@@ -166,6 +168,7 @@ fn add_entries(
     was_split: found.source is :pieces(_),
     status: found.status(cap),
     error: what_went_wrong(found),
+    can_be_split: can_be_split(found, fields),
   })
 
   if found.source is :pieces(pieces) {
@@ -180,6 +183,12 @@ fn add_entries(
       add_entries(edit entries, piece, number, fields, cap)
     }
   }
+}
+
+// A piece of an instant may be in terms of an earlier run's fields, and this run may have more.
+fn can_be_split(found: Coverage, fields: [Field]) -> Bool {
+  not found.window.pieces(found.own_fields(fields)).is_empty()
+    or not found.window.pieces(fields).is_empty()
 }
 
 fn what_went_wrong(found: Coverage) -> Text? {
@@ -231,10 +240,13 @@ pub fn Account.summary(self, was_resumed: Bool = false, was_interrupted: Bool = 
   lines
 }
 
+const not_split_yet = "it reaches the cap, and hasn't been split yet"
+
 fn Entry.problem(self) -> Text {
   var line = "Window {@number} ({@since} to {@until}"
   for filter in @filters { line.add(", {filter}") }
-  line.add("): {@status.explanation}")
+  is_not_split_yet = @status is :capped and @can_be_split
+  line.add("): {if is_not_split_yet { not_split_yet } else { @status.explanation }}")
   if @server_count is some(count) { line.add(" ({@distinct_records} of {count})") }
   if @error is some(reason) { line.add(": {reason}") }
   line

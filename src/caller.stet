@@ -45,9 +45,7 @@ pub fn Caller.get(edit self, url: Url) -> List<u8> {
       and result == response.body
   }
 
-  if @unanswered_in_a_row >= calls_in_an_outage {
-    fail SearchFailed { reason: search.not_tried }
-  }
+  if @unanswered_in_a_row >= calls_in_an_outage { fail SearchFailed { reason: search.not_tried } }
 
   var retries: Size = 0, guessed_wait = first_guessed_wait, own_wait = 0s
   loop {

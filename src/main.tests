@@ -1416,3 +1416,17 @@ test "a window that reaches a lower cap, and isn't reached, is said not to be sp
     expect run.stdout.count("): it reaches the cap, and hasn't been split yet (800 of 800)\n") == 4
   })
 }
+
+test "a crowd that a new field would divide is said not to be split yet" {
+  with_shop(() => {
+    old_fields = each("", "--split-by plan:free,team")
+    expect run_command("old {dates} {small} {old_fields}").stdout.contains("can't be split")
+
+    // This is the count for the half that has the crowd.
+    Peers.held_up_search = Peers.searches + 7
+    run = interrupt("out --resume old {both_fields}")
+    expect run.stdout.contains("hasn't been split yet")
+      and not run.stdout.contains("can't be split")
+    expect run_command("all --resume out").exit_code == 0
+  })
+}
