@@ -30,7 +30,7 @@ The records are held in memory until the end. A million records (296 MB) took 49
 
 ## When the service refuses
 
-If a search fails on a status of 400 or more, its error ends with the service's message, as in `answered 422: Only the first 500 results are available`. That's in the account and the summary, or on standard error if the opening counts fail. After several tries, the last answer counts.
+If a search fails on a status of 400 or more, its error ends with the service's message, as in `answered 422: Only the first 500 results are available`. That's in the account and the summary, or on standard error if the opening counts fail. After several tries, the last answer counts, and so does the latest failure of a window that fails again in a later pass or a resume.
 
 - The message is the first string among a JSON object's `message`, its `error`, and the `message` inside its `error`. Failing that, it's the whole body, if that's `text/plain`. A body that's damaged, over 16 MiB or not UTF-8 has none.
 - Each run of white space and control characters becomes one space, and the ends are trimmed.
@@ -69,7 +69,7 @@ Proved, each with where else its proof stops:
 - **The verdict.** A saved export exits with 0 if its account says `complete`, and with 1 if not. It says so exactly when all of these hold:
   - Every window, split or not, has as many distinct records as its count.
   - Every window that reached the cap was split.
-  - No window is marked as having shifted while it was read, or has an error, a bad record, or a customer whom only an earlier reading found.
+  - No window is marked as having shifted while it was read, or has an error, a record that was left out, or a customer whom only an earlier reading found.
   - If the run is for everyone, it counted nobody with no creation time, or from before the year 1.
 - **Counts.** A window's count is one that the service gave for that window, unless it's from OLD. A resumed export is complete only if it matches a count for the whole search from this run.
 - **The account.** It lists every window that the run ends with, in order. Each has its own dates, filters, count and distinct records, the window that it's a piece of, and whether it's complete. The wording of a filter, and the reason that's given for an incomplete window, are only tested.
@@ -83,7 +83,7 @@ Proved, each with where else its proof stops:
 - **Waits.** Every request first pauses for the wait that was found in the last answer's headers, whatever its status. Getting those headers when the body is damaged, reading Retry-After, handing a wait on to a resume, and that the pause lasts that long, are only tested. NOTES.md lists the answers whose wait is missed.
 - **Files.** The program changes files only by saving a whole new folder, which it never allows to replace another. That the folder's files all appear, or none does, is only tested.
 
-Also only tested: that a quiet service is exported in full but for its bad records, that a failed piece keeps its customers from the first pages of larger windows, which windows a resume reuses, that it ends as an undisturbed run would, stopping at a signal, that no secret is saved, that a message changes nothing but an error's wording, retries, the waits after a 429 that names none, the count of those outside the dates, and the printed summary. The tests include generated customers that change between searches, and simulated network and disk faults.
+Also only tested: that a quiet service is exported in full but for its bad records, that a failed piece keeps its customers from the first pages of larger windows, that a fraction costs only its own customer, which error a window keeps, which windows a resume reuses, that it ends as an undisturbed run would, stopping at a signal, that no secret is saved, that a message changes nothing but an error's wording, retries, the waits after a 429 that names none, the count of those outside the dates, and the printed summary. The tests include generated customers that change between searches, and simulated network and disk faults.
 
 Checked at run time: each record that's exported is inside the window that was asked for, and no record has a line break.
 

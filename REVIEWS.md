@@ -1,5 +1,7 @@
 # Reviews
 
+Bugs 1 to 5 below were fixed on 2027-01-07, as was the token without its closing `==` in gap 4.
+
 ## 2027-01-06, at 1fa82bb
 
 Two bugs, both seen in the built program against a fake service.
