@@ -1,8 +1,5 @@
 # Notes
 
-## Open questions
-- Should a reading that's only short of its bad records still drop the customers whom it didn't find? A bad record may have no id, so one that's seen twice can't be told from two that are alike. If it moves or is mended while its window is read, it can so stand in for a customer whom that reading missed, which is a limit of rules 8 and 11. Closing that would keep deleted customers for as long as their window has a bad record, so for now such a reading still drops them.
-
 ## Rules that must always hold
 1. No record appears twice in the export.
 2. A window that reaches the cap is split further, or reported as incomplete.
@@ -14,10 +11,10 @@
    - It's such an instant, and the customer lacks one of those fields, or has a value that wasn't given.
 6. The service isn't asked again before the wait that it demanded is over. That has three limits. A wait is missed if the answer's headers are over 256 KB or can't be read, or if it's a redirect whose body breaks off. And if a signal cuts off the body of an error, its headers are lost, so a resume waits until a minute after the signal, whatever they said.
 7. The export and its account appear together or not at all, and never replace an earlier export.
-8. A bad record costs only itself, and a failed page never costs the pages before it. A customer who was exported earlier or read in a window's pages, and still exists, isn't lost to a failed search or another's record, but for the open question's case.
+8. A bad record costs only itself, and a failed page never costs the pages before it. A customer who was exported earlier or read in a window's pages, and still exists, isn't lost to a failed search or another's record. The exception is a reading that's only short of its bad records, which drops the customers whom it didn't find. A bad record that moves or is mended during that reading can be counted twice, and so stand in for a customer who still exists.
 9. An export of everyone, from a service that isn't changing, is called complete only if it has every customer but those created since the run began.
 10. Signups alone during a run, or deletions alone, aren't taken for customers with no creation time.
-11. Resuming loses no customer that the earlier export had, unless a window that held that customer was read again in full without them. It never changes the earlier export.
+11. Resuming loses no customer that the earlier export had, unless a window that held that customer was read again in full without them. A reading that's only short of its bad records counts as full, even if one of them was counted twice and the customer still exists. Resuming never changes the earlier export.
 12. If the service's customers and the options don't change, then however often a run is stopped and resumed, a last resume that runs undisturbed gives every customer that one undisturbed run would, and the same verdict.
 13. A resumed export is complete only against a count for the whole search that the service gave in that run. Rules 5 and 9 take the first run and its resumes as one long run.
 14. Neither the token nor the service's address appears in what's saved, in any mixture of plain, percent-encoded and JSON-escaped characters.

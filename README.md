@@ -93,7 +93,9 @@ An export isn't a snapshot, and may have a customer who was deleted or edited af
 
 Between runs, an unchanged count is all that a resume asks of a complete window. It can't reveal an edit, so a reused record may be out of date. Nor can it reveal deletions that were matched by as many additions, such as an import with old dates, anywhere in that window or its pieces. The export then keeps the deleted customers, lacks the added ones, and is still called complete. For current records, start a new export.
 
-A bad record that moves or is mended while its window is read can be counted twice. If that reading also misses a customer whom an earlier one had, the customer is taken to have been deleted. Such an export is never called complete.
+A reading that's only short of its bad records drops the customers whom it didn't find. A bad record that moves or is mended meanwhile can be counted twice, so one of those customers may still exist. Such an export is never called complete.
+
+A fraction in `created` fails its search. So does a string such as "7.0" in a range.
 
 A customer with no creation time is in no window, so is never exported. Any such customer makes a run with neither `--since` nor `--until` incomplete, and so does one dated before the year 1, which the account gives as `records_before_year_1`. A run with either option is judged on its dates alone.
 
