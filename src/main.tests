@@ -57,7 +57,13 @@ shared type Shop {
 
 type Holdup = slow_answer | refusal(status: Int, wait_seconds: Int)
 
-type Twist = delete_first(before_offset: Int) | refuse | refuse_with_number | expire_token | hold_up
+type Twist =
+  | delete_first(before_offset: Int)
+  | reorder(before_offset: Int, to_front: Int, to_back: Int)
+  | refuse
+  | refuse_with_number
+  | expire_token
+  | hold_up
 
 Shop is Peers {
   fn respond(edit self, request: PeerRequest) -> FakeResponse {
@@ -83,6 +89,9 @@ Shop is Peers {
         :delete_first(before_offset) => if offset == before_offset {
           _ = @rows.remove(0)
           _ = @twists.swap_remove(filter)
+        }
+        :reorder(before_offset, to_front, to_back) => if offset == before_offset {
+          @rows.sort_by(row => (row.id != to_front, row.id == to_back))
         }
         :refuse => return @expiry
         :refuse_with_number => {
@@ -1283,7 +1292,6 @@ test "a crowded instant has just those whose value was given, whatever the other
     import_ids(1, scores.size)
     for at, halves in scores { Peers.rows[at].score = F64(halves) / 2.0 }
     fields = "--split-by score:-2..3 --split-by id:1..16"
-    one_second = "--since 2020-09-13T12:26:40Z --until 2020-09-13T12:26:41Z"
     run = run_command("out {one_second} {fields} --cap 4 --page-size {page_size} --passes 1")
 
     given = Peers.rows.filter(row => scores[row.id - 1] is -4 | -2 | 0 | 2 | 4 | 6)
@@ -1428,5 +1436,99 @@ test "a crowd that a new field would divide is said not to be split yet" {
     expect run.stdout.contains("hasn't been split yet")
       and not run.stdout.contains("can't be split")
     expect run_command("all --resume out").exit_code == 0
+  })
+}
+
+const one_second = "--since 2020-09-13T12:26:40Z --until 2020-09-13T12:26:41Z"
+
+// The program saved this before it was tidied up, and it has to go on opening.
+const monday = embed "samples/monday/"
+
+// Puts that export in the folder "monday".
+fn restore_monday() {
+  for (name, text) in monday { write_file("monday/{name}", text) }
+}
+
+test "an export that an earlier version saved is accepted, and checked before the settings" {
+  scenarios.run(main, autostart: false, () => {
+    restore_monday()
+    expect_complaint("tuesday --resume monday", "CUSTOMERS_URL")
+    expect_complaint("monday/tuesday --resume monday", "inside")
+
+    records = read_file("monday/customers.jsonl") else panic("it wasn't written")
+    write_file("monday/customers.jsonl", records.replace(`"score":2`, `"score":1`))
+    expect_complaint("tuesday --resume monday", "customers.jsonl")
+  })
+}
+
+fn expect_complaint(command: Str, complaint: Str) {
+  run = run_command(command)
+  expect run.exit_code == 2 and run.stdout == "" and run.stderr.contains(complaint)
+}
+
+test "options that contradict each other are refused before the settings are read" {
+  scenarios.run(main, autostart: false, () => {
+    expect_complaint("monday --split-by plan:free --split-by plan:team", "twice")
+    expect_complaint("monday --since 2026-06-01 --until 2026-06-01T00:00:00Z", "before")
+  })
+}
+
+// The customers from 1 on, all created at one instant, with these scores.
+fn import_with_scores(scores: [F64]) {
+  import_ids(1, scores.size)
+  for at, score in scores { Peers.rows[at].score = score }
+}
+
+test "a fraction and a bad record each have their own reason, and only the fraction is kept" {
+  with_shop(() => {
+    import_with_scores([0.5, 0.0, 1.0, 2.0, 3.0, 3.0])
+    Peers.sent_as[6] = concat([`{"id":null,"created":1600000000,"score":3}`])
+    expect run_command("old {one_second} --cap 4 --passes 1").exit_code == 1
+    expect exported("old") == Peers.rows[..4]
+
+    instant = "2020-09-13T12:26:40Z to 2020-09-13T12:26:41Z"
+    expect run_command("out --resume old --split-by score:0..3 --passes 1") == CommandResult {
+      exit_code: 1,
+      stdout: "INCOMPLETE: exported 5 records.\n"
+        + "1 record was reused from the earlier export.\n"
+        + "Window 1 ({instant}): its pieces don't add up to the server's count (5 of 6)\n"
+        + "Window 3 ({instant}, score:0..1): its pages don't match the server's count (2 of 3): "
+        + "a record had a fraction, and a --split-by range only has whole numbers\n"
+        + "Window 4 ({instant}, score:2..3): its pages don't match the server's count (2 of 3): "
+        + "a record had no usable id, and was left out\n",
+    }
+
+    expect exported() == Peers.rows[..5]
+  })
+}
+
+test "a whole number that's a string with a point fails its search" {
+  with_shop(() => {
+    import_with_scores([1.0, 2.0, 3.0, 0.0, 1.0, 2.0])
+    Peers.sent_as[6] = concat([`{"id":6,"created":1600000000,"score":"2.0"}`])
+    expect run_command("out {one_second} --cap 4 --passes 1 --split-by score:0..3").exit_code == 1
+    expect exported() == Peers.rows[..5]
+
+    [failed] = saved_account().windows.filter(entry => entry.error is not none)
+      else panic("one window should be at fault")
+    expect failed.filters == ["score:2..3"]
+    expect failed.error?.ends_with(`"items[2].score": isn't what was searched for`) == true
+  })
+}
+
+// README.md gives this as a limit.
+test "a bad record that's counted twice stands in for a customer, until the next resume" {
+  with_shop(() => {
+    fill_shop(300)
+    spoil(1, `"id":null`)
+    sound = copy Peers.rows[1..]
+    whole = "--since 2020-09-13T12:26:41Z --until 2020-09-13T13:20:01Z"
+    expect run_command("a {whole} --passes 1").exit_code == 1 and exported("a") == sound
+
+    Peers.twists["created:1600000001..1600003200"] = :reorder(99, to_front: 250, to_back: 1)
+    expect run_command("b --resume a --passes 1").exit_code == 1
+    expect exported("b") == sound.filter(row => row.id != 250)
+
+    expect run_command("c --resume b --passes 1").exit_code == 1 and exported("c") == sound
   })
 }
