@@ -25,10 +25,6 @@ pub type Source = pages(Records) | pieces(List<Coverage>)
 // has the flaw of each record that was left out of this window, and is in none of its pieces.
 // `carried` has the customers whom only an earlier reading found, and makes the window a mixture.
 // If an instant was divided by other fields than the run's, it and its pieces have `old_fields`.
-// A piece of an instant can't tell a customer who was deleted from one who moved to another piece,
-// so it has those whom it was sent, and then didn't find, in `set_aside`. `strays` are the
-// records of `left_out` that the service put in this window, though they don't show that they're in
-// it. Those two are only for finishing the instant, and aren't saved.
 pub type Coverage {
   pub readonly window: Window,
   pub readonly count: Size?,
@@ -39,8 +35,6 @@ pub type Coverage {
   pub readonly carried: Records,
   pub readonly old_fields: List<Field>?,
   pub readonly distinct: Size,
-  set_aside: Records = Records(),
-  strays: List<Item>,
 }
   claim @distinct == @source.gathered(@carried).size
 
@@ -53,7 +47,6 @@ pub fn Coverage.new(
   take left_out: List<Flaw> = [],
   take carried: Records = Records(),
   take old_fields: List<Field>? = none,
-  take strays: List<Item> = [],
 ) -> Coverage {
   claim result.window == window and result.count == count and result.was_steady == was_steady
   claim identical(result.source, source) and result.error == error and result.left_out == left_out
@@ -61,18 +54,7 @@ pub fn Coverage.new(
   claim if source is :pages(records) and carried.is_empty() { result.distinct == records.size }
 
   distinct = source.gathered(carried).size
-  Coverage {
-    window,
-    count,
-    source,
-    was_steady,
-    error,
-    left_out,
-    carried,
-    old_fields,
-    distinct,
-    strays,
-  }
+  Coverage { window, count, source, was_steady, error, left_out, carried, old_fields, distinct }
 }
 
 // The same records, against a newer count. If that has changed, they're out of date.
@@ -230,13 +212,6 @@ pub fn Coverage.flaws(self) -> List<Flaw> {
 
 // The flaws of those that no reading could export. A customer with a fraction isn't one.
 fn Coverage.bad_records(self) -> List<Flaw> { @flaws().filter(flaw => flaw is not :fraction) }
-
-pub fn Coverage.all_strays(self) -> List<Item> {
-  match @source {
-    :pages(_) => @strays
-    :pieces(pieces) => pieces.flat_map(piece => piece.all_strays())
-  }
-}
 
 // The fields that the window's filters and pieces are in terms of, in a run that has `fields`.
 pub fn Coverage.own_fields(self, fields: [Field]) -> [Field] {

@@ -62,6 +62,10 @@ fn reading(name: Str, take window: Window, count: Size, times: [Int]) -> Coverag
   Coverage.new(window, count, :pages(records))
 }
 
+fn combined(earlier: Coverage, take later: Coverage) -> Coverage {
+  combine(earlier, Findings { found: later }, cap).found
+}
+
 fn lines(found: Coverage) -> List<Text> {
   found.records().map((_, record) => copy record.json).sorted()
 }
@@ -71,23 +75,22 @@ fn Coverage.with_flaw(take self) -> Coverage { Coverage { ..self, left_out: [:no
 test "a reading that's complete, or only short of bad records, replaces the earlier" {
   earlier = reading("old", dates(0, 9), 2, [1, 2])
   later = each(reading("new", dates(0, 9), 1, [2]), reading("new", dates(0, 9), 2, [2]).with_flaw())
-  expect lines(combine(earlier, later, cap)) == ["2 new"]
+  expect lines(combined(earlier, later)) == ["2 new"]
 }
 
 test "a mixture has the newer records, and isn't complete though it matches its count" {
-  both = combine(reading("old", dates(0, 9), 2, [1, 2]), reading("new", dates(0, 9), 2, [2]), cap)
+  both = combined(reading("old", dates(0, 9), 2, [1, 2]), reading("new", dates(0, 9), 2, [2]))
   expect lines(both) == ["1 old", "2 new"] and both.count == both.distinct
   expect both.status(cap) == :mixed and not both.is_fully_read(cap)
 
-  expect lines(combine(both, reading("last", dates(0, 9), 2, [3]), cap))
-    == ["1 old", "2 new", "3 last"]
+  expect lines(combined(both, reading("last", dates(0, 9), 2, [3]))) == ["1 old", "2 new", "3 last"]
 }
 
 test "a mixture still says why a record was left out" {
   earlier = reading("old", dates(0, 9), 2, [1]).with_flaw()
   later =
     each(reading("new", dates(0, 9), 2, []), reading("new", dates(0, 9), 2, [1]).failed("401"))
-  expect combine(earlier, later, cap).left_out == [:no_id]
+  expect combined(earlier, later).left_out == [:no_id]
 }
 
 test "if the later reading is split by dates, each half keeps or replaces its own customers" {
@@ -96,7 +99,7 @@ test "if the later reading is split by dates, each half keeps or replaces its ow
     reading("new", dates(5, 9), 2, [6]),
   ]
   later = Coverage.new(dates(0, 9), 3, :pieces(halves))
-  both = combine(reading("old", dates(0, 9), 4, [1, 4, 5]), later, cap)
+  both = combined(reading("old", dates(0, 9), 4, [1, 4, 5]), later)
   expect lines(both) == ["1 new", "5 old", "6 new"] and both.status(cap) == :incomplete_pieces
   expect both.into_pieces().map(half => half.status(cap)) == [:complete, :mixed]
 }
@@ -104,6 +107,6 @@ test "if the later reading is split by dates, each half keeps or replaces its ow
 test "an instant that doesn't add up keeps those whom none of its pieces found" {
   piece = reading("new", Window { fixed: [7], span: Span { first: 0, last: 9 } }, 0, [])
   later = Coverage.new(dates(7, 7), 1, :pieces([piece]))
-  both = combine(reading("old", dates(7, 7), 1, [7]), later, cap)
+  both = combined(reading("old", dates(7, 7), 1, [7]), later)
   expect lines(both) == ["7 old"] and both.status(cap) == :mixed
 }

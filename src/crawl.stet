@@ -1,6 +1,6 @@
 // Decides which windows to search, until they cover every customer.
 import tasks
-import ./coverage { Coverage, Record, Records }
+import ./coverage { Coverage, Findings, LooseEnds, Records }
 import ./paging
 import ./search { Customer, Flaw, Item, Limits, Page, Search }
 import ./windows { Field, Window }
@@ -31,7 +31,7 @@ pub fn cover(window: Window, plan: Plan) -> Coverage {
     }
   }
 
-  var found = explore(window, plan)
+  var found = explore(window, plan).found
   for _ in 1..plan.passes {
     if found.is_complete(plan.limits.cap) or tasks.sleep(pause_between_passes) is not :woke {
       break
@@ -96,39 +96,27 @@ spec fn was_counted(found: Coverage) -> Bool {
 
 // Reads everything in a window. `seen` are its customers from the first pages of the larger windows
 // that it's a piece of. A search that fails costs only what was still unread in its own window.
-fn explore(window: Window, plan: Plan, seen: [Frozen<Customer>] = []) -> Coverage {
-  claim result.window == window and result.is_well_divided(plan.fields)
+fn explore(window: Window, plan: Plan, seen: [Frozen<Customer>] = []) -> Findings {
+  claim result.found.window == window and result.found.is_well_divided(plan.fields)
   claim before Coverage.new(judged, count, _, _) {
     if count is some(number) { search.gave_count(judged, number) }
   }
 
-  claim if result.error is none { was_counted(result) }
+  claim if result.found.error is none { was_counted(result.found) }
 
-  found = read_or_split(window, plan, seen) catch search.SearchFailed(e) {
-    Coverage.new(window, none, :pages(Records()), error: e.reason)
+  findings = read_or_split(window, plan, seen) catch search.SearchFailed(e) {
+    Findings { found: Coverage.new(window, none, :pages(Records()), error: e.reason) }
   }
 
-  if found.source is :pieces(_) {
-    if window.is_instant() { found.keeping_set_aside(plan.limits.cap) } else { found }
-  } else if found.error is not none {
-    found.with_records(records_of(seen))
-  } else if window.is_piece_of_instant() {
-    found.setting_aside(records_of(seen))
-  } else {
-    found
-  }
+  findings.finished(seen, plan.limits.cap)
 }
 
-fn records_of(customers: [Frozen<Customer>]) -> Records {
-  Map.of(customers, customer => (copy customer.id, Record.of(customer)))
-}
-
-fn read_or_split(window: Window, plan: Plan, seen: [Frozen<Customer>]) -> Coverage {
+fn read_or_split(window: Window, plan: Plan, seen: [Frozen<Customer>]) -> Findings {
   claim if succeeds {
-    result.window == window and result.is_well_divided(plan.fields)
+    result.found.window == window and result.found.is_well_divided(plan.fields)
   }
 
-  claim if succeeds { was_counted(result) }
+  claim if succeeds { was_counted(result.found) }
 
   cap = plan.limits.cap
   pieces = window.pieces(plan.fields)
@@ -141,18 +129,18 @@ fn read_or_split(window: Window, plan: Plan, seen: [Frozen<Customer>]) -> Covera
     return split(window, first, pieces, plan, seen)
   }
 
-  found = paging.read(window, first, plan.limits)
-  if found.error is not none or found.is_fully_read(cap) { return found }
+  paged = paging.read(window, first, plan.limits)
+  if paged.found.error is not none or paged.found.is_fully_read(cap) { return paged }
 
   // The service's pages may be smaller than we asked for.
   fits_on_a_page = first.count <= first.items.size
 
   // Smaller windows are quicker to read, and one that fits on a page can't shift at all.
-  if can_split and (shows_someone or found.distinct > 0) and not fits_on_a_page {
-    return coverage.combine(found, split(window, first, pieces, plan, seen), cap)
+  if can_split and (shows_someone or paged.found.distinct > 0) and not fits_on_a_page {
+    return coverage.combine(paged.found, split(window, first, pieces, plan, seen), cap)
   }
 
-  found
+  paged
 }
 
 fn split(
@@ -161,10 +149,10 @@ fn split(
   pieces: [Window],
   plan: Plan,
   seen: [Frozen<Customer>],
-) -> Coverage {
+) -> Findings {
   proved require window.is_divided_into(pieces, plan.fields)
-  claim result.window == window and result.is_well_divided(plan.fields)
-  claim result.count == first.count or was_counted(result)
+  claim result.found.window == window and result.found.is_well_divided(plan.fields)
+  claim result.found.count == first.count or was_counted(result.found)
 
   // `cover`'s claim about counts rests on this.
   claim before Coverage.new(judged, given, _, _) {
@@ -173,35 +161,40 @@ fn split(
     }
   }
 
-  count = first.count
   all_seen = seen + first.items.filter_map(item => Frozen.of(try item.as_customer()))
-  found = pieces.map(
-    piece => explore(piece, plan, all_seen.filter(customer => piece.has(customer.positions)))
-  )
+  var loose_ends = LooseEnds {}
+  explored = pieces.map(piece => {
+    findings = explore(piece, plan, all_seen.filter(customer => piece.has(customer.positions)))
+    loose_ends.add(take findings.loose_ends)
+    take findings.found
+  })
 
-  left_out = flaws_in_no_piece(window, first, found)
-  if not window.is_instant() {
-    return Coverage.new(window, count, :pieces(found), left_out: left_out)
-  }
+  left_out = flaws_in_no_piece(window, first, explored, loose_ends.strays)
+  found = Coverage.new(window, first.count, :pieces(explored), left_out: left_out)
+  Findings { found: if window.is_instant() { counted_again(found) } else { found }, loose_ends }
+}
 
-  // Unlike a creation time, a field can change, and move a customer into a piece that was already
-  // read. That leaves the pieces one short, unless a deletion hides it. So the instant's count has
-  // to be the same afterward as it was before.
-  recount = search.count(window) catch search.SearchFailed(e) {
-    return Coverage.new(window, count, :pieces(found), error: e.reason, left_out: left_out)
-  }
-
-  Coverage.new(window, recount, :pieces(found), was_steady: recount == count, left_out: left_out)
+// Unlike a creation time, a field can change, and move a customer into a piece that was already
+// read. That leaves the pieces one short, unless a deletion hides it. So an instant's count has to
+// be the same afterward as it was before.
+fn counted_again(take instant: Coverage) -> Coverage {
+  count = search.count(instant.window) catch e { return instant.failed(e.reason) }
+  instant.recounted(count)
 }
 
 // A record with no id is in no range of ids, so only the window above can say why it's missing.
-fn flaws_in_no_piece(window: Window, first: Page, pieces: [Coverage]) -> List<Flaw> {
+fn flaws_in_no_piece(
+  window: Window,
+  first: Page,
+  pieces: [Coverage],
+  strays: [Item],
+) -> List<Flaw> {
   if pieces.sum(piece => piece.distinct + piece.flaws().size) >= first.count { return [] }
 
   // A service may put one in a piece all the same, as by taking its id for 0. If it were counted
   // here too, it would stand in for a customer whom the pieces lack.
   var flaws = unplaced_flaws(first.items, window, pieces)
-  for flaw in unplaced_flaws(pieces.flat_map(piece => piece.all_strays()), window, pieces) {
+  for flaw in unplaced_flaws(strays, window, pieces) {
     if flaws.find(flaw) is some(at) { _ = flaws.remove(at) }
   }
 
@@ -268,11 +261,11 @@ fn update(take earlier: Coverage, count: Size, plan: Plan) -> Coverage {
   var later = explore(window, plan)
 
   // If even its first page failed, there's no second reading.
-  if later.count is none and later.error is some(reason) {
+  if later.found.count is none and later.found.error is some(reason) {
     return earlier.recounted(count).failed(reason)
   }
 
   errors = Map.of_pairs(earlier.errors())
-  later.reword_errors((failed, reason) => search.latest_error(errors.get(failed), reason))
-  coverage.combine(earlier, later, cap)
+  later.found.reword_errors((failed, reason) => search.latest_error(errors.get(failed), reason))
+  coverage.combine(earlier, later, cap).found
 }

@@ -55,7 +55,7 @@ test "a failed search loses only those in its own window who hadn't been read" {
     changes: [(1, :fail_search)],
   }
 
-  found = with Search = edit store { explore(all_time(), plan) }
+  found = with Search = edit store { explore(all_time(), plan).found }
   expect not found.is_complete(cap) and ids(found) == ["0", "1", "2", "4", "5"]
 }
 
@@ -71,7 +71,7 @@ test "a window that shifts is split, without waiting for another pass" {
     changes: [(1, :move_to_front("3"))],
   }
 
-  found = with Search = edit store { explore(all_time(), plan) }
+  found = with Search = edit store { explore(all_time(), plan).found }
   expect found.is_complete(cap) and found.distinct == 4
 }
 
@@ -83,7 +83,7 @@ test "a window that shifts is split, though the service gives smaller pages than
     largest_page: 2,
   }
 
-  found = with Search = edit store { explore(all_time(), plan) }
+  found = with Search = edit store { explore(all_time(), plan).found }
   expect found.is_complete(cap) and found.distinct == 3
 }
 
@@ -123,7 +123,7 @@ test "a reading isn't complete once its count has changed, even if it can't be r
     changes: [(1, :delete("0")), (2, :fail_search)],
   }
 
-  found = with Search = edit store { recheck(explore(all_time(), plan), plan) }
+  found = with Search = edit store { recheck(explore(all_time(), plan).found, plan) }
   expect found.status(cap) == :failed and found.count == 1 and ids(found) == ["0", "1"]
   expect not found.was_steady
 }
@@ -138,19 +138,19 @@ test "two passes that both fail keep the customers of both, and aren't complete"
 
 test "a count with no records behind it isn't chased" {
   Search.page.answer_next(:found(search.Page { count: 5000, items: [] }))
-  expect explore(all_time(), plan).status(cap) == :capped
+  expect explore(all_time(), plan).found.status(cap) == :capped
 }
 
 test "a crowd isn't chased if none of its records is known to be in the window" {
   blank = BadRecord { flaw: :no_id, likeness: "null", positions: [none, none, none] }
   Search.page.answer_next(:found(Page { count: 5000, items: [:bad(blank)] }))
-  expect explore(all_time(), plan).status(cap) == :capped
+  expect explore(all_time(), plan).found.status(cap) == :capped
 }
 
 test "a window that's only short of a bad record isn't split" {
   var store = FakeStore { cap, rows: created_at([0, 1, 14, 15]) }
   store.rows[each(0..4)].flaw = :no_id
-  found = with Search = edit store { explore(all_time(), plan) }
+  found = with Search = edit store { explore(all_time(), plan).found }
   expect found.distinct == 3 and found.left_out == [:no_id] and store.searches == 2
 }
 
@@ -307,7 +307,10 @@ test "a customer who moves to a piece whose search fails is kept from an earlier
 
   // Search 0 counts the instant, 1 counts both plans, 2 reads free and 3 reads team.
   var store = FakeStore { cap, rows, changes: [(2, :update(moved)), (3, :fail_search)] }
-  found = with Search = edit store { explore(Window { span: Span { first: 7, last: 7 } }, plan) }
+  found = with Search = edit store {
+    explore(Window { span: Span { first: 7, last: 7 } }, plan).found
+  }
+
   expect ids(found) == ["0", "1", "2"]
 }
 
@@ -452,7 +455,10 @@ fn resume_instant(members: [Member]) -> Coverage {
 
   var store = FakeStore { cap: 99, rows: rows + [Row { id: "deleted", positions: [7, 0, 0] }] }
   roomy = Plan { ..plan, limits: Limits { cap: 99, page_size: 99 } }
-  earlier = with Search = edit store { explore(Window { span: Span { first: 7, last: 7 } }, roomy) }
+  earlier = with Search = edit store {
+    explore(Window { span: Span { first: 7, last: 7 } }, roomy).found
+  }
+
   resume_store(earlier, rows)
 }
 

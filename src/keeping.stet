@@ -1,104 +1,128 @@
 // Keeps the customers who were read before, and whom a later reading didn't find.
 part of coverage
 
-// Adds records that were read elsewhere to a window that wasn't split. Its own take precedence.
-pub fn Coverage.with_records(take self, take records: Records) -> Coverage {
-  claim if @source is :pages(_) {
-    every id: Text {
-      result.source.has(id) == (@source.has(id) or records.has(id))
-    }
+// What a reading has just found. Only its Coverage outlasts the reading, or is saved.
+pub data Findings { found: Coverage, loose_ends: LooseEnds = LooseEnds {} }
+
+// What the pieces of an instant pass up to it. `set_aside` has the customers whom a piece was known
+// to have, and then didn't find. `strays` are the records that the service put in a piece, and that
+// were left out without showing that they belong there.
+pub data LooseEnds { set_aside: Records = Records(), strays: List<Item> = [] }
+
+pub fn LooseEnds.add(edit self, take more: LooseEnds) {
+  for id, record in more.set_aside { @set_aside[id] = record }
+  @strays.append(take more.strays)
+}
+
+// Where some of a window's customers were read before: on the first pages of the larger windows
+// that it's a piece of, or in a reading of its own.
+type Earlier = first_pages([Frozen<Customer>]) | reading(read Coverage)
+
+// Decides what becomes of those who were read before, if this reading didn't find them.
+fn Findings.keep(edit self, earlier: Earlier, cap: Int) {
+  if earlier is :first_pages(seen) and @found.error is not none {
+    // The search failed, so those pages stand in for the ones that it didn't get.
+    @found.add_pages(seen)
+  } else if earlier is :reading(_) and not @found.is_fully_read(cap) {
+    // Only a full reading shows that someone was deleted. This one may just have missed them.
+    missed = earlier.missing_from(@found)
+    @found.carry(missed, cap)
+  } else if @found.window.is_piece_of_instant() {
+    // A piece can't tell a deletion from a move to another piece, so it leaves that to the instant.
+    for id, record in earlier.missing_from(@found) { @loose_ends.set_aside[id] = record }
   }
 
-  :pages(own) = @source else return self
-  for id, record in own { records[id] = record }
-
-  source = Source.pages(records)
-  distinct = source.gathered(@carried).size
-  Coverage { ..self, source, distinct }
+  // Otherwise it's a window of dates, which nobody can move out of, so they're taken to be deleted.
 }
 
-// Notes those of these customers whom a piece of an instant doesn't have.
-pub fn Coverage.setting_aside(take self, take sent: Records) -> Coverage {
-  held = @records()
-  sent.retain((id, _) => not held.has(id))
-  Coverage { ..self, set_aside: sent }
-}
-
-// An instant keeps everyone whom its pieces set aside, unless all of it was read in full.
-pub fn Coverage.keeping_set_aside(take self, cap: Int) -> Coverage {
-  claim result.window == @window and result.count == @count
+// Ends a window's reading. `seen` are its customers from the first pages of larger windows.
+pub fn Findings.finished(take self, seen: [Frozen<Customer>], cap: Int) -> Findings {
+  claim result.found.window == @found.window and result.found.count == @found.count
+  claim result.found.error == @found.error
   claim every fields: List<Field> {
-    if @is_well_divided(fields) { result.is_well_divided(fields) }
+    if @found.is_well_divided(fields) { result.found.is_well_divided(fields) }
   }
 
-  var missed = Records()
-  @add_set_aside(edit missed)
-  if missed.is_empty() { return self }
+  // A window that was split has handed them on to its pieces.
+  if @found.source is :pages(_) { @keep(:first_pages(seen), cap) }
+  if not @found.window.is_instant() { return self }
 
-  held = @records()
-  missed.retain((id, _) => not held.has(id))
-  @carry(missed, cap)
+  // To an instant, those whom its pieces set aside are like an earlier reading.
+  set_aside = replace(edit @loose_ends, LooseEnds {}).set_aside
+  if not set_aside.is_empty() {
+    earlier = Coverage.new(@found.window, none, :pages(set_aside))
+    @keep(:reading(earlier), cap)
+  }
+
   self
 }
 
-// A split window set aside those on its own pages, which are newer than what its pieces were given.
-fn Coverage.add_set_aside(self, edit all: Records) {
-  if @source is :pieces(pieces) {
-    for piece in pieces { piece.add_set_aside(edit all) }
-  }
-
-  for id, record in @set_aside { all[id] = record }
-}
-
 // What's kept of two readings of a window: the later if it's fully read, and otherwise a mixture.
-pub fn combine(earlier: Coverage, take later: Coverage, cap: Int) -> Coverage {
-  claim result.window == later.window and result.count == later.count
+pub fn combine(earlier: Coverage, take later: Findings, cap: Int) -> Findings {
+  claim result.found.window == later.found.window and result.found.count == later.found.count
   claim every fields: List<Field> {
-    if later.is_well_divided(fields) { result.is_well_divided(fields) }
+    if later.found.is_well_divided(fields) { result.found.is_well_divided(fields) }
   }
 
   // Nobody is lost, unless a window that has their creation time was read in full without them.
   claim every id: Text {
-    if later.has(id) { result.has(id) }
+    if later.found.has(id) { result.found.has(id) }
   }
 
   claim every id, record in earlier.records() {
-    result.has(id) or later.is_fully_read_at(record.created, cap)
+    result.found.has(id) or later.found.is_fully_read_at(record.created, cap)
   }
 
   // A mixture is never complete.
-  claim if result.is_accounted_for(cap) {
-    every id: Text { result.has(id) == later.has(id) }
+  claim if result.found.is_accounted_for(cap) {
+    every id: Text { result.found.has(id) == later.found.has(id) }
   }
 
-  if later.is_fully_read(cap) {
-    if later.window.is_piece_of_instant() { later.set_aside = earlier.records_not_in(later) }
-    return later
-  }
-
-  read_later = later.distinct
-  missed = earlier.records_not_in(later)
-  later.carry(missed, cap)
+  read_later = later.found.distinct
+  later.keep(:reading(earlier), cap)
 
   // A reading that missed someone, or was cut short, may have missed the bad records too.
-  if later.distinct > read_later or later.has_error() {
-    known = Set.of(later.flaws())
-    later.left_out.extend(earlier.bad_records().filter(flaw => not known.has(flaw)))
+  if later.found.distinct > read_later or later.found.has_error() {
+    known = Set.of(later.found.flaws())
+    later.found.left_out.extend(earlier.bad_records().filter(flaw => not known.has(flaw)))
   }
 
   later
 }
 
-fn Coverage.records_not_in(self, other: Coverage) -> Records {
-  claim every id, record in @records() { other.has(id) or result.get(id) == record }
-
-  others = other.records()
-  var rest = Records()
-  for id, record in @records() {
-    if not others.has(id) { rest[id] = record }
+fn Earlier.missing_from(self, found: Coverage) -> Records {
+  claim if self is :reading(earlier) {
+    every id, record in earlier.records() { found.has(id) or result.get(id) == record }
   }
 
-  rest
+  held = found.records()
+  var missed = Records()
+  match self {
+    :first_pages(seen) => for customer in seen {
+      if not held.has(customer.id) { missed[customer.id] = Record.of(customer) }
+    }
+    :reading(earlier) => for id, record in earlier.records() {
+      if not held.has(id) { missed[id] = record }
+    }
+  }
+
+  missed
+}
+
+// Adds customers to the pages of a window that wasn't split. Its own records take precedence.
+fn Coverage.add_pages(edit self, seen: [Frozen<Customer>]) {
+  claim if old @source is :pages(_) {
+    every id: Text {
+      @source.has(id) == ((old @source).has(id) or any customer in seen { customer.id == id })
+    }
+  }
+
+  :pages(own) = @source else return
+  var records = Map.of(seen, customer => (copy customer.id, Record.of(customer)))
+  for id, record in own { records[id] = record }
+
+  @source = :pages(records)
+  @distinct = @source.gathered(@carried).size
 }
 
 // Gives each customer to the smallest window of dates that has it, unless that was fully read. They

@@ -1,5 +1,5 @@
 // Reads one window a page at a time, and notices if its records shift meanwhile.
-import ./coverage { Coverage, Record, Records }
+import ./coverage { Coverage, Findings, LooseEnds, Record, Records }
 import ./search { Customer, Flaw, Item, Limits, Page, Search }
 import ./stayer { Stayer }
 import ./windows { Window }
@@ -11,31 +11,32 @@ import ./windows { Window }
 // while a third slips between two pages. So each page begins on the last record of the one before,
 // and if that record isn't there, the window has shifted. Reading goes on even so, since these may
 // be the best records that we get.
-pub fn read(window: Window, take first: Page, limits: Limits) -> Coverage {
+pub fn read(window: Window, take first: Page, limits: Limits) -> Findings {
   claim before Search.page(asked, _, _) { asked == window }
-  claim result.count is some(count) and (count == first.count or search.gave_count(window, count))
+  claim result.found.count is some(count)
+    and (count == first.count or search.gave_count(window, count))
 
   // Each record is one that the service sent, and is kept under the id that it came with.
-  claim result.source is :pages(kept)
+  claim result.found.source is :pages(kept)
     and every id, record in kept { was_sent(first, id, record.json) }
-  claim result.carried.is_empty()
+  claim result.found.carried.is_empty()
 
   // Nobody whom the service sent is dropped, even if a later page fails.
   claim every sent: Customer {
-    if was_sent(first, sent.id, sent.json) { result.source.has(sent.id) }
+    if was_sent(first, sent.id, sent.json) { result.found.source.has(sent.id) }
   }
 
   // A reading that has a failed page or a bad record is never complete, whatever its count.
-  claim first.is_sound() or not result.is_accounted_for(limits.cap)
+  claim first.is_sound() or not result.found.is_accounted_for(limits.cap)
   claim every Search.page returned answer {
-    (answer is :found(page) and page.is_sound()) or not result.is_accounted_for(limits.cap)
+    (answer is :found(page) and page.is_sound()) or not result.found.is_accounted_for(limits.cap)
   }
 
   // However others come and go, a customer who keeps their place in the order is in a reading
   // that's complete.
   claim every stayer: Stayer {
-    if stayer.is_there_throughout(first) and result.is_accounted_for(limits.cap) {
-      result.source.has(stayer.id)
+    if stayer.is_there_throughout(first) and result.found.is_accounted_for(limits.cap) {
+      result.found.source.has(stayer.id)
     }
   }
 
@@ -114,7 +115,8 @@ pub fn read(window: Window, take first: Page, limits: Limits) -> Coverage {
     page = next
   }
 
-  Coverage.new(window, page.count, :pages(records), was_steady, error, left_out, strays: strays)
+  found = Coverage.new(window, page.count, :pages(records), was_steady, error, left_out)
+  Findings { found, loose_ends: LooseEnds { strays } }
 }
 
 fn keep(edit records: Records, items: [Item]) {

@@ -6,7 +6,7 @@ const limits = Limits { cap: 10, page_size: 3 }
 fn read_store(size: Size, take changes: List<(Int, Change)> = []) -> Coverage {
   var store = FakeStore { cap: limits.cap, rows: created_at(List.filled(size, 5)), changes }
   with Search = edit store {
-    read(all_time(), search.page_at(all_time(), 0, limits), limits)
+    read(all_time(), search.page_at(all_time(), 0, limits), limits).found
   }
 }
 
@@ -43,6 +43,6 @@ test "a change in the count is noticed" {
 
 test "pages that run out early don't match the count" {
   Search.page.answer_next(:found(Page { count: 5, items: [] }))
-  found = read(all_time(), search.page_at(all_time(), 0, limits), limits)
+  found = read(all_time(), search.page_at(all_time(), 0, limits), limits).found
   expect found.status(limits.cap) == :miscounted
 }
