@@ -1,3 +1,4 @@
+import ./coverage { Doubts }
 import ./windows { Span }
 
 const fields: List<Field> = [Field { name: "plan", values: :listed(["free", "team"]) }]
@@ -26,7 +27,7 @@ test "a complete account" {
 
 test "an incomplete account lists every window, and the summary names those at fault" {
   free = paged(window([7], 0, 0), 3, ["a", "b"])
-  team = Coverage.new(window([7], 1, 1), none, :pages(Map()), error: "no answer")
+  team = Coverage.new(window([7], 1, 1), none, :pages(Map()), Doubts { error: "no answer" })
   both = Coverage.new(window([7], 0, 1), 4, :pieces([free, team]))
   account = Account.new(Coverage.new(window([], 7, 7), 4, :pieces([both])), fields, 2, Census {
     outside_dates: 5,
@@ -56,7 +57,7 @@ test "an entry has a filter for each field, and the earliest and latest dates ar
 
 test "an entry gives each reason once, and its error too" {
   left_out: List<Flaw> = [:not_utf8, :no_id, :not_utf8]
-  found = Coverage.new(window([], 0, 9), 5, :pages(Map()), error: "no answer", left_out: left_out)
+  found = Coverage.new(window([], 0, 9), 5, :pages(Map()), Doubts { error: "no answer", left_out })
   expect Account.new(found, fields, 9, Census {}).windows[0].error
     == "a record had no usable id, and was left out; "
       + "a record wasn't UTF-8, and was left out; no answer"

@@ -19,12 +19,17 @@ pub type Records = Map<Text, Record>
 // Where a window's records came from.
 pub type Source = pages(Records) | pieces(List<Coverage>)
 
-// `count` is the server's, and is none if it gave none. `was_steady` is false if the records were
-// seen to shift while they were read, in which case a matching count may be a coincidence. `error`
-// says why a search for this window failed, and the rest is then what came before that. `left_out`
-// has the flaw of each record that was left out of this window, and is in none of its pieces.
-// `carried` has the customers whom only an earlier reading found, and makes the window a mixture.
-// If an instant was divided by other fields than the run's, it and its pieces have `old_fields`.
+// What keeps a window from being complete, even if its records match its count.
+pub data Doubts {
+  was_steady: Bool = true,       // false if the records were seen to shift while they were read
+  error: Text? = none,           // why a search failed, which leaves only what came before it
+  left_out: List<Flaw> = [],     // a flaw for each record that was left out, and is in no piece
+  carried: Records = Records(),  // those whom only an earlier reading found, which makes a mixture
+}
+
+// `count` is the server's, and is none if it gave none. Doubts explains the four fields that it
+// shares. If an instant was divided by other fields than the run's, it and its pieces have
+// `old_fields`.
 pub type Coverage {
   pub readonly window: Window,
   pub readonly count: Size?,
@@ -33,7 +38,7 @@ pub type Coverage {
   pub readonly error: Text?,
   pub readonly left_out: List<Flaw>,
   pub readonly carried: Records,
-  pub readonly old_fields: List<Field>?,
+  pub readonly old_fields: List<Field>? = none,
   pub readonly distinct: Size,
 }
   claim @distinct == @source.gathered(@carried).size
@@ -42,19 +47,25 @@ pub fn Coverage.new(
   take window: Window,
   count: Size?,
   take source: Source,
-  was_steady: Bool = true,
-  take error: Text? = none,
-  take left_out: List<Flaw> = [],
-  take carried: Records = Records(),
-  take old_fields: List<Field>? = none,
+  take doubts: Doubts = Doubts {},
 ) -> Coverage {
-  claim result.window == window and result.count == count and result.was_steady == was_steady
-  claim identical(result.source, source) and result.error == error and result.left_out == left_out
-  claim identical(result.carried, carried) and result.old_fields == old_fields
-  claim if source is :pages(records) and carried.is_empty() { result.distinct == records.size }
+  claim result.window == window and result.count == count and identical(result.source, source)
+  claim result.was_steady == doubts.was_steady and result.error == doubts.error
+  claim result.left_out == doubts.left_out and identical(result.carried, doubts.carried)
+  claim result.old_fields is none
+  claim if source is :pages(records) and doubts.carried.is_empty() {
+    result.distinct == records.size
+  }
 
+  Doubts { was_steady, error, left_out, carried } = take doubts
   distinct = source.gathered(carried).size
-  Coverage { window, count, source, was_steady, error, left_out, carried, old_fields, distinct }
+  Coverage { window, count, source, was_steady, error, left_out, carried, distinct }
+}
+
+pub fn Coverage.with_old_fields(take self, take old_fields: List<Field>?) -> Coverage {
+  claim result.old_fields == old_fields
+
+  Coverage { ..self, old_fields }
 }
 
 // The same records, against a newer count. If that has changed, they're out of date.

@@ -6,11 +6,11 @@ fn any_window() -> Window { Window { span: Span { first: 0, last: 9 } } }
 
 fn paged(count: Size, ids: [Str], was_steady: Bool = true) -> Coverage {
   records = Map.of(ids, id => ("{id}", Record { json: "record {id}", created: 0 }))
-  Coverage.new(any_window(), count, :pages(records), was_steady)
+  Coverage.new(any_window(), count, :pages(records), Doubts { was_steady })
 }
 
 fn split(count: Size, take pieces: List<Coverage>, was_steady: Bool = true) -> Coverage {
-  Coverage.new(any_window(), count, :pieces(pieces), was_steady)
+  Coverage.new(any_window(), count, :pieces(pieces), Doubts { was_steady })
 }
 
 test "a window that was paged through is complete only if it matches its count" {
@@ -43,14 +43,14 @@ test "one piece's surplus doesn't make up for another's loss" {
 }
 
 test "a failed search isn't an empty window" {
-  failed = Coverage.new(any_window(), none, :pages(Records()), error: "no answer")
+  failed = Coverage.new(any_window(), none, :pages(Records()), Doubts { error: "no answer" })
   expect failed.status(cap) == :failed
   expect split(1, [paged(1, ["a"]), failed]).status(cap) == :incomplete_pieces
 }
 
 test "a reading whose search failed isn't complete, though it matches its count" {
   records: Records = Map.of_pairs([("a", Record { json: "record a", created: 0 })])
-  failed = Coverage.new(any_window(), 1, :pages(records), error: "no answer")
+  failed = Coverage.new(any_window(), 1, :pages(records), Doubts { error: "no answer" })
   expect failed.status(cap) == :failed and failed.recounted(1).status(cap) == :failed
 }
 

@@ -1,6 +1,6 @@
 // Decides which windows to search, until they cover every customer.
 import tasks
-import ./coverage { Coverage, Findings, LooseEnds, Records }
+import ./coverage { Coverage, Doubts, Findings, LooseEnds, Records }
 import ./paging
 import ./search { Customer, Flaw, Item, Limits, Page, Search }
 import ./windows { Field, Window }
@@ -105,7 +105,7 @@ fn explore(window: Window, plan: Plan, seen: [Frozen<Customer>] = []) -> Finding
   claim if result.found.error is none { was_counted(result.found) }
 
   findings = read_or_split(window, plan, seen) catch search.SearchFailed(e) {
-    Findings { found: Coverage.new(window, none, :pages(Records()), error: e.reason) }
+    Findings { found: Coverage.new(window, none, :pages(Records()), Doubts { error: e.reason }) }
   }
 
   findings.finished(seen, plan.limits.cap)
@@ -170,7 +170,7 @@ fn split(
   })
 
   left_out = flaws_in_no_piece(window, first, explored, loose_ends.strays)
-  found = Coverage.new(window, first.count, :pieces(explored), left_out: left_out)
+  found = Coverage.new(window, first.count, :pieces(explored), Doubts { left_out })
   Findings { found: if window.is_instant() { counted_again(found) } else { found }, loose_ends }
 }
 

@@ -1,5 +1,5 @@
 // Reads one window a page at a time, and notices if its records shift meanwhile.
-import ./coverage { Coverage, Findings, LooseEnds, Record, Records }
+import ./coverage { Coverage, Doubts, Findings, LooseEnds, Record, Records }
 import ./search { Customer, Flaw, Item, Limits, Page, Search }
 import ./stayer { Stayer }
 import ./windows { Window }
@@ -115,7 +115,7 @@ pub fn read(window: Window, take first: Page, limits: Limits) -> Findings {
     page = next
   }
 
-  found = Coverage.new(window, page.count, :pages(records), was_steady, error, left_out)
+  found = Coverage.new(window, page.count, :pages(records), Doubts { was_steady, error, left_out })
   Findings { found, loose_ends: LooseEnds { strays } }
 }
 

@@ -5,7 +5,7 @@ import io
 import json { Json }
 import sha256 { Sha256 }
 import ./account { Account }
-import ./coverage { Coverage, Records, Source }
+import ./coverage { Coverage, Doubts, Records, Source }
 import ./jsonl
 import ./search { Flaw, TwoOrMore }
 import ./service
@@ -225,11 +225,14 @@ fn Unplaced.rebuild(edit self, window: Window, fields: [Field]) -> Coverage {
     source = :pieces(pieces)
   }
 
-  carried = @hand_out(reading.carried)
-  Coverage.new(
-    window, reading.count, source, reading.was_steady, reading.error, reading.left_out, carried,
-    old_fields,
-  )
+  doubts = Doubts {
+    was_steady: reading.was_steady,
+    error: reading.error,
+    left_out: reading.left_out,
+    carried: @hand_out(reading.carried),
+  }
+
+  Coverage.new(window, reading.count, source, doubts).with_old_fields(old_fields)
 }
 
 // A record is moved at its last use, so that the export isn't in memory twice.

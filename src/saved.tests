@@ -18,23 +18,21 @@ fn window(take fixed: List<Int>, first: Int, last: Int) -> Window {
 
 // It has every kind of window, and customer 2 is in two of them.
 fn sample() -> Export {
-  free = Coverage.new(window([7], 0, 0), 3, :pages(records_of(["1", "2"])), left_out: [:no_id])
+  free = Coverage.new(window([7], 0, 0), 3, :pages(records_of(["1", "2"])), Doubts {
+    left_out: [:no_id],
+  })
+
   team = Coverage.new(window([7], 1, 1), 2, :pages(records_of(["2", `"a\nb"`])))
   plans = Coverage.new(window([7], 0, 1), 4, :pieces([free, team]))
-  instant = Coverage.new(
-    window([], 7, 7),
-    5,
-    :pieces([plans]),
+  instant = Coverage.new(window([], 7, 7), 5, :pieces([plans]), Doubts {
     was_steady: false,
     carried: records_of(["1.50"]),
-  )
-  unread = Coverage.new(
-    window([], 8, 8),
-    none,
-    :pages(Records()),
+  })
+
+  unread = Coverage.new(window([], 8, 8), none, :pages(Records()), Doubts {
     error: "no\nanswer",
     carried: records_of(["9"], 8),
-  )
+  })
 
   Export {
     run: Run {
