@@ -45,7 +45,7 @@ pub fn Caller.get(edit self, url: Url) -> List<u8> {
       and result == response.body
   }
 
-  if @unanswered_in_a_row >= calls_in_an_outage { fail SearchFailed { reason: search.not_tried } }
+  if @unanswered_in_a_row >= calls_in_an_outage { fail search.not_tried }
 
   var retries: Size = 0, guessed_wait = first_guessed_wait, own_wait = 0s
   loop {
@@ -86,7 +86,7 @@ fn Caller.whole_body(self, take sent: web.SendResult) -> List<u8> {
 }
 
 fn Caller.failure(self, sent: web.SendResult) -> SearchFailed {
-  if sent is :canceled(_) { return SearchFailed { reason: search.stopped } }
+  if sent is :canceled(_) { return search.stopped }
   SearchFailed { reason: messages.describe(sent, @secrets, @message_length) }
 }
 

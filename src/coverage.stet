@@ -2,7 +2,8 @@
 // keeps the customers who were read before.
 part keeping, verdict
 
-import ./search { Customer, Flaw, Item }
+import ./errors { Purpose }
+import ./search { Customer, Flaw, Item, SearchFailed }
 import ./windows { Field, Window }
 
 // A record is reused if it came from an earlier export, and not from the service.
@@ -78,29 +79,13 @@ pub fn Coverage.recounted(take self, count: Size) -> Coverage {
 }
 
 // The same records, after a search for the window has failed.
-pub fn Coverage.failed(take self, reason: Str) -> Coverage {
-  error = search.latest_error(@error, reason)
+pub fn Coverage.failed(take self, failure: SearchFailed, purpose: Purpose = :needed) -> Coverage {
+  error = errors.kept(@error, failure, purpose)
   Coverage { ..self, error }
 }
 
-// The same, after it couldn't be counted again. If it had no failure, it keeps its standing.
-pub fn Coverage.not_recounted(take self, reason: Str) -> Coverage {
-  if @error is none { self } else { @failed(reason) }
-}
-
-// The error of the window and of each piece, but for pieces that are in terms of other fields.
-pub fn Coverage.errors(self) -> List<(Window, Text)> {
-  var errors = List<(Window, Text)>()
-  if @error is some(reason) { errors.push((@window, reason)) }
-  if @source is :pieces(pieces) and @old_fields is none {
-    for piece in pieces { errors.append(piece.errors()) }
-  }
-
-  errors
-}
-
 // Changes the wording of each error in the window and its pieces.
-pub fn Coverage.reword_errors(edit self, reworded: fn(Window, Str) -> Text) {
+pub fn Coverage.reword_errors(edit self, reworded: fn(Str) -> Text) {
   claim @window == old @window and @count == old @count
   claim (@error is none) == (old @error is none)
   claim every fields: List<Field> {
@@ -109,7 +94,7 @@ pub fn Coverage.reword_errors(edit self, reworded: fn(Window, Str) -> Text) {
 
   if not @has_error() { return }
 
-  if @error is some(reason) { @error = reworded(@window, reason) }
+  if @error is some(reason) { @error = reworded(reason) }
   if edit @source is :pieces(pieces) {
     for edit piece in pieces { piece.reword_errors(reworded) }
   }
@@ -122,6 +107,13 @@ pub fn Coverage.into_pieces(take self) -> List<Coverage> {
     :pieces(pieces) => pieces
     :pages(_) => []
   }
+}
+
+// What was found in one of the window's pieces. One that's in terms of other fields isn't the same
+// piece, even if it has the same positions.
+pub fn Coverage.piece(self, window: Window) -> read Coverage? {
+  :pieces(pieces) = @source else return none
+  if @old_fields is none { pieces.first_where(piece => piece.window == window) } else { none }
 }
 
 // This window, and then each of its pieces with their own pieces.

@@ -88,8 +88,10 @@ test "a mixture has the newer records, and isn't complete though it matches its 
 
 test "a mixture still says why a record was left out" {
   earlier = reading("old", dates(0, 9), 2, [1]).with_flaw()
-  later =
-    each(reading("new", dates(0, 9), 2, []), reading("new", dates(0, 9), 2, [1]).failed("401"))
+  later = each(
+    reading("new", dates(0, 9), 2, []),
+    reading("new", dates(0, 9), 2, [1]).failed(search.stopped),
+  )
   expect combined(earlier, later).left_out == [:no_id]
 }
 

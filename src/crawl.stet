@@ -1,8 +1,9 @@
 // Decides which windows to search, until they cover every customer.
 import tasks
 import ./coverage { Coverage, Doubts, Findings, LooseEnds, Records }
+import ./errors
 import ./paging
-import ./search { Customer, Flaw, Item, Limits, Page, Search }
+import ./search { Customer, Flaw, Item, Limits, Page, Search, SearchFailed }
 import ./windows { Field, Window }
 
 pub type Passes = Int where it >= 1
@@ -65,24 +66,29 @@ pub fn resume(take earlier: Coverage, plan: Plan) -> Coverage {
     }
   }
 
-  var found = earlier, failure: Text? = none
+  var found = earlier, failed_counts = List<SearchFailed>()
   for pass in 0..plan.passes {
     if pass > 0 and tasks.sleep(pause_between_passes) is not :woke { break }
 
     count = search.count(found.window) catch e {
-      failure = search.latest_error(failure, e.reason)
-      found = found.not_recounted(e.reason)
+      found = found.failed(e, :recount)
+      failed_counts.push(e)
       continue
     }
 
-    failure = none
+    failed_counts.clear()
     found = update(found, count, plan)
     if is_settled(found, plan.limits.cap) { return found }
   }
 
-  if failure is some(reason) { return found.failed(reason) }
-  if not found.is_complete(plan.limits.cap) { return found }
-  found.failed("an instant that was divided by other fields couldn't be read again")
+  // No pass is left to make up for these, so they turn out to have been needed.
+  for failure in failed_counts { found = found.failed(failure) }
+
+  if found.is_complete(plan.limits.cap) { found.failed(old_fields_remain) } else { found }
+}
+
+const old_fields_remain = SearchFailed {
+  reason: "an instant that was divided by other fields couldn't be read again",
 }
 
 // Whether there's nothing to read again in a window, so long as its count stays the same.
@@ -94,9 +100,21 @@ spec fn was_counted(found: Coverage) -> Bool {
   found.count is some(number) and search.gave_count(found.window, number)
 }
 
-// Reads everything in a window. `seen` are its customers from the first pages of the larger windows
-// that it's a piece of. A search that fails costs only what was still unread in its own window.
-fn explore(window: Window, plan: Plan, seen: [Frozen<Customer>] = []) -> Findings {
+// What's known of a window before it's read. `seen` are its customers from the first pages of the
+// larger windows that it's a piece of, and `earlier` is what an earlier pass or run found there.
+type Known { seen: List<Frozen<Customer>> = [], earlier: read Coverage? = none }
+
+fn Known.error(self) -> Text? { @earlier?.error }
+
+// What's known of a piece, given the first page of its window.
+fn Known.of_piece(self, piece: Window, first: [Frozen<Customer>]) -> Known {
+  seen = (@seen + first).filter(customer => piece.has(customer.positions))
+  Known { seen, earlier: @earlier?.piece(piece) }
+}
+
+// Reads everything in a window. A search that fails costs only what was still unread in its own
+// window.
+fn explore(window: Window, plan: Plan, known: Known = Known {}) -> Findings {
   claim result.found.window == window and result.found.is_well_divided(plan.fields)
   claim before Coverage.new(judged, count, _, _) {
     if count is some(number) { search.gave_count(judged, number) }
@@ -104,14 +122,16 @@ fn explore(window: Window, plan: Plan, seen: [Frozen<Customer>] = []) -> Finding
 
   claim if result.found.error is none { was_counted(result.found) }
 
-  findings = read_or_split(window, plan, seen) catch search.SearchFailed(e) {
-    Findings { found: Coverage.new(window, none, :pages(Records()), Doubts { error: e.reason }) }
+  findings = read_or_split(window, plan, known) catch e {
+    error = errors.kept(known.error(), e)
+    Findings { found: Coverage.new(window, none, :pages(Records()), Doubts { error }) }
   }
 
-  findings.finished(seen, plan.limits.cap)
+  findings.finished(known.seen, plan.limits.cap)
 }
 
-fn read_or_split(window: Window, plan: Plan, seen: [Frozen<Customer>]) -> Findings {
+// Fails only if it can't get the first page.
+fn read_or_split(window: Window, plan: Plan, known: Known) -> Findings {
   claim if succeeds {
     result.found.window == window and result.found.is_well_divided(plan.fields)
   }
@@ -126,10 +146,10 @@ fn read_or_split(window: Window, plan: Plan, seen: [Frozen<Customer>]) -> Findin
   can_split = not pieces.is_empty()
   shows_someone = first.items.any(item => item.is_in(window) or item.flaw() == :fraction)
   if can_split and shows_someone and first.count >= cap {
-    return split(window, first, pieces, plan, seen)
+    return split(window, first, pieces, plan, known)
   }
 
-  paged = paging.read(window, first, plan.limits)
+  paged = paging.read(window, first, plan.limits, known.error())
   if paged.found.error is not none or paged.found.is_fully_read(cap) { return paged }
 
   // The service's pages may be smaller than we asked for.
@@ -137,19 +157,13 @@ fn read_or_split(window: Window, plan: Plan, seen: [Frozen<Customer>]) -> Findin
 
   // Smaller windows are quicker to read, and one that fits on a page can't shift at all.
   if can_split and (shows_someone or paged.found.distinct > 0) and not fits_on_a_page {
-    return coverage.combine(paged.found, split(window, first, pieces, plan, seen), cap)
+    return coverage.combine(paged.found, split(window, first, pieces, plan, known), cap)
   }
 
   paged
 }
 
-fn split(
-  window: Window,
-  first: Page,
-  pieces: [Window],
-  plan: Plan,
-  seen: [Frozen<Customer>],
-) -> Findings {
+fn split(window: Window, first: Page, pieces: [Window], plan: Plan, known: Known) -> Findings {
   proved require window.is_divided_into(pieces, plan.fields)
   claim result.found.window == window and result.found.is_well_divided(plan.fields)
   claim result.found.count == first.count or was_counted(result.found)
@@ -161,25 +175,30 @@ fn split(
     }
   }
 
-  all_seen = seen + first.items.filter_map(item => Frozen.of(try item.as_customer()))
+  shown = first.items.filter_map(item => Frozen.of(try item.as_customer()))
   var loose_ends = LooseEnds {}
   explored = pieces.map(piece => {
-    findings = explore(piece, plan, all_seen.filter(customer => piece.has(customer.positions)))
+    findings = explore(piece, plan, known.of_piece(piece, shown))
     loose_ends.add(take findings.loose_ends)
     take findings.found
   })
 
   left_out = flaws_in_no_piece(window, first, explored, loose_ends.strays)
-  found = Coverage.new(window, first.count, :pieces(explored), Doubts { left_out })
-  Findings { found: if window.is_instant() { counted_again(found) } else { found }, loose_ends }
-}
+  var count = first.count, doubts = Doubts { left_out }
 
-// Unlike a creation time, a field can change, and move a customer into a piece that was already
-// read. That leaves the pieces one short, unless a deletion hides it. So an instant's count has to
-// be the same afterward as it was before.
-fn counted_again(take instant: Coverage) -> Coverage {
-  count = search.count(instant.window) catch e { return instant.failed(e.reason) }
-  instant.recounted(count)
+  // Unlike a creation time, a field can change, and move a customer into a piece that was already
+  // read. That leaves the pieces one short, unless a deletion hides it. So an instant's count has
+  // to be the same afterward as it was before.
+  if window.is_instant() {
+    count = search.count(window) catch e {
+      doubts.error = errors.kept(known.error(), e)
+      first.count
+    }
+
+    doubts.was_steady = count == first.count
+  }
+
+  Findings { found: Coverage.new(window, count, :pieces(explored), doubts), loose_ends }
 }
 
 // A record with no id is in no range of ids, so only the window above can say why it's missing.
@@ -215,9 +234,7 @@ fn recheck(take earlier: Coverage, plan: Plan) -> Coverage {
   claim result.window == earlier.window and result.is_well_divided(plan.fields)
   claim before Coverage.recounted(judged, number) { search.gave_count(judged.window, number) }
 
-  count = search.count(earlier.window) catch search.SearchFailed(e) {
-    return earlier.not_recounted(e.reason)
-  }
+  count = search.count(earlier.window) catch e { return earlier.failed(e, :recount) }
 
   update(earlier, count, plan)
 }
@@ -240,32 +257,37 @@ fn update(take earlier: Coverage, count: Size, plan: Plan) -> Coverage {
     }
   }
 
-  cap = plan.limits.cap
-  window = copy earlier.window
-  if earlier.count == count and is_settled(earlier, cap) { return earlier }
+  if earlier.count == count and is_settled(earlier, plan.limits.cap) { return earlier }
 
   // An instant is reread as a whole, since customers may have moved between its pieces.
-  if earlier.source is :pieces(_) and not window.is_instant() and earlier.old_fields is none {
-    var pieces = List<Coverage>()
-    for piece in take earlier.into_pieces() { pieces.push(recheck(piece, plan)) }
-    found = Coverage.new(window, count, :pieces(pieces))
+  is_by_fields = earlier.window.is_instant() or earlier.old_fields is not none
+  if earlier.source is :pieces(_) and not is_by_fields {
+    recheck_pieces(earlier, count, plan)
+  } else {
+    reread(earlier, count, plan)
+  }
+}
 
-    // The pieces may add up though a signal kept some from being counted again.
-    return if tasks.is_canceled() and found.is_complete(cap) {
-      found.failed(search.stopped)
-    } else {
-      found
-    }
+fn recheck_pieces(take earlier: Coverage, count: Size, plan: Plan) -> Coverage {
+  window = copy earlier.window
+  var pieces = List<Coverage>()
+  for piece in take earlier.into_pieces() { pieces.push(recheck(piece, plan)) }
+  found = Coverage.new(window, count, :pieces(pieces))
+
+  // The pieces may add up though a signal kept some from being counted again.
+  if tasks.is_canceled() and found.is_complete(plan.limits.cap) {
+    found.failed(search.stopped)
+  } else {
+    found
+  }
+}
+
+fn reread(take earlier: Coverage, count: Size, plan: Plan) -> Coverage {
+  // If even its first page fails, there's no second reading.
+  later = read_or_split(earlier.window, plan, Known { earlier }) catch e {
+    return earlier.recounted(count).failed(e)
   }
 
-  var later = explore(window, plan)
-
-  // If even its first page failed, there's no second reading.
-  if later.found.count is none and later.found.error is some(reason) {
-    return earlier.recounted(count).failed(reason)
-  }
-
-  errors = Map.of_pairs(earlier.errors())
-  later.found.reword_errors((failed, reason) => search.latest_error(errors.get(failed), reason))
-  coverage.combine(earlier, later, cap).found
+  cap = plan.limits.cap
+  coverage.combine(earlier, later.finished([], cap), cap).found
 }

@@ -492,7 +492,9 @@ data Trouble { refused: List<SearchNumber>, end: SearchNumber, is_signal: Bool }
 fn Trouble.store(self, rows: [Row], run: Int) -> FakeStore {
   ending = if @is_signal { search.stopped } else { search.not_tried }
 
-  refusals = @refused.map(moment => (Int(moment), Change.fail_with("No {run}.{moment}")))
+  refusals = @refused.map(
+    moment => (Int(moment), Change.fail_with(SearchFailed { reason: "No {run}.{moment}" }))
+  )
   endings = List.filled_by(100, later => (@end + later, Change.fail_with(ending)))
   FakeStore { cap, rows: copy rows, changes: refusals + endings }
 }

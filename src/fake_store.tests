@@ -1,5 +1,5 @@
 // A service for tests, whose customers change between searches.
-import ./search { BadRecord, Customer, Flaw, Item, Page, Search }
+import ./search { BadRecord, Customer, Flaw, Item, Page, Search, SearchFailed }
 import ./windows { Span, Window }
 
 // `positions` are the creation time and then the other fields. A bad record may show nothing on its
@@ -13,7 +13,7 @@ pub type Change =
   | move(id: Text, index: Size)
   | update(Row)
   | fail_search
-  | fail_with(reason: Text)
+  | fail_with(SearchFailed)
 
 // A search, and all of the service's customers at that moment.
 pub data Snapshot { asked: Window, rows: List<Row> }
@@ -36,8 +36,8 @@ pub FakeStore is Search {
     @searches += 1
     for change in due { @apply(change) }
     @history.push(Snapshot { asked: window, rows: @rows })
-    if due.has(:fail_search) { return :failed("no answer") }
-    if due.last() is some(:fail_with(reason)) { return :failed(reason) }
+    if due.has(:fail_search) { return :failed(SearchFailed { reason: "no answer" }) }
+    if due.last() is some(:fail_with(failure)) { return :failed(failure) }
 
     matches = @rows.filter(row => is_match(row, window))
     shown = matches[min(offset, matches.size)..].first_items(min(limit, @largest_page))

@@ -152,7 +152,7 @@ fn read_earlier(old_folder: Path, chosen: Options) -> Export {
 }
 
 fn without_secrets(take found: Coverage, secrets: Secrets) -> Coverage {
-  found.reword_errors((_, reason) => messages.hide_again(reason, secrets))
+  found.reword_errors(reason => messages.hide_again(reason, secrets))
   found
 }
 

@@ -4,7 +4,7 @@ import json
 import tasks
 import time
 import web
-import ./search { SearchFailed }
+import ./search
 
 // Records may be large, and the page size is the user's choice. This is the most that json reads.
 const max_body = json.max_size
@@ -164,5 +164,5 @@ fn read_wait(retry_after: Str, now: Moment) -> Duration? {
 // that came while we were computing.
 fn pause(wait: Duration) {
   may_go_on = if wait > 0s { tasks.sleep(wait) is :woke } else { tasks.yield_now() }
-  if not may_go_on { fail SearchFailed { reason: search.stopped } }
+  if not may_go_on { fail search.stopped }
 }

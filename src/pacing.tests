@@ -1,4 +1,5 @@
 import time
+import ./search { SearchFailed }
 
 type Seconds = Int where 0 <= it <= 200_000
 type ClockError = Int where -100_000 <= it <= 100_000

@@ -1,17 +1,18 @@
 // Reads one window a page at a time, and notices if its records shift meanwhile.
 import ./coverage { Coverage, Doubts, Findings, LooseEnds, Record, Records }
+import ./errors
 import ./search { Customer, Flaw, Item, Limits, Page, Search }
 import ./stayer { Stayer }
 import ./windows { Window }
 
 // Reads the rest of a window, up to the cap, given its first page. If a search fails, the reading
-// ends there, with the pages before it and the error.
+// ends there, with the pages before it and an error. `had_error` is from an earlier reading.
 //
 // The count alone can hide a loss: if one customer is deleted and another added, it stays the same
 // while a third slips between two pages. So each page begins on the last record of the one before,
 // and if that record isn't there, the window has shifted. Reading goes on even so, since these may
 // be the best records that we get.
-pub fn read(window: Window, take first: Page, limits: Limits) -> Findings {
+pub fn read(window: Window, take first: Page, limits: Limits, had_error: Text? = none) -> Findings {
   claim before Search.page(asked, _, _) { asked == window }
   claim result.found.count is some(count)
     and (count == first.count or search.gave_count(window, count))
@@ -107,7 +108,7 @@ pub fn read(window: Window, take first: Page, limits: Limits) -> Findings {
 
     offset = end - 1
     next = search.page_at(window, offset, limits) catch e {
-      error = e.reason
+      error = errors.kept(had_error, e)
       break
     }
 

@@ -46,7 +46,8 @@ pub spec fn Page.is_sound(self) -> Bool {
 }
 
 pub port Search {
-  page(window: Window, offset: Size, limit: Int) within forever -> found(Page) | failed(Text)
+  page(window: Window, offset: Size, limit: Int) within forever
+    -> found(Page) | failed(SearchFailed)
 }
 
 // Pages overlap by one record, so it takes two to make progress.
@@ -55,18 +56,16 @@ pub type TwoOrMore = Int where it >= 2
 // The service only returns the first `cap` matches of a search.
 pub data Limits { cap: TwoOrMore, page_size: TwoOrMore }
 
-pub data SearchFailed { reason: Text }
+// A search that was cut off ended for a reason that has nothing to do with its window.
+pub data SearchFailed { reason: Text, was_cut_off: Bool = false }
 
-// The reason for a search that a signal cut off, or kept from being sent.
-pub const stopped = "the run was stopped"
+// A signal ended the search, or kept it from being sent.
+pub const stopped = SearchFailed { reason: "the run was stopped", was_cut_off: true }
 
-// The reason for a search that isn't sent during an outage.
-pub const not_tried = "not tried, because the service had stopped answering"
-
-// A window's error after another of its searches ends for this reason. One that was cut off, or
-// never sent, says nothing new about the window.
-pub fn latest_error(earlier: Text?, reason: Str) -> Text {
-  if earlier is some(error) and (reason == stopped or reason == not_tried) { error } else { reason }
+// A search isn't sent during an outage.
+pub const not_tried = SearchFailed {
+  reason: "not tried, because the service had stopped answering",
+  was_cut_off: true,
 }
 
 // Asks for as many records from `offset` on as the limits allow.
@@ -85,7 +84,7 @@ pub spec fn gave_count(window: Window, number: Int) -> Bool {
 fn ask(window: Window, offset: Size, limit: Int) -> Page {
   match Search.page(window, offset, limit) {
     :found(page) => page
-    :failed(reason) => fail SearchFailed { reason }
-    :timed_out | :canceled | :malformed => fail SearchFailed { reason: stopped }
+    :failed(failure) => fail failure
+    :timed_out | :canceled | :malformed => fail stopped
   }
 }

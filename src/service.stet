@@ -28,7 +28,7 @@ pub fn Service.end_of_wait(self) -> Moment? { @caller.end_of_wait() }
 
 pub Service is Search {
   fn page(edit self, window: Window, offset: Size, limit: Int) -> Search.page {
-    :found(@fetch(window.spans(), offset, limit) catch e { return :failed(e.reason) })
+    :found(@fetch(window.spans(), offset, limit) catch e { return :failed(e) })
   }
 }
 

@@ -123,7 +123,8 @@ test "a field's fraction fails the search just if it's outside the range" (below
     if searched.first <= below < searched.last {
       expect answer is :found(Page { items: [only], .. }) and only.as_customer() is none
     } else {
-      expect answer is :failed(reason) and reason.contains("isn't what was searched for")
+      expect answer is :failed(SearchFailed { reason, .. })
+        and reason.contains("isn't what was searched for")
     }
   }
 }
@@ -147,7 +148,7 @@ test "a record from outside the window fails the search" {
     `{"id": null, "created": 8, "plan": "free", "score": 0}`,
     `{"id": null, "created": 7, "plan": "pro", "score": 0}`,
   )
-  expect answer_to(window([7, 0], -5, 0), page_of(item)) is :failed(reason)
+  expect answer_to(window([7, 0], -5, 0), page_of(item)) is :failed(SearchFailed { reason, .. })
     and reason.contains("isn't what was searched for")
 }
 
@@ -195,7 +196,8 @@ test "whatever the service sends, an error has no line break or control characte
       reply = web.reply(u16(status), body, headers: [("content-type", "text/plain")])
       var http = web.FakeHttp { replies: [reply] }, service = new_service()
       answer = with Http = edit http { service.page(window([], 0, 9), 0, 10) }
-      expect answer is :failed(reason) and not reason.chars.any(char => char.is_unsafe_to_print())
+      expect answer is :failed(SearchFailed { reason, .. })
+        and not reason.chars.any(char => char.is_unsafe_to_print())
     }
   }
 }
