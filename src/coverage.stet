@@ -3,7 +3,7 @@
 part keeping, verdict
 
 import ./errors { Purpose }
-import ./search { Customer, Flaw, Item, SearchFailed }
+import ./search { BadRecord, Customer, Flaw, SearchFailed }
 import ./windows { Field, Window }
 
 // A record is reused if it came from an earlier export, and not from the service.
@@ -213,8 +213,7 @@ pub fn Coverage.flaws(self) -> List<Flaw> {
   }
 }
 
-// The flaws of those that no reading could export. A customer with a fraction isn't one.
-fn Coverage.bad_records(self) -> List<Flaw> { @flaws().filter(flaw => flaw is not :fraction) }
+fn Coverage.bad_record_count(self) -> Size { @flaws().count(flaw => flaw.is_bad_record) }
 
 // The fields that the window's filters and pieces are in terms of, in a run that has `fields`.
 pub fn Coverage.own_fields(self, fields: [Field]) -> [Field] {

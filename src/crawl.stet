@@ -3,7 +3,7 @@ import tasks
 import ./coverage { Coverage, Doubts, Findings, LooseEnds, Records }
 import ./errors
 import ./paging
-import ./search { Customer, Flaw, Item, Limits, Page, Search, SearchFailed }
+import ./search { BadRecord, Customer, Flaw, Limits, Page, Search, SearchFailed }
 import ./windows { Field, Window }
 
 pub type Passes = Int where it >= 1
@@ -144,7 +144,7 @@ fn read_or_split(window: Window, plan: Plan, known: Known) -> Findings {
 
   // A server that reported a crowd everywhere, and showed nobody, would have us split without end.
   can_split = not pieces.is_empty()
-  shows_someone = first.items.any(item => item.is_in(window) or item.flaw() == :fraction)
+  shows_someone = first.items.any(item => item.is_known_match(window))
   if can_split and shows_someone and first.count >= cap {
     return split(window, first, pieces, plan, known)
   }
@@ -206,13 +206,14 @@ fn flaws_in_no_piece(
   window: Window,
   first: Page,
   pieces: [Coverage],
-  strays: [Item],
+  strays: [BadRecord],
 ) -> List<Flaw> {
+  // This asks whether the pieces were sent every record, kept or not, so fractions count too.
   if pieces.sum(piece => piece.distinct + piece.flaws().size) >= first.count { return [] }
 
   // A service may put one in a piece all the same, as by taking its id for 0. If it were counted
   // here too, it would stand in for a customer whom the pieces lack.
-  var flaws = unplaced_flaws(first.items, window, pieces)
+  var flaws = unplaced_flaws(first.items.filter_map(item => item.as_bad_record()), window, pieces)
   for flaw in unplaced_flaws(strays, window, pieces) {
     if flaws.find(flaw) is some(at) { _ = flaws.remove(at) }
   }
@@ -221,10 +222,10 @@ fn flaws_in_no_piece(
 }
 
 // The flaws of the bad records that, going by their fields, are in the window and in no piece.
-fn unplaced_flaws(items: [Item], window: Window, pieces: [Coverage]) -> List<Flaw> {
-  items.filter_map(item => {
-    is_in_a_piece = pieces.any(piece => item.is_in(piece.window))
-    if item.is_in(window) and not is_in_a_piece { item.flaw() } else { none }
+fn unplaced_flaws(records: [BadRecord], window: Window, pieces: [Coverage]) -> List<Flaw> {
+  records.filter_map(record => {
+    is_in_a_piece = pieces.any(piece => piece.window.has(record.positions))
+    if window.has(record.positions) and not is_in_a_piece { some(record.flaw) } else { none }
   })
 }
 

@@ -2,7 +2,7 @@ import random
 import ./account { Account }
 import ./census { Census }
 import ./fake_store { Change, FakeStore, Row, all_time, created_at, is_match }
-import ./search { BadRecord, Search }
+import ./search { BadFlaw, Search }
 import ./windows { Span }
 
 const cap = 5
@@ -440,7 +440,6 @@ test "a resume loses nobody who's still a customer, whatever moves or fails" (
 // Those with the plan 2 are in no piece of their instant. The scores tell the rest apart.
 type AnyPlan = Int where 0 <= it <= 2
 type FieldAxis = Int where 1 <= it <= 2
-type BadFlaw = Flaw where it is not :fraction
 data Member { plan: AnyPlan, flaw: BadFlaw?, blank_axis: FieldAxis? }
 type Members = List<Member> where cap <= it.size <= 10
 

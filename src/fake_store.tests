@@ -1,10 +1,10 @@
 // A service for tests, whose customers change between searches.
-import ./search { BadRecord, Customer, Flaw, Item, Page, Search, SearchFailed }
+import ./search { BadFlaw, BadRecord, Customer, Item, Page, Search, SearchFailed }
 import ./windows { Span, Window }
 
 // `positions` are the creation time and then the other fields. A bad record may show nothing on its
 // `blank_axis`, though it's searched by its position there.
-pub data Row { id: Text, positions: List<Int>, flaw: Flaw? = none, blank_axis: Size? = none }
+pub data Row { id: Text, positions: List<Int>, flaw: BadFlaw? = none, blank_axis: Size? = none }
 
 pub type Change =
   | delete(id: Text)

@@ -5,9 +5,9 @@ part of coverage
 pub data Findings { found: Coverage, loose_ends: LooseEnds = LooseEnds {} }
 
 // What the pieces of an instant pass up to it. `set_aside` has the customers whom a piece was known
-// to have, and then didn't find. `strays` are the records that the service put in a piece, and that
-// were left out without showing that they belong there.
-pub data LooseEnds { set_aside: Records = Records(), strays: List<Item> = [] }
+// to have, and then didn't find. `strays` are the bad records that the service put in a piece,
+// though they don't show that they belong there.
+pub data LooseEnds { set_aside: Records = Records(), strays: List<BadRecord> = [] }
 
 pub fn LooseEnds.add(edit self, take more: LooseEnds) {
   for id, record in more.set_aside { @set_aside[id] = record }
@@ -84,7 +84,8 @@ pub fn combine(earlier: Coverage, take later: Findings, cap: Int) -> Findings {
   // A reading that missed someone, or was cut short, may have missed the bad records too.
   if later.found.distinct > read_later or later.found.has_error() {
     known = Set.of(later.found.flaws())
-    later.found.left_out.extend(earlier.bad_records().filter(flaw => not known.has(flaw)))
+    unseen = earlier.flaws().filter(flaw => flaw.is_bad_record and not known.has(flaw))
+    later.found.left_out.extend(unseen)
   }
 
   later

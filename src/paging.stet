@@ -1,7 +1,7 @@
 // Reads one window a page at a time, and notices if its records shift meanwhile.
 import ./coverage { Coverage, Doubts, Findings, LooseEnds, Record, Records }
 import ./errors
-import ./search { Customer, Flaw, Item, Limits, Page, Search }
+import ./search { BadRecord, Customer, Flaw, Item, Limits, Page, Search }
 import ./stayer { Stayer }
 import ./windows { Window }
 
@@ -43,7 +43,7 @@ pub fn read(window: Window, take first: Page, limits: Limits, had_error: Text? =
 
   var page = first, offset: Size = 0
   var records = Records(), left_out = List<Flaw>(), was_steady = true, error: Text? = none
-  var strays = List<Item>()
+  var strays = List<BadRecord>()
   loop {
     invariant page.count == (old first).count or search.gave_count(window, page.count)
 
@@ -89,7 +89,7 @@ pub fn read(window: Window, take first: Page, limits: Limits, had_error: Text? =
     keep(edit records, page.items)
     overlap = if was_steady and offset > 0 { 1 } else { 0 }
     left_out.extend(page.items[overlap..].filter_map(item => item.flaw()))
-    strays.extend(page.items[overlap..].filter(item => item is :bad(_) and not item.is_in(window)))
+    strays.append(strays_among(page.items[overlap..], window))
 
     end = offset + page.items.size
 
@@ -141,6 +141,12 @@ fn keep(edit records: Records, items: [Item]) {
   for item in items {
     if item is :customer(customer) { records[customer.id] = Record.of(customer) }
   }
+}
+
+fn strays_among(items: [Item], window: Window) -> List<BadRecord> {
+  items.filter_map(item => {
+    if item is :bad(record) and not window.has(record.positions) { some(record) } else { none }
+  })
 }
 
 spec fn was_sent(first: Page, id: Text, json: Text) -> Bool {

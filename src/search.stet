@@ -3,32 +3,45 @@ import ./windows { Positions, Window }
 
 pub data Customer { id: Text, json: Text, positions: Positions }
 
-// Why a record on a page isn't kept. One that only has a fraction is still a customer's, so it may
-// be exported from another reading.
-pub table Flaw | explanation: Str {
-  no_id        | "a record had no usable id, and was left out"
-  not_utf8     | "a record wasn't UTF-8, and was left out"
-  fraction     | "a record had a fraction, and a --split-by range only has whole numbers"
+// Why a record on a page is left out. No reading could export a bad record, but a record with a
+// fraction is a customer's, and a search that isn't by that field can export it.
+pub table Flaw | is_bad_record: Bool | explanation: Str {
+  no_id        | true                | "a record had no usable id, and was left out"
+  not_utf8     | true                | "a record wasn't UTF-8, and was left out"
+  fraction     | false               | "a record had a fraction, and a --split-by range only has whole numbers"
 }
 
-// `likeness` is only for knowing the record again where two pages meet.
-pub data BadRecord { flaw: Flaw, likeness: Text, positions: Positions }
+pub type BadFlaw = Flaw where it.is_bad_record
 
-// A bad record keeps its place on a page, since the service's offsets and counts include it.
-pub type Item = customer(Customer) | bad(BadRecord)
+pub data BadRecord { flaw: BadFlaw, likeness: Text, positions: Positions }
+
+// A record that's left out keeps its place on a page, since the service's offsets and counts
+// include it. Its `likeness` is only for knowing it again where two pages meet. A fraction is
+// between two of the positions that were searched for, so it has none of its own.
+pub type Item = customer(Customer) | bad(BadRecord) | fraction(likeness: Text)
 
 pub fn Item.as_customer(self) -> Customer? {
   if self is :customer(customer) { customer } else { none }
 }
 
-pub fn Item.flaw(self) -> Flaw? {
-  if self is :bad(record) { record.flaw } else { none }
+pub fn Item.as_bad_record(self) -> BadRecord? {
+  if self is :bad(record) { record } else { none }
 }
 
-pub fn Item.is_in(self, window: Window) -> Bool {
+pub fn Item.flaw(self) -> Flaw? {
   match self {
-    :customer(customer) => window.has(customer.positions)
-    :bad(record) => window.has(record.positions)
+    :customer(_) => none
+    :bad(record) => record.flaw
+    :fraction(_) => :fraction
+  }
+}
+
+// Whether its own fields show that it belongs in the window that was searched.
+pub fn Item.is_known_match(self, searched: Window) -> Bool {
+  match self {
+    :customer(customer) => searched.has(customer.positions)
+    :bad(record) => searched.has(record.positions)
+    :fraction(_) => true
   }
 }
 

@@ -5,8 +5,8 @@ import web
 import ./caller { Caller }
 import ./coverage { Record }
 import ./messages { MessageLength }
-import ./search { BadRecord, Customer, Flaw, Item, Page, Search, SearchFailed }
-import ./windows { Field, Span, Window }
+import ./search { BadRecord, Customer, Item, Page, Search, SearchFailed }
+import ./windows { Field, Positions, Span, Window }
 
 pub const any_time = Span { first: Int.min_value(), last: Int.max_value() }
 
@@ -103,27 +103,47 @@ fn other_members(answer: json.Doc) -> List<(Text, Text)> {
 fn read_item(record: json.Node, is_utf8: Bool, axes: [Field], spans: [Span]) -> Item {
   id = read_id(record.at("id"))
   positions = axes.map(field => position_of(record.at(field.name), field))
+  fit = check_fit(record, id is not none, positions, axes, spans)
 
-  // If the service ignored a filter, splitting would go on and on without thinning the crowd.
-  var has_fraction = false
+  text = record.json()
+  if not is_utf8 {
+    return :bad(BadRecord { flaw: :not_utf8, likeness: text, positions })
+  }
+
+  usable = id else return :bad(BadRecord { flaw: :no_id, likeness: text, positions })
+  match fit {
+    :in_place => :customer(Customer { id: usable, json: text, positions })
+    :between_places => :fraction(text)
+  }
+}
+
+// A record is between places if it has a fraction inside a range that was searched.
+type Fit = in_place | between_places
+
+// Fails if the record is outside the search. If the service ignored a filter, splitting would go on
+// and on without thinning the crowd.
+fn check_fit(
+  record: json.Node,
+  has_id: Bool,
+  positions: Positions,
+  axes: [Field],
+  spans: [Span],
+) -> Fit {
+  var fit = Fit.in_place
   for axis, span in spans {
     if positions[axis] is some(position) and span.has(position) { continue }
 
     // A record with no id isn't put outside by what it lacks. A service may take that id for 0.
     value = record.at(axes[axis].name)
-    if id is none and (axes[axis].name == "id" or not value.has_value()) { continue }
+    if not has_id and (axes[axis].name == "id" or not value.has_value()) { continue }
 
     // The service is right to send a fraction that's inside a field's range.
-    has_fraction = axis > 0 and axes[axis].values is :numbers(_) and is_fraction_in(value, span)
-    if not has_fraction { fail value.error("isn't what was searched for") }
+    is_inside = axis > 0 and axes[axis].values is :numbers(_) and is_fraction_in(value, span)
+    if not is_inside { fail value.error("isn't what was searched for") }
+    fit = :between_places
   }
 
-  if is_utf8 and not has_fraction and id is some(usable) {
-    return :customer(Customer { id: usable, json: record.json(), positions })
-  }
-
-  flaw: Flaw = if not is_utf8 { :not_utf8 } else if id is none { :no_id } else { :fraction }
-  :bad(BadRecord { flaw, likeness: record.json(), positions })
+  fit
 }
 
 // A line of an earlier export, and its id.

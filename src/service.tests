@@ -121,7 +121,7 @@ test "a field's fraction fails the search just if it's outside the range" (below
     item = `{"id": 1, "created": 7, "plan": "free", "score": ` + written + "}"
     answer = answer_to(Window { fixed: [7, 0], span: searched }, page_of(item))
     if searched.first <= below < searched.last {
-      expect answer is :found(Page { items: [only], .. }) and only.as_customer() is none
+      expect answer is :found(Page { items: [:fraction(_)], .. })
     } else {
       expect answer is :failed(SearchFailed { reason, .. })
         and reason.contains("isn't what was searched for")

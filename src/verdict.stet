@@ -64,12 +64,13 @@ pub fn Coverage.status(self, cap: Int) -> Status {
 }
 
 // Whether an instant's pieces lack a customer, which the records that they left out would hide.
+// Only bad records excuse a shortfall, since one with a fraction is just such a customer.
 fn Coverage.hides_a_shortfall(self, pieces: [Coverage], count: Size) -> Bool {
   @window.is_instant()
     and @was_steady
     and not @has_error()
     and not @flaws().is_empty()
-    and pieces.sum(piece => piece.distinct) + @bad_records().size < count
+    and pieces.sum(piece => piece.distinct) + @bad_record_count() < count
 }
 
 pub fn Coverage.is_complete(self, cap: Int) -> Bool { @status(cap) is :complete }
@@ -78,7 +79,7 @@ pub fn Coverage.is_complete(self, cap: Int) -> Bool { @status(cap) is :complete 
 pub fn Coverage.is_fully_read(self, cap: Int) -> Bool {
   count = @count else return false
   if @error is not none or not @was_steady or not @carried.is_empty() { return false }
-  if @distinct + @bad_records().size != count { return false }
+  if @distinct + @bad_record_count() != count { return false }
 
   match @source {
     :pages(_) => count < cap
