@@ -17,10 +17,10 @@ import ./jsonl
 import ./messages { MessageLength }
 import ./options { Options }
 import ./pacing { PacedClient }
-import ./saved { Export, Fingerprint, Refusal, Run }
+import ./saved { Fingerprint, Run }
 import ./search { Search, SearchFailed }
-import ./secrets { Secrets }
 import ./service { Service }
+import ./start { CannotStart, Start }
 import ./windows { Span, Window }
 
 // Every request goes through the function that keeps to the service's waits.
@@ -45,7 +45,7 @@ const exit_bad_setting: u8 = 2
 const exit_nothing_saved: u8 = 3
 
 // A run was interrupted if a signal left it with work to do.
-data Outcome { account: Account, was_interrupted: Bool }
+data Outcome { account: Account, was_resumed: Bool, was_interrupted: Bool }
 
 // A signal cancels the searches and waits in `work`, and nothing after it.
 fn until_signal<R, E>(signals: SignalQueue, work: fn() -> R fails E) -> R {
@@ -108,6 +108,7 @@ fn export(
   // A second client wouldn't know of the waits that the first was given.
   claim PacedClient.new.calls.size <= 1
 
+  was_resumed = earlier is not none
   var outcome: Outcome? = none
   file_trees.save_tree_with(
     folder,
@@ -124,40 +125,13 @@ fn export(
       saved.write(edit tree, found, account, run.with_end_of_wait(service.end_of_wait()))
       outcome = Outcome {
         account,
+        was_resumed,
         was_interrupted: was_stopped and not found.is_complete(plan.limits.cap),
       }
     },
   )
 
   outcome else panic("a folder that was saved has an account")
-}
-
-fn report(exit_code: u8, message: Str) -> u8 {
-  io.report(exit_code, "customer-export: {system.unquoted_line(message)}")
-}
-
-// Its cap and its fields carry over, unless others were chosen.
-fn read_earlier(old_folder: Path, chosen: Options) -> Export {
-  var earlier = saved.read(old_folder, chosen.fields())
-  if chosen.cap is some(cap) { earlier.run.cap = cap }
-
-  // A new folder that can't be looked at, or that's the old one itself, is refused when it's made.
-  new_folder = chosen.folder.path()
-  is_inside = (io.is_within(new_folder, old_folder) and not io.exists(new_folder)) catch _ { false }
-  if is_inside {
-    fail Refusal { reason: "the new folder is inside it, and would change it" }
-  }
-
-  earlier
-}
-
-fn without_secrets(take found: Coverage, secrets: Secrets) -> Coverage {
-  found.reword_errors(reason => messages.hide_again(reason, secrets))
-  found
-}
-
-fn refuse(old_folder: cli.File, reason: Str) -> u8 {
-  report(exit_bad_setting, "can't resume {old_folder.text()}: {reason}")
 }
 
 fn main() -> u8 {
@@ -169,15 +143,10 @@ fn main() -> u8 {
   claim if export failed _ { result == 3 }
 
   chosen = cli.read<Options>(program_name) catch e { return cli.report(e) }
-  dates = chosen.dates(Clock.now()) else return cli.report(
-    cli.invalid(program_name, "--since has to be before --until, or before now")
-  )
-
-  sockets.receive_signals([:int, :term], signals => carry_out(chosen, dates, signals))
+  sockets.receive_signals([:int, :term], signals => carry_out(chosen, signals))
 }
 
-// `dates` are only for a run that isn't resumed.
-fn carry_out(chosen: Options, dates: Span, signals: SignalQueue) -> u8 {
+fn carry_out(chosen: Options, signals: SignalQueue) -> u8 {
   claim every export returned done {
     result == if done.account.complete { 0 } else { 1 }
   }
@@ -189,58 +158,42 @@ fn carry_out(chosen: Options, dates: Span, signals: SignalQueue) -> u8 {
     result == 2 and export never called
   }
 
-  var earlier: Export? = none
-  if chosen.resume is some(old_folder) {
-    earlier = read_earlier(old_folder.path(), chosen) catch e {
-      return refuse(old_folder, e.reason)
-    }
+  Start { api, run, earlier } = start.prepare(chosen) catch e { return report_cannot_start(e) }
+  folder = chosen.folder.path()
+  plan = chosen.plan(run)
+  outcome = export(folder, run, plan, earlier, api, chosen.message_length, signals) catch e {
+    return report(exit_nothing_saved, match e {
+      SearchFailed(failed) => "can't search the service: {failed.reason}"
+      error.Error(failed) => "can't save the export: {failed.operator_message()}"
+    })
   }
 
-  api = web.from_env(url: "CUSTOMERS_URL", bearer: "CUSTOMERS_TOKEN") catch e {
-    return io.report(exit_bad_setting, "customer-export: {e}")
-  }
-
-  address = Env.get("CUSTOMERS_URL") else panic("the client was made from this setting")
-  if chosen.resume is some(old_folder) and earlier?.run.address.matches(address) == false {
-    return refuse(old_folder, "it came from another CUSTOMERS_URL")
-  }
-
-  (run, found): (Run, Coverage?) = match take earlier {
-    some(resumed) => (resumed.run, some(without_secrets(resumed.found, Secrets.of(api))))
-    none => (chosen.first_run(dates, address), none)
-  }
-
-  client = web.Client { ..api, timeout: 1m }
-  outcome = export(
-    chosen.folder.path(),
-    run,
-    chosen.plan(run),
-    found,
-    client,
-    chosen.message_length,
-    signals,
-  ) catch e {
-    return match e {
-      SearchFailed(failed) =>
-        report(exit_nothing_saved, "can't search the service: {failed.reason}")
-      error.Error(failed) =>
-        report(exit_nothing_saved, "can't save the export: {failed.operator_message()}")
-    }
-  }
-
-  print_summary(
-    outcome.account.summary(chosen.resume is not none, outcome.was_interrupted),
-    signals,
-  )
+  print_summary(outcome, signals)
   if outcome.account.complete { exit_complete } else { exit_incomplete }
 }
 
+fn report_cannot_start(problem: CannotStart) -> u8 {
+  match problem {
+    :dates_out_of_order =>
+      cli.report(cli.invalid(program_name, "--since has to be before --until, or before now"))
+    :bad_setting(reason) => report(exit_bad_setting, reason)
+    :cannot_resume(old_folder, reason) =>
+      report(exit_bad_setting, "can't resume {old_folder}: {reason}")
+  }
+}
+
 // The export is saved by now, so a summary that's lost doesn't change the exit code.
-fn print_summary(summary: Str, signals: SignalQueue) {
+fn print_summary(outcome: Outcome, signals: SignalQueue) {
+  summary = outcome.account.summary(outcome.was_resumed, outcome.was_interrupted)
+
   // Only a new signal gives up on it, as when nobody is reading the output.
   while signals.next(wait: 0s) is not none {}
 
   until_signal(signals, () => io.write_stdout(summary)) catch e {
-    Log.line("customer-export: can't print the summary: {e}")
+    Log.line(complaint("can't print the summary: {e}"))
   }
 }
+
+fn report(exit_code: u8, message: Str) -> u8 { io.report(exit_code, complaint(message)) }
+
+fn complaint(message: Str) -> LogLine { system.unquoted_line("{program_name}: {message}") }
