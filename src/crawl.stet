@@ -270,6 +270,8 @@ fn update(take earlier: Coverage, count: Size, plan: Plan) -> Coverage {
 }
 
 fn recheck_pieces(take earlier: Coverage, count: Size, plan: Plan) -> Coverage {
+  proved require earlier.source is :pieces(_) and earlier.is_well_divided(plan.fields)
+
   window = copy earlier.window
   var pieces = List<Coverage>()
   for piece in take earlier.into_pieces() { pieces.push(recheck(piece, plan)) }
