@@ -1,19 +1,8 @@
 import ./coverage { Doubts }
+import ./samples { paged, window }
 import ./windows { Span }
 
 const fields: List<Field> = [Field { name: "plan", values: :listed(["free", "team"]) }]
-
-fn window(take fixed: List<Int>, first: Int, last: Int) -> Window {
-  Window { fixed, span: Span { first, last } }
-}
-
-fn paged(take where_read: Window, count: Size, ids: [Str]) -> Coverage {
-  Coverage.new(
-    where_read,
-    count,
-    :pages(Map.of(ids, id => ("{id}", coverage.Record { json: "record {id}", created: 0 }))),
-  )
-}
 
 test "a complete account" {
   account = Account.new(paged(window([], 0, 59), 1, ["a"]), fields, 2, Census {})

@@ -3,7 +3,7 @@
 import random
 import ./coverage { Coverage }
 import ./crawl { Plan }
-import ./fake_store { Change, FakeStore, Row, Snapshot, is_match }
+import ./fake_store { Change, FakeStore, Row, Snapshot, is_match, no_answer }
 import ./search { Limits, Search }
 import ./windows { Field, Span, Window }
 
@@ -138,7 +138,7 @@ fn random_misses(edit rng: random.Rng) -> List<(Text, Miss)> {
         edited.positions[0] = someone.positions[0]  // A creation time never changes.
         :update(edited)
       }
-      else => :fail_search
+      else => no_answer
     }
 
     changes.push((moment, change))

@@ -1,7 +1,7 @@
 import random
 import ./account { Account }
 import ./census { Census }
-import ./fake_store { Change, FakeStore, Row, all_time, created_at, is_match }
+import ./fake_store { Change, FakeStore, Row, all_time, created_at, is_match, no_answer }
 import ./search { BadFlaw, Search }
 import ./windows { Span }
 
@@ -49,18 +49,14 @@ test "a value that isn't among a field's leaves the export incomplete" {
 }
 
 test "a failed search loses only those in its own window who hadn't been read" {
-  var store = FakeStore {
-    cap,
-    rows: created_at([0, 1, 2, 3, 13, 14]),
-    changes: [(1, :fail_search)],
-  }
+  var store = FakeStore { cap, rows: created_at([0, 1, 2, 3, 13, 14]), changes: [(1, no_answer)] }
 
   found = with Search = edit store { explore(all_time(), plan).found }
   expect not found.is_complete(cap) and ids(found) == ["0", "1", "2", "4", "5"]
 }
 
 test "a later pass reads a window whose search failed" {
-  found = crawl_store(created_at([0, 1, 2, 13, 14]), [(1, :fail_search)])
+  found = crawl_store(created_at([0, 1, 2, 13, 14]), [(1, no_answer)])
   expect found.is_complete(cap) and found.distinct == 5
 }
 
@@ -110,7 +106,7 @@ test "a deletion doesn't hide a customer who moved into a piece that was already
 
 test "a rereading that fails doesn't lose what was read" {
   instant = Window { span: Span { first: 7, last: 7 } }
-  var store = FakeStore { cap, rows: created_at(List.filled(9, 7)), changes: [(3, :fail_search)] }
+  var store = FakeStore { cap, rows: created_at(List.filled(9, 7)), changes: [(3, no_answer)] }
   found = with Search = edit store { cover(instant, Plan { ..plan, fields: [], passes: 2 }) }
   expect store.searches == 4 and found.status(cap) == :failed and found.distinct == cap
   expect found.count == 9
@@ -120,7 +116,7 @@ test "a reading isn't complete once its count has changed, even if it can't be r
   var store = FakeStore {
     cap,
     rows: created_at([0, 1]),
-    changes: [(1, :delete("0")), (2, :fail_search)],
+    changes: [(1, :delete("0")), (2, no_answer)],
   }
 
   found = with Search = edit store { recheck(explore(all_time(), plan).found, plan) }
@@ -130,7 +126,7 @@ test "a reading isn't complete once its count has changed, even if it can't be r
 
 test "two passes that both fail keep the customers of both, and aren't complete" {
   // Each pass reads one page of three. Search 2 is the second pass's count.
-  changes: List<(Int, Change)> = [(1, :fail_search), (2, :move_to_front("3")), (4, :fail_search)]
+  changes: List<(Int, Change)> = [(1, no_answer), (2, :move_to_front("3")), (4, no_answer)]
   var store = FakeStore { cap, rows: created_at([0, 1, 2, 3]), changes }
   found = with Search = edit store { cover(all_time(), Plan { ..plan, passes: 2 }) }
   expect ids(found) == ["0", "1", "2", "3"] and found.count == 4 and not found.is_complete(cap)
@@ -177,7 +173,7 @@ test "a bad record that's in no piece is reported by the window that it leaves s
 
 test "a rereading that fails doesn't lose why a record was left out" {
   rows: List<Row> = [Row { id: "0", positions: [7], flaw: :no_id }]
-  found = crawl_store(rows, [(2, :fail_search), (4, :fail_search)])
+  found = crawl_store(rows, [(2, no_answer), (4, no_answer)])
   expect found.left_out == [:no_id] and found.count == 1
 }
 
@@ -216,8 +212,8 @@ test "whichever searches fail, a pass keeps everyone whom a quiet service sent" 
   failing: List<SearchNumber>,
   last_answered: SearchNumber,
 ) {
-  var changes = failing.map(moment => (Int(moment), Change.fail_search))
-  for moment in 1..100 { changes.push((last_answered + moment, :fail_search)) }
+  var changes = failing.map(moment => (Int(moment), no_answer))
+  for moment in 1..100 { changes.push((last_answered + moment, no_answer)) }
 
   var store = FakeStore { cap, rows: rows_of(drawn), changes }
   found = with Search = edit store { cover(all_time(), Plan { ..plan, passes: 1 }) }
@@ -228,7 +224,7 @@ test "a window whose search fails has the error, and any count that it was given
   drawn: List<Drawn>,
   failing: SearchNumber,
 ) {
-  var store = FakeStore { cap, rows: rows_of(drawn), changes: [(failing, :fail_search)] }
+  var store = FakeStore { cap, rows: rows_of(drawn), changes: [(failing, no_answer)] }
   found = with Search = edit store { cover(all_time(), Plan { ..plan, passes: 1 }) }
   window = store.history.get(failing)?.asked else return
   was_counted = store.history[..failing].any(earlier => earlier.asked == window)
@@ -274,7 +270,7 @@ fn changes_of(
       :reorder(who) if not has_newcomers => :move_to_front("{who}")
       :edit_fields(who, new_plan, score) if not has_newcomers and who < drawn.size =>
         :update(Drawn { created: drawn[who].created, plan: new_plan, score }.row("{who}"))
-      else => :fail_search
+      else => no_answer
     }
 
     changes.push((moment, change))
@@ -306,7 +302,7 @@ test "a customer who moves to a piece whose search fails is kept from an earlier
   moved = Row { id: "0", positions: [7, 1, 0] }
 
   // Search 0 counts the instant, 1 counts both plans, 2 reads free and 3 reads team.
-  var store = FakeStore { cap, rows, changes: [(2, :update(moved)), (3, :fail_search)] }
+  var store = FakeStore { cap, rows, changes: [(2, :update(moved)), (3, no_answer)] }
   found = with Search = edit store {
     explore(Window { span: Span { first: 7, last: 7 } }, plan).found
   }
@@ -330,7 +326,7 @@ fn busy_instant(edit rng: random.Rng) -> FakeStore {
       1 => :insert(who, random_row(edit rng, rows.size + number))
       2 => :move_to_front("{who}")
       3..=5 => :update(random_row(edit rng, who))
-      else => :fail_search
+      else => no_answer
     }
 
     changes.push((moment, change))
@@ -355,7 +351,7 @@ test "until a divided instant is read in full, it keeps every customer who was s
 
 // Every search fails from this one on.
 fn stop_at(first_failure: Int) -> List<(Int, Change)> {
-  List.filled_by(100, later => (first_failure + later, Change.fail_search))
+  List.filled_by(100, later => (first_failure + later, no_answer))
 }
 
 fn resume_store(
@@ -386,7 +382,7 @@ test "a resume isn't complete without its own count of the whole search" {
 test "a count that fails once doesn't have a complete window paged again" {
   rows = created_at([0, 1, 2, 3])
   earlier = crawl_store(rows)
-  var store = FakeStore { cap, rows, changes: [(0, :fail_search)] }
+  var store = FakeStore { cap, rows, changes: [(0, no_answer)] }
   found = with Search = edit store { resume(earlier, plan) }
   expect found.is_complete(cap) and store.searches == 2
 }

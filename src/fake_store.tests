@@ -12,8 +12,9 @@ pub type Change =
   | move_to_front(id: Text)
   | move(id: Text, index: Size)
   | update(Row)
-  | fail_search
   | fail_with(SearchFailed)
+
+pub const no_answer = Change.fail_with(SearchFailed { reason: "no answer" })
 
 // A search, and all of the service's customers at that moment.
 pub data Snapshot { asked: Window, rows: List<Row> }
@@ -36,8 +37,9 @@ pub FakeStore is Search {
     @searches += 1
     for change in due { @apply(change) }
     @history.push(Snapshot { asked: window, rows: @rows })
-    if due.has(:fail_search) { return :failed(SearchFailed { reason: "no answer" }) }
-    if due.last() is some(:fail_with(failure)) { return :failed(failure) }
+    if due.last_where(change => change is :fail_with(_)) is some(:fail_with(failure)) {
+      return :failed(failure)
+    }
 
     matches = @rows.filter(row => is_match(row, window))
     shown = matches[min(offset, matches.size)..].first_items(min(limit, @largest_page))
@@ -67,7 +69,7 @@ fn FakeStore.apply(edit self, change: Change) {
     :update(updated) => for edit row in @rows {
       if row.id == updated.id { row = updated }
     }
-    :fail_search | :fail_with(_) => {}
+    :fail_with(_) => {}
   }
 }
 

@@ -2,6 +2,7 @@ import system { FakeDisk }
 import unix
 import ./census { Census }
 import ./coverage { Record }
+import ./samples { window }
 
 with Fs, Disk, FileInfo, FileControl = FakeDisk.new(), Process = unix.FakeProcess.new()
 
@@ -10,10 +11,6 @@ const fields: List<Field> = [Field { name: "plan", values: :listed(["free", "tea
 // Each id is given as JSON.
 fn records_of(ids: [Str], created: Int = 7) -> Records {
   Map.of(ids, id => service.read_exported("\{\"id\":{id},\"created\":{created}}") else panic("bad"))
-}
-
-fn window(take fixed: List<Int>, first: Int, last: Int) -> Window {
-  Window { fixed, span: Span { first, last } }
 }
 
 // It has every kind of window, and customer 2 is in two of them.

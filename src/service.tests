@@ -1,3 +1,5 @@
+import ./samples { window }
+
 const fields: List<Field> = [
   Field { name: "plan", values: :listed(["free", "a & b", "true"]) },
   Field { name: "score", values: :numbers(Span { first: -5, last: 5 }) },
@@ -5,10 +7,6 @@ const fields: List<Field> = [
 
 fn new_service() -> Service {
   Service.new(web.Client { site: web.site("https://shop.example/customers") }, fields)
-}
-
-fn window(take fixed: List<Int>, first: Int, last: Int) -> Window {
-  Window { fixed, span: Span { first, last } }
 }
 
 // What the search gives if the service responds with this body.

@@ -1,6 +1,4 @@
-fn window(take fixed: List<Int>, first: Int, last: Int) -> Window {
-  Window { fixed, span: Span { first, last } }
-}
+import ./samples { window }
 
 const fields: List<Field> = [
   Field { name: "plan", values: :listed(["free", "team", "pro"]) },
