@@ -21,15 +21,8 @@ data Row is json.Json {
   full_name: Text? = none,
 }
 
-// With `is_rate_limited`, every fifth search is told to wait. So is the search with the number
-// `refused_search`, by a 403 that gives the end of the wait as a date. After the page that ends
-// with the customer `token_expires_after`, the next `searches_while_expired` get `expiry`, or with
-// `is_busy` a numbered 503. If there's a `refusal`, it answers any search beyond the cap. The
-// customers in `sent_as` are searched by their rows, but sent as those bytes. `turnover` has
-// how many sign up after each search, or if it's negative, how many of the first are deleted. The
-// search after the page that ends with `held_up_after`, or the one with the number
-// `held_up_search`, gets `holdup` as its answer. `twists` has what happens at a search, by its last
-// filter.
+// The customers in `sent_as` are searched by their rows, but sent as those bytes. `turnover` has
+// how many sign up after each search, or if it's negative, how many of the first are deleted.
 shared type Shop {
   rows: List<Row> = [],
   sent_as: Map<Int, List<u8>> = Map(),
@@ -37,33 +30,62 @@ shared type Shop {
   token: Text = "placeholder",
   page_status: Int = 200,
   cap: Int = 4,
-  is_rate_limited: Bool = false,
-  refused_search: Int? = none,
-  token_expires_after: Int? = none,
-  searches_while_expired: Size = Size.largest(),
-  expiry: FakeResponse = FakeResponse { status: 401 },
-  is_busy: Bool = false,
-  numbered_answers: Int = 0,
-  refusal: FakeResponse? = none,
-  held_up_after: Int? = none,
-  held_up_search: Int? = none,
-  holdup: Holdup = :slow_answer,
-  twists: Map<Text, Twist> = Map(),
-  has_token_expired: Bool = false,
-  blocked_until: Moment = Moment.epoch(),
+  twists: List<Twist> = [],
+
+  // The rest is what the shop has seen. `last_sent` ended the last answer, if that was a page.
   searches: Int = 0,
+  blocked_until: Moment = Moment.epoch(),
+  last_sent: Int? = none,
   sent_on_later_pages: Set<Int> = Set(),
 }
 
-type Holdup = slow_answer | refusal(status: Int, wait_seconds: Int)
+// A twist is the one way to have the shop refuse a search, hold it up, or change just before it.
+data Twist { aim: Aim, event: Event, repeat: Repeat, times_used: Int = 0 }
 
-type Twist =
-  | delete_first(before_offset: Int)
-  | reorder(before_offset: Int, to_front: Int, to_back: Int)
-  | refuse
-  | refuse_with_number
-  | expire_token
-  | hold_up
+// A window is named by its last filter. The numbered aims are for trying each search in turn.
+type Aim =
+  | after(customer: Int)  // the search after the page that ends with this customer
+  | search_of(filter: Text)
+  | count_of(filter: Text)  // but not one of the opening counts
+  | page_of(filter: Text, offset: Int)
+  | beyond_cap
+  | one_in(Int)
+  | opening_count(Int)
+  | after_opening(Int)
+
+// A run begins with this many counts, unless the shop changes or has customers outside its dates.
+const opening_counts = 4
+
+const first_page = Aim.after_opening(1)
+
+type Event =
+  | answer(FakeResponse)
+  | numbered_answer(status: Int, word: Text)  // with a message such as "Busy 1", and then "Busy 2"
+  | wait(status: Int, seconds: Int)
+  | wait_until_date  // a 403, whose wait ends within 30 seconds
+  | slow_answer
+  | delete_first
+  | reorder(to_front: Int, to_back: Int)
+
+const expired_token = Event.answer(FakeResponse { status: 401 })
+
+// With `from_then_on`, it also meets every search after the first one that it's aimed at.
+type Repeat = once | whenever | from_then_on
+
+// Call this just before a run, since the searches are numbered from here.
+fn twist(repeat: Repeat, take aim: Aim, take event: Event) {
+  Peers.twists.push(Twist { aim, event, repeat })
+  Peers.searches = 0
+  Peers.last_sent = none
+}
+
+// A twist that missed its aim would leave its test with nothing to show.
+fn end_twists() {
+  expect Peers.twists.all(one => one.times_used > 0)
+  Peers.twists = []
+}
+
+data Query { filters: List<Text>, offset: Int, limit: Int }
 
 Shop is Peers {
   fn respond(edit self, request: PeerRequest) -> FakeResponse {
@@ -71,71 +93,69 @@ Shop is Peers {
 
     expect request.at >= @blocked_until
     @searches += 1
-    if @is_rate_limited and @searches % 5 == 0 {
-      @blocked_until = request.at + 45s
-      return FakeResponse { status: 429, headers: [("retry-after", "45")] }
+    query = Query.of(request)
+    last_sent = @last_sent.take()
+    for at in 0..@twists.size {
+      if not @is_due(@twists[at], query, last_sent) { continue }
+
+      @twists[at].times_used += 1
+      if @play(@twists[at], request.at) is some(answer) { return answer }
     }
 
-    if @refused_search == @searches {
-      @blocked_until = (request.at + 30s).round_down(1s)
-      until = time.format_http(@blocked_until)
-      return FakeResponse { status: 403, headers: [("retry-after", until)] }
-    }
-
-    offset = request.query.get("offset")?.to_int() else panic("no offset")
-    asked = filters(request)
-    if asked.last() is some(filter) and @twists.get(filter) is some(twist) {
-      match twist {
-        :delete_first(before_offset) => if offset == before_offset {
-          _ = @rows.remove(0)
-          _ = @twists.swap_remove(filter)
-        }
-        :reorder(before_offset, to_front, to_back) => if offset == before_offset {
-          @rows.sort_by(row => (row.id != to_front, row.id == to_back))
-        }
-        :refuse => return @expiry
-        :refuse_with_number => {
-          @numbered_answers += 1
-          return refusal(401, "No {@numbered_answers}", "text/plain")
-        }
-        :expire_token => @has_token_expired = true
-        :hold_up => @held_up_search = @searches
-      }
-    }
-
-    if @held_up_search == @searches {
-      :refusal(status, seconds) = @holdup else return FakeResponse { delay_ms: 50_000 }
-      @blocked_until = request.at + Duration.from_seconds(seconds)
-      return FakeResponse { status, headers: [("retry-after", "{seconds}")] }
-    }
-
-    if @has_token_expired and @searches_while_expired > 0 {
-      @searches_while_expired -= 1
-      if not @is_busy { return @expiry }
-
-      @numbered_answers += 1
-      return refusal(503, "Busy {@numbered_answers}", "text/plain")
-    }
-
-    limit = request.query.get("limit")?.to_int() else panic("no limit")
-    if offset + limit > @cap and @refusal is some(answer) { return answer }
-
-    expect offset + limit <= @cap
-    matches = @rows.filter(row => asked.all(filter => row.matches(filter)))
-    items = matches[min(offset, matches.size)..].first_items(limit)
-    if items.last() is some(last) and @token_expires_after == last.id { @has_token_expired = true }
-    if items.last() is some(last) and @held_up_after == last.id {
-      @held_up_after = none
-      @held_up_search = @searches + 1
-    }
-
-    if offset > 0 { @sent_on_later_pages.extend(items.map(row => row.id)) }
-
-    records = items.map(row => concat([@sent_as.get(row.id) else json.encode(row).into_bytes()]))
-    page = concat(["\{\"total_count\":{matches.size},\"items\":[", records.join(","), "]}"])
+    page = @page(query)
     @turn_over(request.at)
     FakeResponse { status: @page_status, binary_body: page }
   }
+}
+
+fn Shop.is_due(self, one: Twist, query: Query, last_sent: Int?) -> Bool {
+  if one.times_used > 0 and one.repeat is not :whenever { return one.repeat is :from_then_on }
+
+  window = query.filters.last()
+  match one.aim {
+    :after(customer) => last_sent == customer
+    :search_of(filter) => window == filter
+    :count_of(filter) => window == filter and query.limit == 1 and @searches > opening_counts
+    :page_of(filter, offset) => window == filter and query.offset == offset
+    :beyond_cap => query.offset + query.limit > @cap
+    :one_in(period) => @searches % period == 0
+    :opening_count(number) => @searches == number
+    :after_opening(number) => @searches == opening_counts + number
+  }
+}
+
+// Returns the answer that takes the place of the page, if there is one.
+fn Shop.play(edit self, one: Twist, now: Moment) -> FakeResponse? {
+  match one.event {
+    :answer(answer) => return answer
+    :numbered_answer(status, word) =>
+      return refusal(status, "{word} {one.times_used}", "text/plain")
+    :wait(status, seconds) => {
+      @blocked_until = now + Duration.from_seconds(seconds)
+      return FakeResponse { status, headers: [("retry-after", "{seconds}")] }
+    }
+    :wait_until_date => {
+      @blocked_until = (now + 30s).round_down(1s)
+      until = time.format_http(@blocked_until)
+      return FakeResponse { status: 403, headers: [("retry-after", until)] }
+    }
+    :slow_answer => return FakeResponse { delay_ms: 50_000 }
+    :delete_first => _ = @rows.remove(0)
+    :reorder(to_front, to_back) => @rows.sort_by(row => (row.id != to_front, row.id == to_back))
+  }
+
+  none
+}
+
+fn Shop.page(edit self, query: Query) -> List<u8> {
+  expect query.offset + query.limit <= @cap
+  matches = @rows.filter(row => query.filters.all(filter => row.matches(filter)))
+  items = matches[min(query.offset, matches.size)..].first_items(query.limit)
+  @last_sent = items.last()?.id
+  if query.offset > 0 { @sent_on_later_pages.extend(items.map(row => row.id)) }
+
+  records = items.map(row => concat([@sent_as.get(row.id) else json.encode(row).into_bytes()]))
+  concat(["\{\"total_count\":{matches.size},\"items\":[", records.join(","), "]}"])
 }
 
 fn refusal(status: Int, body: [u8], content_type: Str = "application/json") -> FakeResponse {
@@ -153,9 +173,12 @@ fn Shop.turn_over(edit self, now: Moment) {
 
 with Peers = Shop {}
 
-fn filters(request: PeerRequest) -> List<Text> {
-  all = request.query.get("filter") else return []
-  all.split(';').map(filter => "{filter}")
+fn Query.of(request: PeerRequest) -> Query {
+  Query {
+    filters: request.query.get("filter")?.split(';').map(filter => "{filter}") else [],
+    offset: request.query.get("offset")?.to_int() else panic("no offset"),
+    limit: request.query.get("limit")?.to_int() else panic("no limit"),
+  }
 }
 
 fn Row.matches(self, filter: Str) -> Bool {
@@ -184,6 +207,8 @@ fn customers() -> List<Row> {
 }
 
 const dates = "--since 2026-01-01 --until 2026-01-01T00:00:08Z"
+const all_dates = "created:1767225600..1767225607"
+const half_with_import = "created:1767225604..1767225607"
 const small = "--cap 4 --page-size 2"
 const both_fields = "--split-by plan:free,team --split-by id:0..9"
 
@@ -194,6 +219,7 @@ fn with_shop(scene: fn()) {
     "CUSTOMERS_TOKEN=placeholder",
   ]
   scenarios.run(main, autostart: false, settings: variables, scene)
+  end_twists()
 }
 
 // Gives the shop the usual cap, and the customers from 1 to `size`, a second apart.
@@ -222,7 +248,7 @@ fn is_nothing_saved() -> Bool {
 
 test "every customer is exported once, through rate limits" {
   with_shop(() => {
-    Peers.is_rate_limited = true
+    twist(:whenever, :one_in(5), :wait(429, 45))
     run = run_command("out {small} {both_fields}")
     expect run.exit_code == 0 and run.stdout == "Complete: exported 9 records.\n"
     expect run.stderr.contains("rate limited: waiting 45s")
@@ -232,7 +258,7 @@ test "every customer is exported once, through rate limits" {
 
 test "a refusal's wait holds back the searches for other windows" {
   with_shop(() => {
-    Peers.refused_search = each(5..22)  // The first four searches are the census.
+    twist(:once, :after_opening(each(1..=17)), :wait_until_date)
     run = run_command("out {dates} {small} {both_fields}")
     expect run.stderr.contains("the service asks for a wait of")
     expect run.exit_code == 0 and exported() == customers()
@@ -242,7 +268,7 @@ test "a refusal's wait holds back the searches for other windows" {
 test "the pages that were read before a token expired are exported" {
   with_shop(() => {
     fill_shop(900)
-    Peers.token_expires_after = 298
+    twist(:from_then_on, :after(298), expired_token)
     expect run_command("out").exit_code == 1
     expect exported() == Peers.rows[..298]
 
@@ -255,7 +281,7 @@ test "the pages that were read before a token expired are exported" {
 test "a crowded window's first page is exported if its pieces can't be searched" {
   with_shop(() => {
     fill_shop(3000)
-    Peers.token_expires_after = 100
+    twist(:from_then_on, :after(100), expired_token)
     expect run_command("out").exit_code == 1
     expect exported() == Peers.rows[..100]
   })
@@ -264,8 +290,7 @@ test "a crowded window's first page is exported if its pieces can't be searched"
 test "a later pass finishes a window that had one page refused" {
   with_shop(() => {
     fill_shop(900)
-    Peers.token_expires_after = 298
-    Peers.searches_while_expired = 1
+    twist(:once, :after(298), expired_token)
     expect run_command("out").exit_code == 0 and exported() == Peers.rows
   })
 }
@@ -547,7 +572,7 @@ test "one burst of signups or deletions doesn't hide a customer with no creation
 
 test "nothing is saved if any count of the census is refused" {
   with_shop(() => {
-    Peers.refused_search = each(1..5)
+    twist(:once, :opening_count(each(1..=opening_counts)), :wait_until_date)
     expect run_command("out {small}").exit_code == 3 and is_nothing_saved()
   })
 }
@@ -572,7 +597,7 @@ test "an earlier export is left alone, and that's found before any search" {
 
 test "a folder that someone makes during the run isn't replaced" {
   with_shop(() => {
-    Peers.is_rate_limited = true
+    twist(:whenever, :one_in(5), :wait(429, 45))
     (run, _) = tasks.all(
       () => run_command("out {dates} {small} {both_fields}"),
       () => {
@@ -650,12 +675,17 @@ test "a wrong command line exits with 2" {
 // These make four unsplit windows of 800, of the customers of `fill_shop(3200)`.
 const four_windows = "--since 2020-09-13T12:26:41Z --until 2020-09-13T13:20:01Z"
 
-// Sends the signal just after a search is held up. The run has to end at once.
-fn interrupt(command: Str, signal: SignalKind = :int) -> CommandResult {
+// Sends the signal just after the search that's aimed at, if the run gets that far. The run has to
+// end at once.
+fn interrupt(
+  command: Str,
+  take aim: Aim,
+  take event: Event = :slow_answer,
+  signal: SignalKind = :int,
+) -> CommandResult {
+  twist(:once, aim, event)
   run = start_command(command)
-  wait_for(10m, () => {
-    run.exit_code() is not none or (Peers.held_up_search is some(held) and Peers.searches >= held)
-  })
+  wait_for(10m, () => run.exit_code() is not none or Peers.twists.last()?.times_used == 1)
 
   _ = tasks.sleep(100ms)
   searches = Peers.searches
@@ -663,16 +693,15 @@ fn interrupt(command: Str, signal: SignalKind = :int) -> CommandResult {
   exit_code = run.wait_for_exit(100ms) else panic("the run didn't stop")
   expect Peers.searches == searches
 
-  Peers.held_up_search = none
+  _ = Peers.twists.pop()
   CommandResult { exit_code, stdout: run.stdout(), stderr: run.stderr() }
 }
 
 test "a signal saves what was read, without sitting out a wait, a retry or a slow answer" {
   with_shop(() => {
     fill_shop(3200)
-    Peers.held_up_after = 1898
-    Peers.holdup = each(:refusal(429, 6), :refusal(503, 0), :slow_answer)
-    run = interrupt("out {four_windows}", each(:int, :term))
+    holdup = each(Event.wait(429, 6), :wait(503, 0), :slow_answer)
+    run = interrupt("out {four_windows}", :after(1898), holdup, each(:int, :term))
     expect run.exit_code == 1 and run.stdout.contains("interrupted")
     expect exported() == Peers.rows[..1898] and not saved_account().complete
   })
@@ -680,18 +709,16 @@ test "a signal saves what was read, without sitting out a wait, a retry or a slo
 
 test "a signal during the opening counts saves nothing" {
   with_shop(() => {
-    Peers.held_up_search = each(1..5)
-    run = interrupt("out {small}")
+    run = interrupt("out {small}", :opening_count(each(1..=opening_counts)))
     expect run.exit_code == 3 and run.stderr.contains("stopped") and is_nothing_saved()
   })
 }
 
 test "a signal between two passes leaves work undone" {
   with_shop(() => {
-    Peers.held_up_search = 5
-    Peers.holdup = :refusal(403, 0)
-    run = interrupt("out {small}")
-    expect run.exit_code == 1 and run.stdout.contains("interrupted") and Peers.searches == 5
+    run = interrupt("out {small}", first_page, :wait(403, 0))
+    expect run.exit_code == 1 and run.stdout.contains("interrupted")
+    expect Peers.searches == opening_counts + 1
   })
 }
 
@@ -700,14 +727,12 @@ const saved_files = ["customers.jsonl", "account.json", "resume.jsonl"]
 fn contents(folder: Str) -> List<Text?> { saved_files.map(name => read_file("{folder}/{name}")) }
 
 // The token expires after the page that ends with this customer, and works again for the next run.
-fn run_until(last_customer: Int, command: Str) {
-  Peers.token_expires_after = last_customer
+fn run_until(last_customer: Int, command: Str, take refused: Event = expired_token) {
+  twist(:from_then_on, :after(last_customer), refused)
   expect run_command(command).exit_code == 1
 
-  Peers.token_expires_after = none
-  Peers.has_token_expired = false
+  end_twists()
   Peers.sent_on_later_pages = Set()
-  Peers.searches = 0
 }
 
 fn save_1898_of_3200() {
@@ -792,7 +817,7 @@ test "a resume of a run with dates is judged on them alone" {
   })
 }
 
-type SearchNumber = Int where 5 <= it <= 30
+type SearchNumber = Int where 1 <= it <= 26
 
 test "however often a run is interrupted, it loses nobody, and keeps its cap and fields" (
   first_stop: SearchNumber,
@@ -800,13 +825,10 @@ test "however often a run is interrupted, it loses nobody, and keeps its cap and
 ) {
   set_time_limit(120s)
   with_shop(() => {
-    Peers.held_up_search = first_stop
-    _ = interrupt("run0 {dates} {small} {both_fields}")
+    _ = interrupt("run0 {dates} {small} {both_fields}", :after_opening(first_stop))
     for at, stop in later_stops {
-      Peers.searches = 0
-      Peers.held_up_search = stop
-      run = interrupt("run{at + 1} --resume run{at} --page-size 2")
-      was_cut_off = Peers.searches == stop
+      run = interrupt("run{at + 1} --resume run{at} --page-size 2", :after_opening(stop))
+      was_cut_off = Peers.searches == opening_counts + stop
       expect run.stdout.contains("interrupted") == was_cut_off
       expect run.exit_code == if was_cut_off { 1 } else { 0 }
 
@@ -825,8 +847,7 @@ test "a signal before a complete piece is counted again leaves work undone" {
 
     // Customer 800 ends the first window, and the count for the second comes next.
     _ = Peers.rows.remove(0)
-    Peers.held_up_after = 800
-    run = interrupt("out --resume old")
+    run = interrupt("out --resume old", :after(800))
     expect run.exit_code == 1 and run.stdout.contains("interrupted") and exported() == Peers.rows
   })
 }
@@ -865,9 +886,7 @@ test "an instant keeps its old fields and its standing until a run reaches it" {
   with_shop(() => {
     expect run_command("old {dates} {small} {both_fields}").exit_code == 0
 
-    // These are the counts of the whole search, and of the half that has the instant.
-    Peers.held_up_search = Peers.searches + each(5, 7)
-    Peers.holdup = :refusal(401, 0)
+    twist(:once, :count_of(each(all_dates, half_with_import)), expired_token)
     expect run_command("next --resume old --split-by id:0..9 --passes 1").exit_code == 1
     expect exported("next") == customers() and filtered_windows("next") == filtered_windows("old")
 
@@ -893,9 +912,8 @@ test "a new cap judges every window, even one that isn't reached, and carries ov
 test "a resume first waits out the rest of the wait that a signal cut short" {
   with_shop(() => {
     fill_shop(3200)
-    Peers.held_up_after = 1898
-    Peers.holdup = :refusal(429, 6)
-    expect interrupt("old {four_windows}", each(:int, :term)).exit_code == 1
+    signal = each(SignalKind.int, :term)
+    expect interrupt("old {four_windows}", :after(1898), :wait(429, 6), signal).exit_code == 1
 
     _ = tasks.sleep(1s)
     run = run_command("out --resume old")
@@ -908,14 +926,14 @@ test "a resume first waits out the rest of the wait that a signal cut short" {
 
 test "a wait that came with a run's last answer is still owed, however long it is" {
   with_shop(() => {
-    Peers.held_up_search = 5
-    Peers.holdup = :refusal(403, each(7200, 400_000_000_000, Int.max_value()))
+    twist(:once, first_page, :wait(403, each(7200, 400_000_000_000, Int.max_value())))
     expect run_command("old {small} --passes 1").exit_code == 1
 
     run = start_command("out --resume old")
     expect run.wait_for_exit(1h) is none and run.stderr().contains("waiting")
     run.signal(:int)
-    expect run.wait_for_exit(100ms) == 3 and is_nothing_saved() and Peers.searches == 5
+    expect run.wait_for_exit(100ms) == 3 and is_nothing_saved()
+    expect Peers.searches == opening_counts + 1
   })
 }
 
@@ -991,11 +1009,11 @@ test "a resume can't save inside the earlier export, or over it" {
 
 test "neither the token nor the address is saved, even with an error" {
   with_shop(() => {
-    Peers.held_up_search = 6
-    Peers.holdup = :refusal(429, 5)
+    // The service breaks down during this wait, once the first page has been read.
+    twist(:once, :after(1), :wait(429, 5))
     address = peer_address("shop")
     run = start_command("CUSTOMERS_URL={address}/hidden?key=hidden out {small} --passes 1")
-    wait_for(1m, () => Peers.searches == 6)
+    wait_for(1m, () => Peers.twists[0].times_used == 1)
     set_peer("shop", each(:status(401), :status(302), :down, :drop, :stall))
 
     expect run.wait_for_exit(1h) == 1 and count_files_containing("created") == 1
@@ -1065,7 +1083,7 @@ const too_deep = `{"error": "too_deep", "message": "Only the first 500 results a
 fn refuse_beyond_500(take answer: FakeResponse) {
   fill_shop(900)
   Peers.cap = 500
-  Peers.refusal = answer
+  twist(:whenever, :beyond_cap, :answer(answer))
 }
 
 // The run's one window failed with this error, after it had read `count` customers.
@@ -1092,8 +1110,8 @@ test "a refusal's message is in the account and the summary" {
 
 test "a refusal of the opening counts has its message on standard error" {
   with_shop(() => {
-    Peers.cap = 0
-    Peers.refusal = refusal(401, `{"error": {"code": 7, "message": "Your session has expired"}}`)
+    expired = refusal(401, `{"error": {"code": 7, "message": "Your session has expired"}}`)
+    twist(:once, :opening_count(1), :answer(expired))
     expect run_command("out") == CommandResult {
       exit_code: 3,
       stderr: "customer-export: can't search the service: answered 401: Your session has expired\n",
@@ -1106,10 +1124,9 @@ test "a refusal of the opening counts has its message on standard error" {
 test "after several tries, the message is the last answer's" {
   with_shop(() => {
     fill_shop(900)
-    Peers.token_expires_after = 298
-    Peers.is_busy = true
+    twist(:from_then_on, :after(298), :numbered_answer(503, "Busy"))
     expect_failure(run_command("out --passes 1"), 298, "answered 503: Busy 6")
-    expect Peers.numbered_answers == 6
+    expect Peers.twists[0].times_used == 6
   })
 }
 
@@ -1169,12 +1186,11 @@ test "--message-length doesn't change an error that an earlier run saved" {
   with_shop(() => {
     fill_shop(1600)
     Peers.cap = 500
-    Peers.refusal = refusal(422, too_deep)
+    twist(:whenever, :beyond_cap, :answer(refusal(422, too_deep)))
     expect run_command("old {four_windows} --passes 1").exit_code == 1
 
-    // This is the count for the half that has both failed windows, which so stay as they were.
-    Peers.held_up_search = Peers.searches + 6
-    Peers.holdup = :refusal(401, 0)
+    // This half has both failed windows, which so stay as they were.
+    twist(:once, :count_of(early_half), expired_token)
     run = run_command("out --resume old --passes 1 --message-length {each(0, 14)}")
     expect saved_account().windows == saved_account("old").windows
     expect run.stdout.count(": Only the first 500 results are available\n") == 2
@@ -1196,25 +1212,20 @@ test "--message-length is a whole number from 0 up, and can be given with --resu
 
 const odd_token = "Zk9x/Qm4+7Lw2pA=="
 
-// Gives the shop 300 customers, and has it repeat this key when it refuses all but the first 100.
-fn refuse_key_after_100(key: Str) {
-  fill_shop(300)
-  Peers.token = odd_token
-  Peers.token_expires_after = 100
-  Peers.expiry = refusal(401, "Bad key {key} given", "text/plain")
-}
+fn bad_key(key: Str) -> Event { :answer(refusal(401, "Bad key {key} given", "text/plain")) }
 
 test "a key is hidden though it's only partly escaped, or lacks its closing signs" {
   with_shop(() => {
-    refuse_key_after_100(
-      each(
-        "Zk9x/Qm4%2B7Lw2pA%3D%3D",
-        `Zk9x/Qm4+7Lw2pA\u003d\u003d`,
-        "Zk9x/Qm4+7Lw2pA",
-        `%5ak9x\/Qm4\u002B7Lw2pA%3d=`,
-        "se/same%2B42",
-      )
+    key = each(
+      "Zk9x/Qm4%2B7Lw2pA%3D%3D",
+      `Zk9x/Qm4+7Lw2pA\u003d\u003d`,
+      "Zk9x/Qm4+7Lw2pA",
+      `%5ak9x\/Qm4\u002B7Lw2pA%3d=`,
+      "se/same%2B42",
     )
+    fill_shop(300)
+    Peers.token = odd_token
+    twist(:from_then_on, :after(100), bad_key(key))
 
     address = "{peer_address("shop")}/customers?key=se%2Fsame%2B42"
     run = run_command("CUSTOMERS_URL={address} CUSTOMERS_TOKEN={odd_token} out --passes 1")
@@ -1229,16 +1240,13 @@ test "a key is hidden though it's only partly escaped, or lacks its closing sign
 test "a resume doesn't save a token that an earlier export's error has" {
   with_shop(() => {
     // The first run has another token, so it saves this one, as an older version could its own.
-    refuse_key_after_100("Zk9x/Qm4%2B7Lw2pA%3D%3D")
     fill_shop(1600)
-    Peers.token = "placeholder"
-    run_until(800, "old {four_windows} --passes 1")
+    run_until(800, "old {four_windows} --passes 1", bad_key("Zk9x/Qm4%2B7Lw2pA%3D%3D"))
     expect read_file("old/account.json")?.contains("7Lw2pA") == true
 
-    // This is the count for the half that has the first failed window, which so isn't reached.
+    // This half has the first failed window, which so isn't reached.
     Peers.token = odd_token
-    Peers.held_up_search = 6
-    _ = interrupt("CUSTOMERS_TOKEN={odd_token} out --resume old")
+    _ = interrupt("CUSTOMERS_TOKEN={odd_token} out --resume old", :count_of(early_half))
     expect contents("out").all(text => text?.contains("7Lw2pA") == false)
     expect saved_account().windows.any(entry => entry.error == "answered 401: Bad key *** given")
   })
@@ -1332,8 +1340,7 @@ fn expect_survivors_up_to(last: Int, run: CommandResult) {
   expect run.exit_code == 1
     and Peers.rows.count(row => row.id <= last and not kept.has(row.id)) == 0
 
-  Peers.twists = Map()
-  Peers.has_token_expired = false
+  end_twists()
   expect run_command("out --resume old").exit_code == 0
   expect exported() == Peers.rows and Peers.rows.size == 1599
 }
@@ -1341,8 +1348,8 @@ fn expect_survivors_up_to(last: Int, run: CommandResult) {
 test "those on a shifted range's pages are kept if its first half is refused" {
   with_shop(() => {
     import_ids(1, 1600)
-    Peers.twists["id:1..800"] = :delete_first(99)
-    Peers.twists["id:1..400"] = :refuse
+    twist(:once, :page_of("id:1..800", 99), :delete_first)
+    twist(:whenever, :search_of("id:1..400"), expired_token)
     expect_survivors_up_to(1600, run_command("old --split-by id:1..1600 --passes 1"))
   })
 }
@@ -1350,12 +1357,13 @@ test "those on a shifted range's pages are kept if its first half is refused" {
 test "those on a shifted range's pages are kept if the run ends at its second half" {
   with_shop(() => {
     import_ids(2_000_000_001, 2_000_001_600)
-    ending = each(Twist.expire_token, :hold_up)
-    Peers.twists["id:2000000001..2000000800"] = :delete_first(99)
-    Peers.twists["id:2000000401..2000000800"] = ending
+    twist(:once, :page_of("id:2000000001..2000000800", 99), :delete_first)
+    second_half = Aim.search_of("id:2000000401..2000000800")
 
     command = "old --split-by id:2000000001..2000001600 --passes 1"
-    run = if ending is :hold_up { interrupt(command) } else { run_command(command) }
+    is_signal = each(false, true)
+    if not is_signal { twist(:from_then_on, second_half, expired_token) }
+    run = if is_signal { interrupt(command, second_half) } else { run_command(command) }
     expect_survivors_up_to(2_000_000_800, run)
   })
 }
@@ -1392,21 +1400,21 @@ fn errors(folder: Str) -> List<Text> {
 test "a window that's refused again has the latest reason, unless a signal cuts its search off" {
   with_shop(() => {
     fill_shop(3200)
-    Peers.twists[late_half] = :refuse_with_number
+    twist(:whenever, :search_of(late_half), :numbered_answer(401, "No"))
     expect run_command("a {four_windows}").exit_code == 1 and exported("a").size == 1600
     expect errors("a") == ["answered 401: No 5"]
 
-    Peers.twists[late_half] = :refuse
-    Peers.expiry = refusal(403, "Archived", "text/plain")
+    end_twists()
+    twist(:whenever, :search_of(late_half), :answer(refusal(403, "Archived", "text/plain")))
     run = run_command("b --resume a --passes 1")
     expect run.exit_code == 1 and exported("b").size == 1600
     expect errors("b") == ["answered 403: Archived"]
     expect run.stdout.ends_with(": its search failed: answered 403: Archived\n")
 
-    Peers.twists[late_half] = :hold_up
-    expect interrupt("c --resume b").exit_code == 1 and errors("c") == ["answered 403: Archived"]
+    end_twists()
+    expect interrupt("c --resume b", :search_of(late_half)).exit_code == 1
+    expect errors("c") == ["answered 403: Archived"]
 
-    Peers.twists = Map()
     expect run_command("d --resume b").exit_code == 0 and exported("d") == Peers.rows
     expect errors("d").is_empty()
   })
@@ -1417,7 +1425,7 @@ test "a window that reaches a lower cap, and isn't reached, is said not to be sp
     fill_shop(3200)
     expect run_command("d {four_windows}").exit_code == 0
 
-    for half in [early_half, late_half] { Peers.twists[half] = :refuse }
+    for half in [early_half, late_half] { twist(:whenever, :search_of(half), expired_token) }
     run = run_command("e --resume d --cap 500 --passes 1")
     expect run.exit_code == 1 and exported("e") == Peers.rows and errors("e").is_empty()
     expect saved_account("e").windows.count(entry => entry.status is :capped) == 4
@@ -1430,9 +1438,7 @@ test "a crowd that a new field would divide is said not to be split yet" {
     old_fields = each("", "--split-by plan:free,team")
     expect run_command("old {dates} {small} {old_fields}").stdout.contains("can't be split")
 
-    // This is the count for the half that has the crowd.
-    Peers.held_up_search = Peers.searches + 7
-    run = interrupt("out --resume old {both_fields}")
+    run = interrupt("out --resume old {both_fields}", :count_of(half_with_import))
     expect run.stdout.contains("hasn't been split yet")
       and not run.stdout.contains("can't be split")
     expect run_command("all --resume out").exit_code == 0
@@ -1522,10 +1528,9 @@ test "a bad record that's counted twice stands in for a customer, until the next
     fill_shop(300)
     spoil(1, `"id":null`)
     sound = copy Peers.rows[1..]
-    whole = "--since 2020-09-13T12:26:41Z --until 2020-09-13T13:20:01Z"
-    expect run_command("a {whole} --passes 1").exit_code == 1 and exported("a") == sound
+    expect run_command("a --passes 1").exit_code == 1 and exported("a") == sound
 
-    Peers.twists["created:1600000001..1600003200"] = :reorder(99, to_front: 250, to_back: 1)
+    twist(:once, :after(100), :reorder(to_front: 250, to_back: 1))
     expect run_command("b --resume a --passes 1").exit_code == 1
     expect exported("b") == sound.filter(row => row.id != 250)
 
