@@ -1,250 +1,24 @@
 // These tests run the real main against a fake service, on a simulated network, disk and clock.
 import codec
 import gzip
-import json
 import tasks
-import time
 import unix { SignalKind }
 import server/scenarios {
-  CommandResult, FakeResponse, PeerRequest, Peers, count_files_containing, peer_address,
-  remove_file, read_file, read_file_bytes, run_command, set_peer, start_command, wait_for,
-  write_file,
+  CommandResult, FakeResponse, Peers, count_files_containing, peer_address, read_file,
+  read_file_bytes, remove_file, run_command, set_peer, start_command, wait_for, write_file,
+}
+import ./scenes/shop {
+  Aim, Event, Row, Shop, end_twists, expired_token, first_page, opening_counts, refusal, twist,
+}
+import ./scenes/steps {
+  contents, exported, interrupt, is_nothing_saved, run_until, saved_account, saved_files, with_shop,
+}
+import ./scenes/stock {
+  add_customers, all_dates, both_fields, customers, dates, early_half, fill_shop, four_windows,
+  half_with_import, import_ids, late_half, one_second, small, spoil,
 }
 
-with scenarios
-
-data Row is json.Json {
-  id: Int,
-  created: Int?,
-  plan: Text? = none,
-  score: F64? = none,
-  full_name: Text? = none,
-}
-
-// The customers in `sent_as` are searched by their rows, but sent as those bytes. `turnover` has
-// how many sign up after each search, or if it's negative, how many of the first are deleted.
-shared type Shop {
-  rows: List<Row> = [],
-  sent_as: Map<Int, List<u8>> = Map(),
-  turnover: List<Int> = [],
-  token: Text = "placeholder",
-  page_status: Int = 200,
-  cap: Int = 4,
-  twists: List<Twist> = [],
-
-  // The rest is what the shop has seen. `last_sent` ended the last answer, if that was a page.
-  searches: Int = 0,
-  blocked_until: Moment = Moment.epoch(),
-  last_sent: Int? = none,
-  sent_on_later_pages: Set<Int> = Set(),
-}
-
-// A twist is the one way to have the shop refuse a search, hold it up, or change just before it.
-data Twist { aim: Aim, event: Event, repeat: Repeat, times_used: Int = 0 }
-
-// A window is named by its last filter. The numbered aims are for trying each search in turn.
-type Aim =
-  | after(customer: Int)  // the search after the page that ends with this customer
-  | search_of(filter: Text)
-  | count_of(filter: Text)  // but not one of the opening counts
-  | page_of(filter: Text, offset: Int)
-  | beyond_cap
-  | one_in(Int)
-  | opening_count(Int)
-  | after_opening(Int)
-
-// A run begins with this many counts, unless the shop changes or has customers outside its dates.
-const opening_counts = 4
-
-const first_page = Aim.after_opening(1)
-
-type Event =
-  | answer(FakeResponse)
-  | numbered_answer(status: Int, word: Text)  // with a message such as "Busy 1", and then "Busy 2"
-  | wait(status: Int, seconds: Int)
-  | wait_until_date  // a 403, whose wait ends within 30 seconds
-  | slow_answer
-  | delete_first
-  | reorder(to_front: Int, to_back: Int)
-
-const expired_token = Event.answer(FakeResponse { status: 401 })
-
-// With `from_then_on`, it also meets every search after the first one that it's aimed at.
-type Repeat = once | whenever | from_then_on
-
-// Call this just before a run, since the searches are numbered from here.
-fn twist(repeat: Repeat, take aim: Aim, take event: Event) {
-  Peers.twists.push(Twist { aim, event, repeat })
-  Peers.searches = 0
-  Peers.last_sent = none
-}
-
-// A twist that missed its aim would leave its test with nothing to show.
-fn end_twists() {
-  expect Peers.twists.all(one => one.times_used > 0)
-  Peers.twists = []
-}
-
-data Query { filters: List<Text>, offset: Int, limit: Int }
-
-Shop is Peers {
-  fn respond(edit self, request: PeerRequest) -> FakeResponse {
-    if request.header("authorization") != "Bearer {@token}" { return FakeResponse { status: 401 } }
-
-    expect request.at >= @blocked_until
-    @searches += 1
-    query = Query.of(request)
-    last_sent = @last_sent.take()
-    for at in 0..@twists.size {
-      if not @is_due(@twists[at], query, last_sent) { continue }
-
-      @twists[at].times_used += 1
-      if @play(@twists[at], request.at) is some(answer) { return answer }
-    }
-
-    page = @page(query)
-    @turn_over(request.at)
-    FakeResponse { status: @page_status, binary_body: page }
-  }
-}
-
-fn Shop.is_due(self, one: Twist, query: Query, last_sent: Int?) -> Bool {
-  if one.times_used > 0 and one.repeat is not :whenever { return one.repeat is :from_then_on }
-
-  window = query.filters.last()
-  match one.aim {
-    :after(customer) => last_sent == customer
-    :search_of(filter) => window == filter
-    :count_of(filter) => window == filter and query.limit == 1 and @searches > opening_counts
-    :page_of(filter, offset) => window == filter and query.offset == offset
-    :beyond_cap => query.offset + query.limit > @cap
-    :one_in(period) => @searches % period == 0
-    :opening_count(number) => @searches == number
-    :after_opening(number) => @searches == opening_counts + number
-  }
-}
-
-// Returns the answer that takes the place of the page, if there is one.
-fn Shop.play(edit self, one: Twist, now: Moment) -> FakeResponse? {
-  match one.event {
-    :answer(answer) => return answer
-    :numbered_answer(status, word) =>
-      return refusal(status, "{word} {one.times_used}", "text/plain")
-    :wait(status, seconds) => {
-      @blocked_until = now + Duration.from_seconds(seconds)
-      return FakeResponse { status, headers: [("retry-after", "{seconds}")] }
-    }
-    :wait_until_date => {
-      @blocked_until = (now + 30s).round_down(1s)
-      until = time.format_http(@blocked_until)
-      return FakeResponse { status: 403, headers: [("retry-after", until)] }
-    }
-    :slow_answer => return FakeResponse { delay_ms: 50_000 }
-    :delete_first => _ = @rows.remove(0)
-    :reorder(to_front, to_back) => @rows.sort_by(row => (row.id != to_front, row.id == to_back))
-  }
-
-  none
-}
-
-fn Shop.page(edit self, query: Query) -> List<u8> {
-  expect query.offset + query.limit <= @cap
-  matches = @rows.filter(row => query.filters.all(filter => row.matches(filter)))
-  items = matches[min(query.offset, matches.size)..].first_items(query.limit)
-  @last_sent = items.last()?.id
-  if query.offset > 0 { @sent_on_later_pages.extend(items.map(row => row.id)) }
-
-  records = items.map(row => concat([@sent_as.get(row.id) else json.encode(row).into_bytes()]))
-  concat(["\{\"total_count\":{matches.size},\"items\":[", records.join(","), "]}"])
-}
-
-fn refusal(status: Int, body: [u8], content_type: Str = "application/json") -> FakeResponse {
-  FakeResponse { status, headers: [("content-type", "{content_type}")], binary_body: copy body }
-}
-
-fn Shop.turn_over(edit self, now: Moment) {
-  change = @turnover.get(@searches - 1) else return
-  for at in 0..change {
-    @rows.push(Row { id: @searches * 10_000 + at, created: now.seconds() })
-  }
-
-  if change < 0 { @rows.remove_range(0, min(-change, @rows.size)) }
-}
-
-with Peers = Shop {}
-
-fn Query.of(request: PeerRequest) -> Query {
-  Query {
-    filters: request.query.get("filter")?.split(';').map(filter => "{filter}") else [],
-    offset: request.query.get("offset")?.to_int() else panic("no offset"),
-    limit: request.query.get("limit")?.to_int() else panic("no limit"),
-  }
-}
-
-fn Row.matches(self, filter: Str) -> Bool {
-  (name, some(values)) = filter.cut(':') else panic("a filter has no colon")
-  if name == "plan" { return @plan is some(plan) and values.split(',').has(plan) }
-  if name == "plna" { return false }
-
-  (low, some(high)) = values.cut_text("..") else panic("a range has no dots")
-  (some(first), some(last)) = (low.to_int(), high.to_int()) else return false
-  if name == "score" {
-    return @score is some(score) and F64(first) <= score <= F64(last)
-  }
-
-  value = if name == "id" { @id } else { @created else return false }
-  first <= value <= last
-}
-
-// Three customers signed up in the first seconds of 2026, and six were imported at 00:00:05.
-fn customers() -> List<Row> {
-  seconds = [0, 1, 7, 5, 5, 5, 5, 5, 5]
-  List.filled_by(9, id => Row {
-    id,
-    created: 1_767_225_600 + seconds[id],
-    plan: if id < 5 { "free" } else { "team" },
-  })
-}
-
-const dates = "--since 2026-01-01 --until 2026-01-01T00:00:08Z"
-const all_dates = "created:1767225600..1767225607"
-const half_with_import = "created:1767225604..1767225607"
-const small = "--cap 4 --page-size 2"
-const both_fields = "--split-by plan:free,team --split-by id:0..9"
-
-fn with_shop(scene: fn()) {
-  Peers.rows = customers()
-  variables: [Str] = [
-    "CUSTOMERS_URL={peer_address("shop")}/customers",
-    "CUSTOMERS_TOKEN=placeholder",
-  ]
-  scenarios.run(main, autostart: false, settings: variables, scene)
-  end_twists()
-}
-
-// Gives the shop the usual cap, and the customers from 1 to `size`, a second apart.
-fn fill_shop(size: Size) {
-  Peers.cap = 1000
-  Peers.rows = List.filled_by(size, at => Row { id: at + 1, created: 1_600_000_001 + at })
-}
-
-// Sends a customer of `fill_shop` with these members in place of its id.
-fn spoil(id: Int, members: [u8]) {
-  Peers.sent_as[id] = concat(["\{", members, ",\"created\":{1_600_000_000 + id}}"])
-}
-
-fn exported(folder: Str = "out") -> List<Row> {
-  text = read_file("{folder}/customers.jsonl") else panic("there's no export")
-  text.lines().map(line => json.decode<Row>(line)).sorted_by(row => row.id)
-}
-
-fn saved_account(folder: Str = "out") -> Account {
-  json.decode<Account>(read_file("{folder}/account.json") else panic("there's no account"))
-}
-
-fn is_nothing_saved() -> Bool {
-  read_file("out/customers.jsonl") is none and read_file("out/account.json") is none
-}
+with scenarios, Peers = Shop {}
 
 test "every customer is exported once, through rate limits" {
   with_shop(() => {
@@ -443,16 +217,6 @@ test "with no dates, everyone is exported from the year 1 to the second before t
 
 const year_2100 = 4_102_444_800
 
-fn add_customers(count: Size, created: Int?) {
-  for _ in 0..count {
-    id = Peers.rows.size + 1
-    Peers.rows.push(Row { id, created })
-    if created is none {
-      Peers.sent_as[id] = concat(["\{\"id\":{id},\"created\":null}"])
-    }
-  }
-}
-
 test "customers with no creation time make an export of everyone incomplete" {
   with_shop(() => {
     fill_shop(500)
@@ -501,6 +265,7 @@ test "signups during a run aren't taken for customers with no creation time" {
 const year_1 = -62_135_596_800
 
 type Nearby = Int where -2 <= it <= 2
+
 type Created = unknown | at(Int) | near_year_1(Nearby) | near_the_run(Nearby)
 
 test "an export of everyone is complete just if it has all but those created since it began" (
@@ -672,31 +437,6 @@ test "a wrong command line exits with 2" {
   })
 }
 
-// These make four unsplit windows of 800, of the customers of `fill_shop(3200)`.
-const four_windows = "--since 2020-09-13T12:26:41Z --until 2020-09-13T13:20:01Z"
-
-// Sends the signal just after the search that's aimed at, if the run gets that far. The run has to
-// end at once.
-fn interrupt(
-  command: Str,
-  take aim: Aim,
-  take event: Event = :slow_answer,
-  signal: SignalKind = :int,
-) -> CommandResult {
-  twist(:once, aim, event)
-  run = start_command(command)
-  wait_for(10m, () => run.exit_code() is not none or Peers.twists.last()?.times_used == 1)
-
-  _ = tasks.sleep(100ms)
-  searches = Peers.searches
-  if run.exit_code() is none { run.signal(signal) }
-  exit_code = run.wait_for_exit(100ms) else panic("the run didn't stop")
-  expect Peers.searches == searches
-
-  _ = Peers.twists.pop()
-  CommandResult { exit_code, stdout: run.stdout(), stderr: run.stderr() }
-}
-
 test "a signal saves what was read, without sitting out a wait, a retry or a slow answer" {
   with_shop(() => {
     fill_shop(3200)
@@ -720,19 +460,6 @@ test "a signal between two passes leaves work undone" {
     expect run.exit_code == 1 and run.stdout.contains("interrupted")
     expect Peers.searches == opening_counts + 1
   })
-}
-
-const saved_files = ["customers.jsonl", "account.json", "resume.jsonl"]
-
-fn contents(folder: Str) -> List<Text?> { saved_files.map(name => read_file("{folder}/{name}")) }
-
-// The token expires after the page that ends with this customer, and works again for the next run.
-fn run_until(last_customer: Int, command: Str, take refused: Event = expired_token) {
-  twist(:from_then_on, :after(last_customer), refused)
-  expect run_command(command).exit_code == 1
-
-  end_twists()
-  Peers.sent_on_later_pages = Set()
 }
 
 fn save_1898_of_3200() {
@@ -1252,13 +979,6 @@ test "a resume doesn't save a token that an earlier export's error has" {
   })
 }
 
-// Gives the shop the usual cap, and customers with these ids, all created at one instant.
-fn import_ids(first: Int, last: Int) {
-  Peers.cap = 1000
-  Peers.rows =
-    List.filled_by(last - first + 1, at => Row { id: first + at, created: 1_600_000_000 })
-}
-
 // There are 3,000, and each one's score is its id modulo 100, but for customer 5's.
 fn import_scores(odd_score: F64) {
   import_ids(1, 3000)
@@ -1289,6 +1009,7 @@ test "a customer with a fraction is kept if an earlier reading had them" {
 }
 
 type Halves = Int where -5 <= it <= 7
+
 type Scores = List<Halves> where 4 <= it.size <= 16
 
 test "a crowded instant has just those whose value was given, whatever the others have" (
@@ -1390,9 +1111,6 @@ test "a range that misses a customer keeps them and says so, though a null id is
   })
 }
 
-const early_half = "created:1600000001..1600001600"
-const late_half = "created:1600001601..1600003200"
-
 fn errors(folder: Str) -> List<Text> {
   saved_account(folder).windows.filter_map(entry => entry.error)
 }
@@ -1444,8 +1162,6 @@ test "a crowd that a new field would divide is said not to be split yet" {
     expect run_command("all --resume out").exit_code == 0
   })
 }
-
-const one_second = "--since 2020-09-13T12:26:40Z --until 2020-09-13T12:26:41Z"
 
 // The program saved this before it was tidied up, and it has to go on opening.
 const monday = embed "samples/monday/"
