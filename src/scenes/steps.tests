@@ -50,8 +50,13 @@ pub fn interrupt(
   exit_code = run.wait_for_exit(100ms) else panic("the run didn't stop")
   expect Peers.searches == searches
 
-  _ = Peers.twists.pop()
+  expect Peers.twists.pop()?.times_used == 1 or aim is :after_opening(_)
   CommandResult { exit_code, stdout: run.stdout(), stderr: run.stderr() }
+}
+
+pub fn expect_complaint(command: Str, complaint: Str) {
+  run = run_command(command)
+  expect run.exit_code == 2 and run.stdout == "" and run.stderr.contains(complaint)
 }
 
 pub fn exported(folder: Str = "out") -> List<Row> {
@@ -61,6 +66,10 @@ pub fn exported(folder: Str = "out") -> List<Row> {
 
 pub fn saved_account(folder: Str = "out") -> Account {
   json.decode<Account>(read_file("{folder}/account.json") else panic("there's no account"))
+}
+
+pub fn saved_errors(folder: Str) -> List<Text> {
+  saved_account(folder).windows.filter_map(entry => entry.error)
 }
 
 pub fn is_nothing_saved() -> Bool {

@@ -54,3 +54,5 @@ pub fn import_ids(first: Int, last: Int) {
 }
 
 pub const one_second = "--since 2020-09-13T12:26:40Z --until 2020-09-13T12:26:41Z"
+
+pub type PageSize = Int where 2 <= it <= 4
