@@ -7,12 +7,10 @@ import bisect
 import json
 import os
 import random
-import subprocess
 import sys
-import threading
 import time
-from http.server import BaseHTTPRequestHandler, ThreadingHTTPServer
-from urllib.parse import parse_qs, urlparse
+
+import harness
 
 CAP = 1000
 SIZE = int(sys.argv[1]) if len(sys.argv) > 1 else 50_000
@@ -47,7 +45,7 @@ blocked_until = 0
 early_searches = 0
 
 
-def search(filters):
+def matches(filters):
     found = rows
     for name, values in (text.split(":") for text in filters):
         if ".." not in values:
@@ -61,59 +59,42 @@ def search(filters):
     return found
 
 
-class Service(BaseHTTPRequestHandler):
-    protocol_version = "HTTP/1.1"
-    disable_nagle_algorithm = True
-
+class Service(harness.Handler):
     def do_GET(self):
         global searches, blocked_until, early_searches
         searches += 1
         early_searches += time.monotonic() < blocked_until
-        query = parse_qs(urlparse(self.path).query)
-        offset, limit = int(query["offset"][0]), int(query["limit"][0])
-        if self.headers["authorization"] != "Bearer placeholder":
-            return self.respond(401)
+        offset, limit, filters = self.search()
+        if self.headers["authorization"] != f"Bearer {harness.TOKEN}":
+            return self.answer(401)
         if offset + limit > CAP:
-            return self.respond(422)
+            return self.answer(422)
         if searches in WAITS:
             status, seconds, breaks_off = WAITS[searches]
             blocked_until = time.monotonic() + seconds
-            return self.respond(status, headers={"retry-after": seconds}, breaks_off=breaks_off)
+            return self.answer(status, headers={"retry-after": seconds}, breaks_off=breaks_off)
         if searches == 90:
-            return self.respond(502)
+            return self.answer(502)
 
-        found = search(query["filter"][0].split(";") if "filter" in query else [])
-        self.respond(200, {"total_count": len(found), "items": found[offset:offset + limit]})
+        found = matches(filters)
+        self.answer(200, {"total_count": len(found), "items": found[offset:offset + limit]})
 
         # For a while, customers are deleted just after they've been read, which shifts the pages.
         if searches < BUSY_SEARCHES and searches % 7 == 0 and found:
             at = rows.index(found[0])
             del rows[at], times[at]
 
-    def respond(self, status, body=None, headers={}, breaks_off=False):
-        data = json.dumps(body).encode()
-        self.send_response(status)
-        for name, value in {"content-length": len(data), **headers}.items():
-            self.send_header(name, value)
-        self.end_headers()
-        self.wfile.write(data[:1] if breaks_off else data)
+    def answer(self, status, body=None, headers={}, breaks_off=False):
+        length, data = harness.whole(json.dumps(body).encode())
+        self.respond(status, length | headers, data[:1] if breaks_off else data)
         self.close_connection = breaks_off
 
-    def log_message(self, *_):
-        pass
 
-
-server = ThreadingHTTPServer(("127.0.0.1", 0), Service)
-threading.Thread(target=server.serve_forever, daemon=True).start()
+server = harness.serve(Service)
 
 
 def export(folder, *options, stdout=None):
-    settings = {
-        "CUSTOMERS_URL": f"http://127.0.0.1:{server.server_port}/customers",
-        "CUSTOMERS_TOKEN": "placeholder",
-    }
-    command = [os.environ["PROGRAM"], folder, *options]
-    code = subprocess.run(command, env=os.environ | settings, stdout=stdout, timeout=600).returncode
+    code = harness.run(server, folder, *options, stdout=stdout, stderr=None, timeout=600).returncode
     with open(f"{folder}/customers.jsonl", encoding="utf-8") as lines:
         records = [json.loads(line) for line in lines]
     with open(f"{folder}/account.json", encoding="utf-8") as text:

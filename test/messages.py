@@ -2,20 +2,13 @@
 """Checks the errors that the built program, $PROGRAM, gives for damaged and very large refusals."""
 import gzip
 import json
-import os
-import subprocess
-import threading
-from http.server import BaseHTTPRequestHandler, ThreadingHTTPServer
 from pathlib import Path
 
+import harness
+from harness import OPENING_COUNTS, PAGE_OF_ONE, whole
+
 LARGEST = 16 << 20
-CENSUS_SEARCHES = 4
 ESCAPES = r"%70\u0068/"  # These begin the token, the address and its path.
-PAGE = b'{"total_count": 1, "items": [{"id": 1, "created": 1600000000}]}'
-
-
-def whole(body):
-    return {"content-length": len(body)}, body
 
 
 def zipped(body):
@@ -39,44 +32,27 @@ REFUSALS = {
 }
 
 
-class Service(BaseHTTPRequestHandler):
-    protocol_version = "HTTP/1.1"
-
+class Service(harness.Handler):
     def do_GET(self):
         server.pages_left -= 1
-        status, (headers, body) = (200, whole(PAGE)) if server.pages_left >= 0 else server.refusal
-        self.send_response(status)
-        for name, value in (headers | {"content-type": "text/plain", "connection": "close"}).items():
-            self.send_header(name, value)
-        self.end_headers()
-        self.wfile.write(body)
-
-    def log_message(self, *_):
-        pass
+        is_refused = server.pages_left < 0
+        status, (headers, body) = server.refusal if is_refused else (200, whole(PAGE_OF_ONE))
+        self.respond(status, headers | {"content-type": "text/plain", "connection": "close"}, body)
 
 
-server = ThreadingHTTPServer(("127.0.0.1", 0), Service)
-server.handle_error = lambda *_: None  # The program hangs up on a body that's too large.
-threading.Thread(target=server.serve_forever, daemon=True).start()
+server = harness.serve(Service)
 
 
 def export(pages, refusal, *arguments):
     """Runs the program against a service that refuses it after this many pages."""
     server.pages_left, server.refusal = pages, (422, refusal)
-    settings = {
-        "CUSTOMERS_URL": f"http://127.0.0.1:{server.server_port}/customers",
-        "CUSTOMERS_TOKEN": "placeholder",
-    }
-    command = [os.environ["PROGRAM"], *arguments, "--passes", "1"]
-    run = subprocess.run(
-        command, env=os.environ | settings, capture_output=True, encoding="utf-8", timeout=120
-    )
+    run = harness.run(server, *arguments, "--passes", "1")
     assert server.pages_left == -1, run
     return run
 
 
 for name, (headers, body, ending) in REFUSALS.items():
-    run = export(CENSUS_SEARCHES, (headers, body), name)
+    run = export(OPENING_COUNTS, (headers, body), name)
     assert run.returncode == 1 and run.stdout.endswith(f": answered 422{ending}\n"), run
     [window] = json.loads(Path(name, "account.json").read_bytes())["windows"]
     assert window["error"] == f"answered 422{ending}", name

@@ -5,20 +5,17 @@ The fakes in src/ can't damage a body, so this uses real connections on the loop
 """
 import gzip
 import itertools
-import os
-import subprocess
-import threading
 import time
 from concurrent.futures import ThreadPoolExecutor
-from http.server import BaseHTTPRequestHandler, ThreadingHTTPServer
+
+import harness
+from harness import PAGE_OF_ONE as PAGE
 
 # This is longer than the program waits of its own accord, before a retry or a second pass.
 WAIT = 4
 
-# The first search after the four of the census.
-WAITING_SEARCH = 5
+WAITING_SEARCH = harness.OPENING_COUNTS + 1
 
-PAGE = b'{"total_count": 1, "items": [{"id": 1, "created": 1600000000}]}'
 ZIPPED = gzip.compress(PAGE)
 GZIP = {"content-encoding": "gzip"}
 CHUNKED = {"transfer-encoding": "chunked"}
@@ -37,9 +34,7 @@ BODIES = {
 }
 
 
-class Service(BaseHTTPRequestHandler):
-    protocol_version = "HTTP/1.1"
-
+class Service(harness.Handler):
     def do_GET(self):
         self.server.times.append(time.monotonic())
         status, (headers, body) = 200, BODIES["zipped"]
@@ -47,29 +42,16 @@ class Service(BaseHTTPRequestHandler):
             status, (headers, body) = self.server.answer
             headers = headers | {"retry-after": WAIT}
 
-        self.send_response(status)
-        for name, value in (headers | {"connection": "close"}).items():
-            self.send_header(name, value)
-        self.end_headers()
-        self.wfile.write(body)
-
-    def log_message(self, *_):
-        pass
+        self.respond(status, headers | {"connection": "close"}, body)
 
 
 def problem_with(status, body):
     """Exports a service of one customer, and says what went wrong, if anything did."""
-    server = ThreadingHTTPServer(("127.0.0.1", 0), Service)
+    server = harness.serve(Service)
     server.times, server.answer = [], (status, BODIES[body])
-    threading.Thread(target=server.serve_forever, daemon=True).start()
-    settings = {
-        "CUSTOMERS_URL": f"http://127.0.0.1:{server.server_port}/customers",
-        "CUSTOMERS_TOKEN": "placeholder",
-    }
     name = f"{status}, {body}"
-    command = [os.environ["PROGRAM"], name]
-    run = subprocess.run(command, env=os.environ | settings, capture_output=True, timeout=120)
-    if (run.returncode, run.stdout) != (0, b"Complete: exported 1 record.\n"):
+    run = harness.run(server, name)
+    if (run.returncode, run.stdout) != (0, "Complete: exported 1 record.\n"):
         return f"{name}: {run}"
 
     answered, *later = server.times[WAITING_SEARCH - 1:]
