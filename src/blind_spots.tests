@@ -51,8 +51,8 @@ fn window_of(customer: Row, found: Coverage) -> Coverage {
   window_of(customer, piece)
 }
 
-// This follows README.md. It only looks at the window's own customers, from its first search to its
-// last.
+// This follows rule 5 in NOTES.md. It only looks at the window's own customers, from its first
+// search to its last.
 fn explain(id: Str, found: Coverage, history: [Snapshot]) -> Miss {
   first = history.find_where(moment => moment.asked == found.window) else return :unexplained
   last = history.find_last_where(moment => moment.asked == found.window) else return :unexplained
