@@ -108,7 +108,8 @@ fn Known.error(self) -> Text? { @earlier?.error }
 
 // What's known of a piece, given the first page of its window.
 fn Known.of_piece(self, piece: Window, first: [Frozen<Customer>]) -> Known {
-  seen = (@seen + first).filter(customer => piece.has(customer.positions))
+  var seen = @seen.filter(customer => piece.has(customer.positions))
+  seen.append(first.filter(customer => piece.has(customer.positions)))
   Known { seen, earlier: @earlier?.piece(piece) }
 }
 

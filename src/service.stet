@@ -122,7 +122,7 @@ type Fit = in_place | between_places
 
 // Fails if the record is outside the search. If the service ignored a filter, splitting would go on
 // and on without thinning the crowd.
-fn check_fit(
+inline fn check_fit(
   record: json.Node,
   has_id: Bool,
   positions: Positions,
