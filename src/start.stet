@@ -6,6 +6,7 @@ import ./messages
 import ./options { Options }
 import ./saved { Refusal, Run }
 import ./secrets { Secrets }
+import ./windows { Window }
 
 // `earlier` is what was found by the run that this one resumes.
 pub data Start { api: web.Client, run: Run, earlier: Coverage? }
@@ -16,6 +17,11 @@ pub type CannotStart =
   | cannot_resume(old_folder: Text, reason: Text)
 
 pub fn prepare(chosen: Options) -> Start {
+  // What an earlier run found is for this run's dates, and its pieces still share them out.
+  claim if succeeds and result.earlier is some(found) {
+    found.window == Window { span: result.run.dates } and found.is_well_divided(result.run.fields)
+  }
+
   old_folder = chosen.resume else return afresh(chosen)
   resumed(old_folder.path(), chosen) catch Refusal(e) {
     fail CannotStart.cannot_resume(old_folder.text(), e.reason)
